@@ -1,0 +1,90 @@
+// A calibration's sources of uncertainty, and the variance that they combine to.
+import ./number { Exact, Number, whole }
+
+pub type Positive = Number where it.is_positive()
+pub type NonNegative = Number where not it.is_negative()
+pub type Coefficient = Number where it.squared().is_at_most(Number.of(1))
+
+pub type DegreesOfFreedom = finite(Positive) | infinite
+
+pub data Source {
+  name: Text,
+  uncertainty: NonNegative,
+  sensitivity: Number,
+  degrees_of_freedom: DegreesOfFreedom,
+}
+
+// `first` and `second` are positions in the list of sources.
+pub data Correlation { first: Size, second: Size, coefficient: Coefficient } where first < second
+
+// No pair is listed twice, and a pair that isn't listed has a correlation of 0.
+pub data Sources { list: List<Source>, correlations: List<Correlation> }
+  where every correlation in correlations { correlation.second < list.size }
+
+// The law of propagation of uncertainty (GUM 5.2.2) gives the variance as the sum of (c u)² over
+// the sources, plus the sum of 2 r (c₁ u₁) (c₂ u₂) over the correlated pairs.
+pub spec fn Sources.exact_variance(self) -> Exact {
+  sum_of_squares(@list).plus(sum_of_covariances(@list, @correlations))
+}
+
+pub spec fn Source.exact_contribution(self) -> Exact {
+  @sensitivity.exact().times(@uncertainty.exact())
+}
+
+spec fn sum_of_squares(list: [Source]) -> Exact {
+  last = list.last() else return whole(0)
+  sum_of_squares(list[..list.size - 1]).plus(last.exact_contribution().squared())
+}
+
+spec fn sum_of_covariances(list: [Source], correlations: [Correlation]) -> Exact {
+  last = correlations.last() else return whole(0)
+  first = list.get(last.first) else return whole(0)
+  second = list.get(last.second) else return whole(0)
+  covariance =
+    last.coefficient.exact().times(first.exact_contribution()).times(second.exact_contribution())
+  sum_of_covariances(list, correlations[..correlations.size - 1]).plus(whole(2).times(covariance))
+}
+
+// Returns the source's effect on the result. Its sign decides whether a correlation adds or
+// cancels.
+pub fn Source.contribution(self) -> Number {
+  claim result.exact() == @exact_contribution()
+
+  @sensitivity.times(@uncertainty)
+}
+
+pub fn Source.variance(self) -> Number { @contribution().squared() }
+
+// Returns what one correlation adds to the variance, which may be negative.
+pub fn Sources.correlation_term(self, correlation: Correlation) -> Number {
+  first = @list[correlation.first].contribution()
+  second = @list[correlation.second].contribution()
+  Number.of(2).times(correlation.coefficient.times(first).times(second))
+}
+
+// Returns the square of the combined standard uncertainty.
+pub fn Sources.variance(self) -> Number {
+  claim result.exact() == @exact_variance()
+
+  var squares = Number.of(0)
+  for at, source in @list {
+    invariant squares.exact() == sum_of_squares(@list[..at])
+
+    squares = squares.plus(source.variance())
+  }
+
+  var covariances = Number.of(0)
+  for at, correlation in @correlations {
+    invariant covariances.exact() == sum_of_covariances(@list, @correlations[..at])
+
+    covariances = covariances.plus(@correlation_term(correlation))
+  }
+
+  squares.plus(covariances)
+}
+
+pub fn Sources.are_independent(self) -> Bool {
+  claim result == every correlation in @correlations { correlation.coefficient.exact().units == 0 }
+
+  @correlations.all(correlation => correlation.coefficient.is_zero())
+}
