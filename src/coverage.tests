@@ -1,0 +1,69 @@
+import ./samples { correlation, dof, num, source }
+import ./sources { Source }
+
+fn row(degrees: Str, factor: Str) -> Row {
+  Row { degrees_of_freedom: dof(degrees), factor: num(factor) }
+}
+
+fn sample_table() -> Table {
+  Table { rows: [row("2", "4.30"), row("5", "2.57"), row("15", "2.13"), row("inf", "1.96")] }
+}
+
+fn independent(list: [Source]) -> Sources { Sources { list, correlations: [] } }
+
+fn factor_for(list: [Source]) -> Number? {
+  choose_coverage(independent(list), sample_table(), none).factor()
+}
+
+test "degrees of freedom are rounded down to a row, however near the next is" {
+  expect factor_for([source("1", "1", "15")]) == num("2.13")
+  expect factor_for([source("1", "1", "14.99999999999999999999")]) == num("2.57")
+  expect factor_for([source("1", "1", "1e99")]) == num("2.13")
+}
+
+test "three equal sources pool to exactly three times their degrees of freedom" {
+  each_one = source("0.1", "0.7", "5")
+  expect factor_for([each_one, each_one, each_one]) == num("2.13")
+  expect factor_for([each_one, each_one, source("0.10000000000000000001", "0.7", "5")])
+    == num("2.57")
+}
+
+test "degrees of freedom are infinite unless a finite source contributes" {
+  expect factor_for([source("1"), source("2")]) == num("1.96")
+  expect factor_for([source("1"), source("2", "0", "3")]) == num("1.96")
+  expect factor_for([source("0", "1", "3")]) == num("1.96")
+  expect factor_for([source("1"), source("1e-30", "1", "3")]) == num("2.13")
+}
+
+test "a table with no row for infinity gives its last row" {
+  short = Table { rows: [row("2", "4.30"), row("5", "2.57")] }
+  expect choose_coverage(independent([source("1")]), short, none).factor() == num("2.57")
+}
+
+test "below the table there's no factor, even if one is stated" {
+  coverage = choose_coverage(independent([source("1", "1", "1.9")]), sample_table(), num("2"))
+  expect coverage is :unavailable(:below_table(_, _))
+}
+
+test "independent sources use a stated factor only if there's no table" {
+  sources = independent([source("1")])
+  expect choose_coverage(sources, sample_table(), num("3")).factor() == num("1.96")
+  expect choose_coverage(sources, Table.new(), num("3")) == :stated(num("3"))
+  expect choose_coverage(sources, Table.new(), none) == :unavailable(:no_table)
+}
+
+test "correlated sources never use the table, even with infinite degrees of freedom" {
+  sources = Sources { list: [source("1"), source("1")], correlations: [correlation(0, 1, "0.01")] }
+  expect choose_coverage(sources, sample_table(), num("3")) == :stated(num("3"))
+  expect choose_coverage(sources, sample_table(), none) == :unavailable(:correlated)
+}
+
+test "a table's degrees of freedom rise, and its factors don't" {
+  var lab_table = Table.new()
+  lab_table.add(row("5", "2.57"))
+  expect lab_table.add(row("5.0", "2.5")) fails :degrees_must_rise
+  expect lab_table.add(row("4", "2.5")) fails :degrees_must_rise
+  expect lab_table.add(row("6", "2.58")) fails :factor_must_not_rise
+  lab_table.add(row("inf", "2.57"))
+  expect lab_table.add(row(each("7", "inf"), "2")) fails :degrees_must_rise
+}
