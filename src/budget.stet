@@ -1,0 +1,66 @@
+// One calibration's uncertainty budget, and what follows from it.
+import ./consistency
+import ./coverage { Coverage, Table, choose_coverage }
+import ./decision { Tolerance, Verdict }
+import ./number { Exact, Number }
+import ./sources { NonNegative, Positive, Sources }
+
+pub data Budget {
+  reading: Number,
+  tolerance: Tolerance,
+  guard_band_multiple: NonNegative,
+  sources: Sources,
+  lab_table: Table,
+  stated_factor: Positive?,
+}
+
+pub data Assessment { coverage: Coverage, decision: Decision? }
+
+// The expanded uncertainty and the guard band are kept as their squares, which are exact.
+pub data Decision { expanded_squared: Number, band_squared: Number, verdict: Verdict }
+
+pub data ImpossibleCorrelations { source_names: List<Text> }
+
+// The square of the guard band, which is the multiple times the factor times the combined standard
+// uncertainty.
+spec fn Budget.exact_band_squared(self, factor: Number) -> Exact {
+  expanded_squared = factor.exact().squared().times(@sources.exact_variance())
+  @guard_band_multiple.exact().squared().times(expanded_squared)
+}
+
+pub fn Assessment.passes(self) -> Bool { @decision is some(decision) and decision.verdict is :pass }
+
+pub fn Budget.assess(self) -> Assessment {
+  claim fails == (consistency.find_conflict(@sources) is not none)
+  claim if succeeds {
+    result.coverage == choose_coverage(@sources, @lab_table, @stated_factor)
+      and match result.coverage.factor() {
+        some(factor) => result.decision is some(decision)
+          and decision.band_squared.exact() == @exact_band_squared(factor)
+          and result.passes() == @tolerance.accepts(@reading.exact(), @exact_band_squared(factor))
+        none => result.decision is none
+      }
+  }
+
+  // The harms: passing a reading that's out of tolerance, and judging on a factor that isn't valid.
+  claim if succeeds and result.passes() {
+    @tolerance.lower.is_at_most(@reading) and @reading.is_at_most(@tolerance.upper)
+  }
+
+  claim if succeeds and @stated_factor is none and result.decision is not none {
+    every correlation in @sources.correlations { correlation.coefficient.exact().units == 0 }
+  }
+
+  if consistency.find_conflict(@sources) is some(positions) {
+    fail ImpossibleCorrelations { source_names: positions.map(at => @sources.list[at].name) }
+  }
+
+  coverage = choose_coverage(@sources, @lab_table, @stated_factor)
+  Assessment { coverage, decision: coverage.factor().map(factor => @decide(factor)) }
+}
+
+fn Budget.decide(self, factor: Number) -> Decision {
+  expanded_squared = factor.squared().times(@sources.variance())
+  band_squared = @guard_band_multiple.squared().times(expanded_squared)
+  Decision { expanded_squared, band_squared, verdict: @tolerance.judge(@reading, band_squared) }
+}
