@@ -1,0 +1,233 @@
+// Reads a budget from the text of a file. README.md describes the layout.
+import ./budget { Budget }
+import ./coverage { Row, Table }
+import ./decision { Tolerance }
+import ./number { Number, max_exponent }
+import ./sources {
+  Coefficient, Correlation, DegreesOfFreedom, NonNegative, Positive, Source, Sources,
+}
+
+// `line` is none if the mistake is that a line is missing.
+pub data Mistake { line: Int?, message: Text }
+
+// A mistake on the line that's being read.
+type BadLine { message: Text }
+
+table Keyword | word: Str     | operands: Str {
+  reading     | "reading"     | "VALUE"
+  tolerance   | "tolerance"   | "LOWER UPPER"
+  guard_band  | "guard-band"  | "MULTIPLE"
+  source      | "source"      | "NAME uncertainty=U sensitivity=C dof=N"
+  correlation | "correlation" | "NAME NAME COEFFICIENT"
+  coverage    | "coverage"    | "DOF FACTOR"
+  factor      | "factor"      | "FACTOR"
+}
+
+// A correlation may come before its sources, so their names are looked up at the end.
+type NamedCorrelation { line: Int, first: Text, second: Text, coefficient: Coefficient }
+
+// What the lines so far have said.
+type Draft {
+  reading: Number? = none,
+  tolerance: Tolerance? = none,
+  guard_band_multiple: NonNegative? = none,
+  sources: List<Source> = [],
+  positions: Map<Text, Size> = Map(),
+  correlations: List<NamedCorrelation> = [],
+  lab_table: Table = Table.new(),
+  stated_factor: Positive? = none,
+}
+
+pub fn parse(contents: [u8]) -> Budget {
+  var draft = Draft {}
+  for index, bytes in (contents.strip_prefix("\u{feff}") else contents).split('\n').list() {
+    line = index + 1
+    draft.add_line(line, words_of(bytes)) catch e { fail Mistake { line, message: e.message } }
+  }
+
+  draft.finish()
+}
+
+// Returns the words that come before any comment.
+fn words_of(bytes: [u8]) -> List<Str> {
+  text = bytes.trim_end().utf8() else fail BadLine { message: "this line isn't UTF-8 text" }
+
+  // One of these could make an editor show a line that's really part of a comment.
+  if text.char_list().any(c => c != '\t' and c.is_unsafe_to_print()) {
+    fail BadLine { message: "this line has a control character" }
+  }
+
+  var words = List<Str>()
+  for word in text.words() {
+    if word.starts_with("#") { break }
+    words.push(word)
+  }
+
+  words
+}
+
+fn Draft.add_line(edit self, line: Int, words: [Str]) {
+  first_word = words.first() else return
+  keyword = Keyword.all.first_where(known => known.word == first_word) else {
+    known_words = Keyword.all.map(known => known.word).join(", ")
+    fail BadLine { message: "a line can't begin with '{first_word}', only with {known_words}" }
+  }
+
+  match (keyword, words[1..]) {
+    (:reading, [value]) => set_once(edit @reading, read_number(value), keyword)
+    (:tolerance, [lower, upper]) => set_once(edit @tolerance, read_tolerance(lower, upper), keyword)
+    (:guard_band, [multiple]) =>
+      set_once(edit @guard_band_multiple, read_non_negative(multiple, "the multiple"), keyword)
+    (:source, [name, _, _, _]) => @add_source(read_source(name, words[2..]))
+    (:correlation, [first, second, value]) => @correlations.push(NamedCorrelation {
+      line,
+      first,
+      second,
+      coefficient: read_coefficient(value),
+    })
+    (:coverage, [degrees, factor]) => @add_row(degrees, factor)
+    (:factor, [factor]) => set_once(edit @stated_factor, read_positive(factor, "a factor"), keyword)
+    else => fail BadLine { message: "expected {keyword.layout()}" }
+  }
+}
+
+fn Keyword.layout(self) -> Text { "'{@word} {@operands}'" }
+
+fn set_once<T>(edit slot: T?, take value: T, keyword: Keyword) {
+  if slot is not none {
+    fail BadLine { message: "there's already a '{keyword.word}' line" }
+  }
+
+  slot = value
+}
+
+fn Draft.add_source(edit self, take source: Source) {
+  if @positions.has(source.name) {
+    fail BadLine { message: "there's already a source named '{source.name}'" }
+  }
+
+  @positions[source.name] = @sources.size
+  @sources.push(source)
+}
+
+fn Draft.add_row(edit self, degrees: Str, factor: Str) {
+  row = Row { degrees_of_freedom: read_degrees(degrees), factor: read_positive(factor, "a factor") }
+  @lab_table.add(row) catch e {
+    message = match e {
+      :degrees_must_rise => "a coverage row needs more degrees of freedom than the row before it"
+      :factor_must_not_rise => "a coverage row can't have a larger factor than the row before it"
+    }
+
+    fail BadLine { message }
+  }
+}
+
+fn Draft.finish(self) -> Budget {
+  reading = @reading else fail missing(:reading)
+  tolerance = @tolerance else fail missing(:tolerance)
+  guard_band_multiple = @guard_band_multiple else fail missing(:guard_band)
+  if @sources.is_empty() { fail missing(:source) }
+
+  Budget {
+    reading,
+    tolerance,
+    guard_band_multiple,
+    sources: Sources { list: @sources, correlations: @resolve_correlations() },
+    lab_table: @lab_table,
+    stated_factor: @stated_factor,
+  }
+}
+
+fn missing(keyword: Keyword) -> Mistake {
+  Mistake { line: none, message: "the file needs a line {keyword.layout()}" }
+}
+
+fn Draft.resolve_correlations(self) -> List<Correlation> {
+  var correlations = List<Correlation>(), pairs = Set<(Size, Size)>()
+  for named in @correlations {
+    line = named.line
+    a = @position_of(named.first, line)
+    b = @position_of(named.second, line)
+    if a == b {
+      fail Mistake { line, message: "a correlation needs two different sources" }
+    }
+
+    correlation = Correlation {
+      first: min(a, b),
+      second: max(a, b),
+      coefficient: named.coefficient,
+    }
+
+    if not pairs.add((correlation.first, correlation.second)) {
+      fail Mistake {
+        line,
+        message: "'{named.first}' and '{named.second}' already have a correlation",
+      }
+    }
+
+    correlations.push(correlation)
+  }
+
+  correlations
+}
+
+fn Draft.position_of(self, name: Str, line: Int) -> Size {
+  @positions.get(name) else fail Mistake { line, message: "no source is named '{name}'" }
+}
+
+// The fields are labeled, since swapping two of them would still give a plausible result.
+fn read_source(name: Str, fields: [Str]) -> Source {
+  Source {
+    name,
+    uncertainty: read_non_negative(field(fields, "uncertainty="), "an uncertainty"),
+    sensitivity: read_number(field(fields, "sensitivity=")),
+    degrees_of_freedom: read_degrees(field(fields, "dof=")),
+  }
+}
+
+fn field(fields: [Str], label: Str) -> Text {
+  for word in fields {
+    if word.strip_prefix(label) is some(value) { return value }
+  }
+
+  fail BadLine { message: "expected {Keyword.source.layout()}" }
+}
+
+fn read_tolerance(lower_text: Str, upper_text: Str) -> Tolerance {
+  lower = read_number(lower_text)
+  upper = read_number(upper_text)
+  if not lower.is_at_most(upper) {
+    fail BadLine { message: "the lower limit is above the upper one" }
+  }
+
+  Tolerance { lower, upper }
+}
+
+fn read_coefficient(text: Str) -> Coefficient {
+  Coefficient.of(read_number(text))
+    else fail BadLine { message: "a correlation must be from -1 to 1, so {text} is impossible" }
+}
+
+fn read_degrees(text: Str) -> DegreesOfFreedom {
+  if text == "inf" { :infinite } else { :finite(read_positive(text, "degrees of freedom")) }
+}
+
+fn read_positive(text: Str, what: Str) -> Positive {
+  Positive.of(read_number(text)) else fail BadLine { message: "{what} must be more than 0" }
+}
+
+fn read_non_negative(text: Str, what: Str) -> NonNegative {
+  NonNegative.of(read_number(text)) else fail BadLine { message: "{what} can't be negative" }
+}
+
+fn read_number(text: Str) -> Number {
+  Number.read(text) catch e {
+    message = match e {
+      :not_a_number => "'{text}' isn't a number such as 12, -0.5 or 1.5e-6"
+      :exponent_too_large =>
+        "the exponent of '{text}' must be from -{max_exponent} to {max_exponent}"
+    }
+
+    fail BadLine { message }
+  }
+}

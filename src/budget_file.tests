@@ -1,0 +1,89 @@
+import ./samples { correlation, dof, num, source }
+
+const required = [
+  "reading 1.5",
+  "tolerance -2 3",
+  "guard-band 0.83",
+  "source a uncertainty=0.3 sensitivity=-2 dof=4.5",
+]
+
+const second_source = "source b#2 dof=inf sensitivity=1 uncertainty=4e-1"
+
+fn mistake_in(contents: [u8]) -> Text {
+  _ = parse(contents) catch e {
+    return if e.line is some(line) { "{line}: {e.message}" } else { e.message }
+  }
+
+  "no mistake"
+}
+
+fn mistake_after_required(lines: Str) -> Text { mistake_in(required.join("\n") + "\n" + lines) }
+
+test "every kind of line is read, in any order" {
+  lines = "correlation b#2 a -0.5\ncoverage 4 2.78\nfactor 2\ncoverage inf 1.96\n"
+  budget = parse("{lines}{required.join("\n")}\n{second_source}")
+  expect budget.reading == num("1.5")
+  expect budget.tolerance == Tolerance { lower: num("-2"), upper: num("3") }
+  expect budget.guard_band_multiple == num("0.83")
+  expect budget.sources.list
+    == [Source { ..source("0.3", "-2", "4.5"), name: "a" }, Source { ..source("0.4"), name: "b#2" }]
+  expect budget.sources.correlations == [correlation(0, 1, "-0.5")]
+  expect budget.lab_table.rows == [
+    Row { degrees_of_freedom: dof("4"), factor: num("2.78") },
+    Row { degrees_of_freedom: dof("inf"), factor: num("1.96") },
+  ]
+  expect budget.stated_factor == num("2")
+}
+
+test "comments, blank lines, tabs, CR LF and a byte-order mark change nothing" {
+  untidy = "\u{feff}# µm\r\n\r\n" + required.join("  # note\r\n\t").replace(" ", " \t") + "\r\n"
+  expect parse(untidy) == parse(required.join("\n"))
+}
+
+test "no required line has a default" {
+  left_out = each(required)
+  expect mistake_in(required.filter(line => line != left_out).join("\n"))
+    .starts_with("the file needs a line '{left_out.cut(' ').0} ")
+}
+
+const bad_lines = [
+  ("corelation a b 1", "5: a line can't begin with 'corelation', only with reading, tolerance,"),
+  ("reading 1.5 mm", "5: expected 'reading VALUE'"),
+  ("reading 1,5", "5: '1,5' isn't a number"),
+  ("reading 1e1000", "5: the exponent of '1e1000' must be from -999 to 999"),
+  ("reading 1.5", "5: there's already a 'reading' line"),
+  ("tolerance -2 3", "5: there's already a 'tolerance' line"),
+  ("tolerance 3 -2", "5: the lower limit is above the upper one"),
+  ("guard-band 1", "5: there's already a 'guard-band' line"),
+  ("guard-band -1", "5: the multiple can't be negative"),
+  ("factor 2\nfactor 2", "6: there's already a 'factor' line"),
+  ("factor 0", "5: a factor must be more than 0"),
+  ("source b 1 1 1", "5: expected 'source NAME uncertainty=U sensitivity=C dof=N'"),
+  ("source b uncertainty=1 dof=1", "5: expected 'source NAME"),
+  ("source b uncertainty=1 dof=1 dof=1", "5: expected 'source NAME"),
+  ("source a uncertainty=1 sensitivity=1 dof=1", "5: there's already a source named 'a'"),
+  ("source b uncertainty=-1 sensitivity=1 dof=1", "5: an uncertainty can't be negative"),
+  ("source b uncertainty=1 sensitivity=1 dof=0", "5: degrees of freedom must be more than 0"),
+  ("correlation a b 1.0001", "5: a correlation must be from -1 to 1, so 1.0001 is impossible"),
+  ("correlation a b -1.0001", "5: a correlation must be from -1 to 1"),
+  ("correlation a A 0.5", "5: no source is named 'A'"),
+  ("correlation a a 1", "5: a correlation needs two different sources"),
+  ("coverage 5 -2", "5: a factor must be more than 0"),
+  ("coverage 5 2\ncoverage 4 2", "6: a coverage row needs more degrees of freedom"),
+  ("coverage 5 2\ncoverage 6 3", "6: a coverage row can't have a larger factor"),
+  ("# hides\rcorrelation a b 1", "5: this line has a control character"),
+]
+
+test "a bad line is reported with its number" {
+  (lines, message) = each(bad_lines)
+  expect mistake_after_required(lines).starts_with(message)
+}
+
+test "a pair can't be correlated twice, in either order" {
+  expect mistake_after_required("{second_source}\ncorrelation a b#2 0\ncorrelation b#2 a 0.5")
+    == "7: 'b#2' and 'a' already have a correlation"
+}
+
+test "a file that isn't UTF-8 is refused" {
+  expect mistake_in(['\n', '#', 0xb5]) == "2: this line isn't UTF-8 text"
+}
