@@ -1,6 +1,10 @@
 // Decides whether a reading passes. The guard band is a square root, which seldom has an exact
 // decimal, so it's passed and compared as its square.
+import big
 import ./number { Exact, Number }
+import ./rounding { places_for_root, root_rounded_up }
+
+part proofs/decision
 
 pub data Tolerance { lower: Number, upper: Number } where lower.is_at_most(upper)
 
@@ -23,4 +27,40 @@ pub fn Tolerance.judge(self, reading: Number, band_squared: Number) -> Verdict {
   clears_lower = band_squared.is_at_most(reading.minus(@lower).squared())
   clears_upper = band_squared.is_at_most(@upper.minus(reading).squared())
   if clears_lower and clears_upper { :pass } else { :within_guard_band }
+}
+
+// The guard band and the acceptance limits as they're printed. There are no limits if the band
+// leaves no room between them.
+pub data Acceptance { guard_band: Number, limits: Tolerance? }
+
+// Rounds the guard band up, and so the limits inward. They get enough places that comparing
+// `reading` with them by eye gives the same verdict as `judge`.
+pub fn Tolerance.acceptance(self, reading: Number, band_squared: Number) -> Acceptance {
+  // Whatever is inside the printed limits really would pass.
+  claim if result.limits is some(limits) {
+    every other: Number {
+      if limits.contains(other.exact()) { @accepts(other.exact(), band_squared.exact()) }
+    }
+  }
+
+  // With one place more than the tolerance, its middle can be written, so rounding can't close it.
+  input_places = max(reading.places, max(@lower.places, @upper.places) + 1)
+  guard_band = root_rounded_up(band_squared, max(input_places, places_for_root(band_squared)))
+  lower = @lower.plus(guard_band)
+  upper = @upper.minus(guard_band)
+  if not lower.is_at_most(upper) { return Acceptance { guard_band, limits: none } }
+
+  prove every other: Number {
+    if lower.exact().is_at_most(other.exact()) and other.exact().is_at_most(upper.exact()) {
+      @accepts(other.exact(), band_squared.exact())
+    }
+  } by {
+    wider_band_is_safe(self, other, band_squared, guard_band)
+  }
+
+  Acceptance { guard_band, limits: Tolerance { lower, upper } }
+}
+
+pub spec fn Tolerance.contains(self, reading: Exact) -> Bool {
+  @lower.exact().is_at_most(reading) and reading.is_at_most(@upper.exact())
 }
