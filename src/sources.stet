@@ -7,6 +7,12 @@ pub type Coefficient = Number where it.squared().is_at_most(Number.of(1))
 
 pub type DegreesOfFreedom = finite(Positive) | infinite
 
+DegreesOfFreedom is Shown {
+  fn text(self) -> Text {
+    if self is :finite(count) { count.text() } else { "inf" }
+  }
+}
+
 pub data Source {
   name: Text,
   uncertainty: NonNegative,

@@ -1,0 +1,119 @@
+// These tests run the real main on a simulated machine.
+import server/scenarios { CommandResult, run_command, start_command, write_file }
+
+fn with_tool(scene: fn()) { scenarios.run(main, autostart: false, scene) }
+
+const two_sources = """
+  tolerance -2 3
+  guard-band 1
+  source a uncertainty=0.3 sensitivity=1 dof=4
+  source b uncertainty=0.2 sensitivity=-2 dof=inf
+
+  """
+
+const lab_table = "coverage 10 2.23\ncoverage 30 2.04\ncoverage inf 1.96\n"
+
+fn run_on(lines: Str) -> CommandResult { run_command("-", input: two_sources + lines) }
+
+fn expect_report(lines: Str, exit_code: Int, parts: [Str]) {
+  outcome = run_on(lines)
+  expect outcome.exit_code == exit_code and outcome.stderr == ""
+  for part in parts { expect outcome.stdout.contains(part) }
+}
+
+test "independent sources pass on the table's factor" with scenarios {
+  stdout = """
+    Combined standard uncertainty  0.5000
+    Effective degrees of freedom   30.86
+    Coverage factor                2.04 (the table's row for 30)
+    Expanded uncertainty           1.020
+    Guard band                     1.020 (1 x the expanded uncertainty)
+    Acceptance limits              -0.980 to 1.980
+    Tolerance                      -2 to 3
+    Reading                        1.98
+
+    PASS: the reading is within the acceptance limits.
+
+    """
+
+  with_tool(() => {
+    write_file("in", "{two_sources}{lab_table}reading 1.98")
+    expect run_command("in") == CommandResult { stdout }
+  })
+}
+
+test "correlated sources without a stated factor get no verdict" with scenarios {
+  stdout = """
+    Combined standard uncertainty  0.6083
+    Effective degrees of freedom   not valid for correlated sources
+    Coverage factor                none
+    Tolerance                      -2 to 3
+    Reading                        0
+
+    VERDICT WITHHELD: some sources are correlated, and the lab states no coverage factor.
+    The table is looked up by effective degrees of freedom, which are only valid for
+    independent sources. To get a verdict, add a 'factor' line with the lab's factor.
+
+    """
+
+  with_tool(() => {
+    expect run_on("{lab_table}correlation a b -0.5\nreading 0")
+      == CommandResult { exit_code: 3, stdout }
+  })
+}
+
+test "a failure says why" with scenarios {
+  with_tool(() => {
+    expect_report("{lab_table}reading 1.9801", 1, ["FAIL: the reading is in tolerance, but"])
+    expect_report("{lab_table}reading -2.1", 1, ["FAIL: the reading is out of tolerance."])
+    expect_report("factor 6\nreading 0.5", 1, ["limits              none", "no reading could pass"])
+  })
+}
+
+test "the report says where the factor came from, or why there's none" with scenarios {
+  with_tool(() => {
+    expect_report("{lab_table}correlation a b 1\nfactor 3\nreading 0", 0, ["3 (stated by the lab)"])
+    expect_report("{lab_table}factor 3\nreading 0", 0, ["row for 30, not the stated 3)"])
+    expect_report("coverage 30.864 2\nreading 0", 0, ["30.864\n", "row for 30.864)"])
+    expect_report("factor 3\nreading 0", 0, [
+      "as there's no coverage table",
+      "3 (stated by the lab)",
+    ])
+    expect_report("reading 0", 3, ["WITHHELD: there's no coverage factor."])
+    expect_report("coverage 31 2\nreading 0", 3, ["30.86\n", "WITHHELD", "first row is for 31,"])
+  })
+}
+
+fn refusal(message: Str) -> CommandResult {
+  CommandResult { exit_code: 2, stderr: "calbudget: {message}\n" }
+}
+
+test "impossible correlations are rejected, with or without a factor" with scenarios {
+  lines = "source c uncertainty=1 sensitivity=1 dof=9\ncorrelation a b 0.9\ncorrelation b c 0.9\n"
+  factor = each("", "factor 2\n")
+  with_tool(() => {
+    expect run_on("{lines}{factor}reading 0") == refusal(
+      "the correlations among a, b, c are impossible: some combination of these sources would have "
+        + "a negative variance (a pair that isn't listed counts as 0)"
+    )
+  })
+}
+
+test "a bad file or command line prints no report" with scenarios {
+  with_tool(() => {
+    expect run_on("reading") == refusal("line 5: expected 'reading VALUE'")
+    expect run_on("") == refusal("the file needs a line 'reading VALUE'")
+    expect run_command("x") == refusal(`"x": no such file or folder`)
+    expect run_command("").exit_code == 2
+    expect run_command("--help").stdout.contains("tolerance LOWER UPPER")
+  })
+}
+
+test "a pass that can't be printed is an error" with scenarios {
+  with_tool(() => {
+    write_file("in", "{two_sources}{lab_table}reading 0")
+    process = start_command("in")
+    process.close_output()
+    expect process.wait_for_exit(1m) == 2
+  })
+}

@@ -1,0 +1,103 @@
+// Writes the report that a technician reads.
+import unicode
+import ./budget { Assessment, Budget, Decision }
+import ./coverage { Coverage, Effective, Obstacle, Row }
+import ./decision { Acceptance, Tolerance, Verdict }
+import ./number { Number }
+import ./rounding { places_for_root, quotient, root_rounded_up }
+
+pub fn render(budget: Budget, assessment: Assessment) -> Text {
+  var rows: List<List<Text>> = [
+    ["Combined standard uncertainty", root_text(budget.sources.variance())],
+  ]
+
+  rows += coverage_rows(budget, assessment.coverage)
+  given: List<List<Text>> = [
+    ["Tolerance", range_text(budget.tolerance)],
+    ["Reading", "{budget.reading}"],
+  ]
+
+  decision = assessment.decision else {
+    :unavailable(obstacle) = assessment.coverage else panic("any factor gives a decision")
+    return unicode.format_table(rows + given, []) + "\n" + withheld_text(obstacle)
+  }
+
+  acceptance = budget.tolerance.acceptance(budget.reading, decision.band_squared)
+  rows += decision_rows(budget, decision, acceptance)
+  unicode.format_table(rows + given, []) + "\n" + verdict_text(decision.verdict, acceptance)
+}
+
+fn coverage_rows(budget: Budget, coverage: Coverage) -> List<List<Text>> {
+  no_lookup = if budget.sources.are_independent() {
+    "not used, as there's no coverage table"
+  } else {
+    "not valid for correlated sources"
+  }
+
+  (degrees, factor): (Text, Text) = match coverage {
+    :from_table(effective, row) => {
+      aside = if budget.stated_factor is some(stated) { ", not the stated {stated}" } else { "" }
+      origin = "the table's row for {row.degrees_of_freedom}"
+      (effective_text(effective, row), "{row.factor} ({origin}{aside})")
+    }
+    :stated(stated) => (no_lookup, "{stated} (stated by the lab)")
+    :unavailable(:below_table(effective, row)) => (effective_text(effective, row), "none")
+    :unavailable(:correlated | :no_table) => (no_lookup, "none")
+  }
+
+  [["Effective degrees of freedom", degrees], ["Coverage factor", factor]]
+}
+
+fn decision_rows(budget: Budget, decision: Decision, acceptance: Acceptance) -> List<List<Text>> {
+  rule = "{budget.guard_band_multiple} x the expanded uncertainty"
+  [
+    ["Expanded uncertainty", root_text(decision.expanded_squared)],
+    ["Guard band", "{acceptance.guard_band} ({rule})"],
+    ["Acceptance limits", acceptance.limits.map(limits => range_text(limits)) else "none"],
+  ]
+}
+
+fn verdict_text(verdict: Verdict, acceptance: Acceptance) -> Text {
+  headline = match verdict {
+    :pass => "PASS: the reading is within the acceptance limits.\n"
+    :within_guard_band =>
+      "FAIL: the reading is in tolerance, but within the guard band of a limit.\n"
+    :out_of_tolerance => "FAIL: the reading is out of tolerance.\n"
+  }
+
+  if acceptance.limits is not none { return headline }
+  "{headline}The guard band is more than half of the tolerance, so no reading could pass.\n"
+}
+
+fn withheld_text(obstacle: Obstacle) -> Text {
+  match obstacle {
+    :correlated => """
+      VERDICT WITHHELD: some sources are correlated, and the lab states no coverage factor.
+      The table is looked up by effective degrees of freedom, which are only valid for
+      independent sources. To get a verdict, add a 'factor' line with the lab's factor.
+
+      """
+    :no_table => """
+      VERDICT WITHHELD: there's no coverage factor.
+      To get a verdict, add the lab's table as 'coverage' lines, or state a 'factor'.
+
+      """
+    :below_table(_, first_row) => """
+      VERDICT WITHHELD: the effective degrees of freedom are below the coverage table.
+      Its first row is for {first_row.degrees_of_freedom}, and that row's factor could be too small.
+      To get a verdict, extend the table or back the sources with more evidence.
+
+      """
+  }
+}
+
+fn root_text(square: Number) -> Text { root_rounded_up(square, places_for_root(square)).text() }
+
+fn range_text(range: Tolerance) -> Text { "{range.lower} to {range.upper}" }
+
+// Rounds down, with enough places to show which side of `row` the number is on.
+fn effective_text(effective: Effective, row: Row) -> Text {
+  places = if row.degrees_of_freedom is :finite(count) { max(count.places, 2) } else { 2 }
+  degrees = quotient(effective.numerator, effective.denominator, places, :floor) else return "inf"
+  degrees.text()
+}
