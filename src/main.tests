@@ -23,6 +23,10 @@ fn expect_report(lines: Str, exit_code: Int, parts: [Str]) {
 
 test "independent sources pass on the table's factor" with scenarios {
   stdout = """
+    Source  Uncertainty  Sensitivity  DoF  Contribution  Share of variance
+    a               0.3            1    4           0.3              36.0%
+    b               0.2           -2  inf          -0.4              64.0%
+
     Combined standard uncertainty  0.5000
     Effective degrees of freedom   30.86
     Coverage factor                2.04 (the table's row for 30)
@@ -44,6 +48,13 @@ test "independent sources pass on the table's factor" with scenarios {
 
 test "correlated sources without a stated factor get no verdict" with scenarios {
   stdout = """
+    Source  Uncertainty  Sensitivity  DoF  Contribution  Share of variance
+    a               0.3            1    4           0.3              24.3%
+    b               0.2           -2  inf          -0.4              43.2%
+
+    Correlation  Coefficient  Share of variance
+    a and b             -0.5              32.4%
+
     Combined standard uncertainty  0.6083
     Effective degrees of freedom   not valid for correlated sources
     Coverage factor                none
@@ -81,6 +92,17 @@ test "the report says where the factor came from, or why there's none" with scen
     ])
     expect_report("reading 0", 3, ["WITHHELD: there's no coverage factor."])
     expect_report("coverage 31 2\nreading 0", 3, ["30.86\n", "WITHHELD", "first row is for 31,"])
+  })
+}
+
+test "a correlation that cancels has a negative share, and a total of 0 has no shares"
+    with scenarios {
+  canceling = "source c uncertainty=0.1 sensitivity=1 dof=9\ncorrelation a c 1\ncorrelation b c 1\n"
+  with_tool(() => {
+    expect_report("correlation a b 1\nfactor 2\nreading 0", 0, [" 900.0%\n", " -2400.0%\n"])
+    expect_report("{canceling}correlation a b 1\nfactor 2\nreading 3", 0, [
+      " -\n", "uncertainty  0\n",
+    ])
   })
 }
 

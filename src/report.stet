@@ -5,12 +5,59 @@ import ./coverage { Coverage, Effective, Obstacle, Row }
 import ./decision { Acceptance, Tolerance, Verdict }
 import ./number { Number }
 import ./rounding { places_for_root, quotient, root_rounded_up }
+import ./sources { Sources }
 
 pub fn render(budget: Budget, assessment: Assessment) -> Text {
+  variance = budget.sources.variance()
+  var sections: List<Text> = [source_table(budget.sources, variance)]
+  if not budget.sources.correlations.is_empty() {
+    sections.push(correlation_table(budget.sources, variance))
+  }
+
+  sections.push(summary(budget, assessment, variance))
+  sections.join("\n")
+}
+
+fn source_table(sources: Sources, variance: Number) -> Text {
   var rows: List<List<Text>> = [
-    ["Combined standard uncertainty", root_text(budget.sources.variance())],
+    ["Source", "Uncertainty", "Sensitivity", "DoF", "Contribution", "Share of variance"],
   ]
 
+  for source in sources.list {
+    rows.push([
+      source.name,
+      "{source.uncertainty}",
+      "{source.sensitivity}",
+      "{source.degrees_of_freedom}",
+      "{source.contribution()}",
+      share_text(source.variance(), variance),
+    ])
+  }
+
+  unicode.format_table(rows, [:left, :right, :right, :right, :right, :right])
+}
+
+fn correlation_table(sources: Sources, variance: Number) -> Text {
+  var rows: List<List<Text>> = [["Correlation", "Coefficient", "Share of variance"]]
+  for correlation in sources.correlations {
+    rows.push([
+      "{sources.list[correlation.first].name} and {sources.list[correlation.second].name}",
+      "{correlation.coefficient}",
+      share_text(sources.correlation_term(correlation), variance),
+    ])
+  }
+
+  unicode.format_table(rows, [:left, :right, :right])
+}
+
+// Nothing has a share of a total of 0.
+fn share_text(part: Number, total: Number) -> Text {
+  percent = quotient(part.times(Number.of(100)), total, 1, :half_even) else return "-"
+  "{percent}%"
+}
+
+fn summary(budget: Budget, assessment: Assessment, variance: Number) -> Text {
+  var rows: List<List<Text>> = [["Combined standard uncertainty", root_text(variance)]]
   rows += coverage_rows(budget, assessment.coverage)
   given: List<List<Text>> = [
     ["Tolerance", range_text(budget.tolerance)],
