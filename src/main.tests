@@ -106,6 +106,11 @@ test "a correlation that cancels has a negative share, and a total of 0 has no s
   })
 }
 
+test "a contribution has no trailing zeros" with scenarios {
+  line = "source c uncertainty=0.58e-6 sensitivity=5e5 dof=9"
+  with_tool(() => expect_report("{line}\nfactor 2\nreading 0", 0, [" 0.29 "]))
+}
+
 fn refusal(message: Str) -> CommandResult {
   CommandResult { exit_code: 2, stderr: "calbudget: {message}\n" }
 }

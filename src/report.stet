@@ -29,7 +29,7 @@ fn source_table(sources: Sources, variance: Number) -> Text {
       "{source.uncertainty}",
       "{source.sensitivity}",
       "{source.degrees_of_freedom}",
-      "{source.contribution()}",
+      source.contribution().text().without_trailing_zeros(),
       share_text(source.variance(), variance),
     ])
   }
