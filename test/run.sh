@@ -1,0 +1,43 @@
+#!/bin/sh
+# Runs the built program, $PROGRAM, on the README's example and on very large budgets.
+set -eu
+
+example="$(dirname "$0")/../examples/gauge-block.txt"
+
+# Takes an exit code and some text that has to be printed. The budget is on standard input.
+expect() {
+  code=0
+  "$PROGRAM" - > out 2>&1 || code=$?
+  if [ "$code" != "$1" ] || ! grep -qF -- "$2" out; then
+    echo "expected exit code $1 and '$2', but got $code:"
+    tail -n 15 out
+    exit 1
+  fi
+}
+
+# The GUM gives 32 nm, 16 degrees of freedom and 93 nm for this budget.
+"$PROGRAM" "$example" > report
+grep -q '^Combined standard uncertainty  31\.72$' report
+grep -q '^Effective degrees of freedom   16\.65$' report
+grep -q '^Expanded uncertainty           92\.60$' report
+
+sed 's/^reading .*/reading 908/' "$example" | expect 1 'FAIL: the reading is in tolerance'
+{ cat "$example"; echo 'correlation standard comparator 0.4'; } | expect 3 'VERDICT WITHHELD'
+{ cat "$example"; echo 'correlation standard comparator 0.4'; echo 'factor 3'; } | expect 0 PASS
+
+# Prints a budget of $1 equal sources, with a correlation of $2, if it's given, between every pair.
+equal_sources() {
+  printf 'reading 0\ntolerance -9 9\nguard-band 1\nfactor 2\ncoverage 1 12.7\ncoverage 75000 1.96\n'
+  awk -v count="$1" -v coefficient="${2-}" 'BEGIN {
+    for (i = 0; i < count; i++) {
+      print "source s" i " uncertainty=0.01 sensitivity=1 dof=7.5"
+      if (coefficient != "") for (j = 0; j < i; j++) print "correlation s" j " s" i " " coefficient
+    }
+  }'
+}
+
+equal_sources 10000 | expect 0 "1.96 (the table's row for 75000, not the stated 2)"
+
+# The least correlation that 201 sources can all share is -1/200.
+equal_sources 201 -0.005 | expect 0 'Combined standard uncertainty  0'
+equal_sources 201 -0.00501 | expect 2 'are impossible'
