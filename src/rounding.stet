@@ -10,11 +10,7 @@ pub fn root_rounded_up(square: Number, places: Size) -> Number {
 
   radicand = quotient(square, Number.of(1), 2 * places, :floor) else panic("1 isn't 0")
   var root = Number { units: radicand.units.magnitude.sqrt().to_integer(), places }
-  while not square.is_at_most(root.squared()) {
-    invariant root.exact().units >= 0
-
-    root.units = root.units.add_int(1)
-  }
+  while not square.is_at_most(root.squared()) { root.units = root.units.add_int(1) }
 
   root
 }

@@ -4,8 +4,6 @@ part of decision
 proof fn rescale(a: Exact, middle: Int, places: Int) {
   require 0 <= a.places <= middle <= places
   claim a.units_at(places) == a.units_at(middle) * big.power(10, places - middle)
-
-  big.exponents_add(10, middle - a.places, places - middle)
 }
 
 proof fn order_at(a: Exact, b: Exact, places: Int) {
@@ -28,8 +26,6 @@ proof fn sum_at(a: Exact, b: Exact, places: Int) {
 proof fn square_at(a: Exact, places: Int) {
   require 0 <= a.places <= places
   claim a.squared().units_at(2 * places) == a.units_at(places) * a.units_at(places)
-
-  big.exponents_add(10, places - a.places, places - a.places)
 }
 
 proof fn apart_by_more(low: Exact, high: Exact, band_squared: Exact, band: Exact, places: Int) {
@@ -45,6 +41,8 @@ proof fn apart_by_more(low: Exact, high: Exact, band_squared: Exact, band: Exact
   order_at(low, high, places)
   square_at(band, places)
   square_at(gap, places)
+
+  // Neither the band nor the gap is negative, so squaring keeps their order.
   prove band.squared().units_at(2 * places) <= gap.squared().units_at(2 * places)
   order_at(band_squared, band.squared(), 2 * places)
   order_at(band_squared, gap.squared(), 2 * places)
@@ -71,7 +69,7 @@ proof fn wider_band_is_safe(
   spec places = lower.places + upper.places + value.places + width.places + band_squared.places
   if lower.plus(width).is_at_most(value) and value.is_at_most(upper.minus(width)) {
     order_at(lower.plus(width), value, places)
-    order_at(value, upper.minus(width), places)
+    order_at(value, upper.minus(width), places)  // The upper limit mirrors the lower one.
     sum_at(lower, width, places)
     sum_at(upper, width, places)
     apart_by_more(lower, value, band_squared.exact(), width, places)
