@@ -94,13 +94,8 @@ pub fn Coverage.factor(self) -> Number? {
 
 pub fn choose_coverage(sources: Sources, lab_table: Table, stated: Positive?) -> Coverage {
   // Correlated sources get the stated factor or none, whatever the table holds.
-  claim if not sources.are_independent() {
-    if stated is some(factor) {
-      result == :stated(factor)
-    } else {
-      result is :unavailable(:correlated)
-    }
-  }
+  claim if not sources.are_independent() { result.factor() == stated }
+  claim if not sources.are_independent() and stated is none { result is :unavailable(:correlated) }
 
   // Independent sources get the table's factor or none, whatever is stated.
   claim if sources.are_independent() and not lab_table.rows.is_empty() {
@@ -109,6 +104,8 @@ pub fn choose_coverage(sources: Sources, lab_table: Table, stated: Positive?) ->
       none => result is :unavailable(:below_table(_, _))
     }
   }
+
+  claim if lab_table.rows.is_empty() { result.factor() == stated }
 
   if not sources.are_independent() { return stated_or(stated, :correlated) }
   first_row = lab_table.rows.first() else return stated_or(stated, :no_table)
