@@ -27,3 +27,7 @@
   are infinite.
 - Effective degrees of freedom below the table's first row withhold the verdict, even if a factor is
   stated, since the table would have asked for more than any of its rows.
+- Names and keywords are case-sensitive, and a source's three fields may come in any order.
+- A control character other than a tab is an error, even in a comment, since it could hide a line.
+- A report that can't be written is an error, whatever its verdict.
+- If the variance is 0, the guard band is 0 too, and the report shows no shares.
