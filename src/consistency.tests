@@ -1,3 +1,4 @@
+import ./minors { has_no_negative_minor }
 import ./samples { correlation, source }
 
 fn conflict(size: Size, correlations: [Correlation]) -> List<Int>? {
@@ -26,32 +27,6 @@ test "a conflict leaves out sources that have nothing to do with it" {
   expect conflict(6, links) == [1, 3, 5]
 }
 
-// The model expands determinants by their first row.
-fn determinant(matrix: [List<Int>], rows: [Int], columns: [Int]) -> Int {
-  if rows.is_empty() { return 1 }
-  var total = 0
-  for at, column in columns {
-    minor = determinant(matrix, rows[1..], columns.filter(other => other != column))
-    total += (if at % 2 == 0 { 1 } else { -1 }) * matrix[rows[0]][column] * minor
-  }
-
-  total
-}
-
-// A symmetric matrix is positive semidefinite exactly if no principal minor is negative.
-fn is_possible(matrix: [List<Int>], rows: [Int]) -> Bool {
-  for subset in 0..(1 << rows.size) {
-    var chosen = List<Int>()
-    for at, row in rows {
-      if ((subset >> at) & 1) == 1 { chosen.push(row) }
-    }
-
-    if determinant(matrix, chosen, chosen) < 0 { return false }
-  }
-
-  true
-}
-
 // Takes the coefficients in hundredths, for the pairs (0, 1), (0, 2), (1, 2), (0, 3) and so on.
 fn expect_as_model(size: Size, hundredths: [Int]) {
   var matrix = List.filled(size, List.filled(size, 100)), links = List<Correlation>()
@@ -65,8 +40,8 @@ fn expect_as_model(size: Size, hundredths: [Int]) {
   }
 
   match conflict(size, links) {
-    none => expect is_possible(matrix, List.filled_by(size, row => row))
-    some(rows) => expect not is_possible(matrix, rows)
+    none => expect has_no_negative_minor(matrix, List.filled_by(size, row => row))
+    some(rows) => expect not has_no_negative_minor(matrix, rows)
   }
 }
 

@@ -1,100 +1,248 @@
-// Compares the path from a file's text to its verdict with a model of the spec. The model counts in
-// tenths, in plain integers, and shares no code with the program.
+// Compares the path from a file's text to the printed verdict with a model of the spec. The model
+// counts in whole millionths, and shares no code with the program.
+import big { Integer }
+import random
 import ./budget_file
+import ./minors { has_no_negative_minor }
 import ./report
 
-type Tenths = Int where 0 <= it <= 9
-type Sensitivity = Int where -3 <= it <= 3
-type Degrees = Int where 0 <= it <= 6  // 0 stands for infinity.
-type Coefficient = Int where -10 <= it <= 10
-type Multiple = Int where 0 <= it <= 15
+type Digits = Int where 0 <= it <= 999
+type Exponent = Int where -6 <= it <= 2
+type Position = Int where 0 <= it < 5
+type Thousandths = Int where -1000 <= it <= 1000
 
-data Input { tenths: Tenths, sensitivity: Sensitivity, degrees: Degrees }
+// The number `digits * 10^exponent`.
+data Figure { digits: Digits, exponent: Exponent }
+
+data Input { uncertainty: Figure, sensitivity: Figure, is_negative: Bool, degrees: Figure? }
+data Link { first: Position, second: Position, thousandths: Thousandths }
+
+type Inputs = List<Input> where it.size <= 4
+type Links = List<Link> where it.size <= 10
+type Figures = List<Figure> where it.size <= 5
 
 data Case {
-  inputs: [Input; 3],
-  coefficients: [Coefficient; 3]?,  // In tenths, in the order of `pairs`.
-  multiple: Multiple,
-  states_factor: Bool,
+  first_input: Input,
+  other_inputs: Inputs,
+  links: Links,
+  row_degrees: Figures,
+  has_rows_at_edge: Bool,  // One just reached by the effective degrees of freedom, and one not.
+  has_infinite_row: Bool,
+  stated_factor: Figure?,
+  multiple: Figure,
+  lower: Figure,
+  is_lower_negative: Bool,
+  width: Figure,
+  leaves_room: Bool,  // Whether the tolerance is widened by both guard bands.
+  layout_seed: u32,
 }
 
-type Outcome = pass | no_pass | withheld | rejected
+data Row { degrees: Integer?, factor: Integer }
 
-const pairs = [(0, 1), (0, 2), (1, 2)]
-const table_rows = [(2, 43), (3, 32), (5, 26), (10, 22), (50, 21)]
-const infinite_factor = 20
-const stated_factor = 30
-const limit = 100
+type Outcome = pass | within_guard_band | out_of_tolerance | withheld | rejected
 
-fn Case.file(self, reading: Int) -> Text {
-  var text = "reading {reading}e-1\ntolerance -{limit}e-1 {limit}e-1\nguard-band {@multiple}e-1\n"
-  for at, input in @inputs {
-    degrees = if input.degrees == 0 { "inf" } else { "{input.degrees}" }
-    text.add("source s{at} uncertainty=0.{input.tenths} sensitivity={input.sensitivity} ")
-    text.add("dof={degrees}\n")
-  }
+fn integer(n: Int) -> Integer { Integer.from_int(n) }
 
-  if @coefficients is some(coefficients) {
-    for at, pair in pairs {
-      text.add("correlation s{pair.1} s{pair.0} {coefficients[at]}e-1\n")
+fn Figure.millionths(self, is_negative: Bool = false) -> Integer {
+  integer(10).pow(@exponent + 6).mul_int(if is_negative { -@digits } else { @digits })
+}
+
+// For the numbers that can't be 0.
+fn Figure.positive(self) -> Integer { Figure { ..self, digits: max(@digits, 1) }.millionths() }
+
+fn Input.contribution(self) -> Integer {
+  @uncertainty.millionths().mul(@sensitivity.millionths(@is_negative))
+}
+
+fn Case.inputs(self) -> List<Input> { [@first_input] + @other_inputs }
+
+// Returns links that a file may have: each between two sources, and no pair twice.
+fn Case.valid_links(self) -> List<Link> {
+  size = @inputs().size
+  var links = List<Link>(), pairs = Set<(Int, Int)>()
+  for link in @links {
+    (first, second) = (link.first % size, link.second % size)
+    if first != second and pairs.add((min(first, second), max(first, second))) {
+      links.push(Link { ..link, first, second })
     }
   }
 
-  for (degrees, factor) in table_rows { text.add("coverage {degrees} {factor}e-1\n") }
-  text.add("coverage inf {infinite_factor}e-1\n")
-  if @states_factor { text.add("factor {stated_factor}e-1\n") }
+  links
+}
+
+fn Case.matrix(self) -> List<List<Int>> {
+  size = @inputs().size
+  var matrix = List.filled_by(size, i => List.filled_by(size, j => if i == j { 1000 } else { 0 }))
+  for link in @valid_links() {
+    matrix[link.first][link.second] = link.thousandths
+    matrix[link.second][link.first] = link.thousandths
+  }
+
+  matrix
+}
+
+// In units of 10^-27.
+fn Case.variance(self) -> Integer {
+  matrix = @matrix()
+  var total = integer(0)
+  for i, a in @inputs() {
+    for j, b in @inputs() {
+      total = total.add(a.contribution().mul(b.contribution()).mul_int(matrix[i][j]))
+    }
+  }
+
+  total
+}
+
+// Rounds down to millionths, and returns none for infinity.
+fn Case.effective_degrees(self) -> Integer? {
+  var common = integer(1), squares = integer(0), fourth_powers = integer(0)
+  for input in @inputs() {
+    if input.degrees is some(degrees) { common = common.mul(degrees.positive()) }
+  }
+
+  for input in @inputs() {
+    squares = squares.add(input.contribution().pow(2))
+    degrees = input.degrees else continue
+    others = common.div_rounded(degrees.positive(), :floor) else panic("degrees aren't 0")
+    fourth_powers = fourth_powers.add(input.contribution().pow(4).mul(others))
+  }
+
+  squares.pow(2).mul(common).div_rounded(fourth_powers, :floor)
+}
+
+// Each row has a smaller factor than the one before, so a wrong row changes the guard band.
+fn Case.rows(self) -> List<Row> {
+  var counts = @row_degrees.map(figure => figure.positive())
+  if @has_rows_at_edge and @effective_degrees() is some(edge) { counts += [edge, edge.add_int(1)] }
+  counts.sort_with((a, b) => a.compare(b) < 0)
+  counts.dedup()
+
+  var rows = List<Row>()
+  for at, count in counts {
+    rows.push(Row { degrees: count, factor: integer(9_920_000 - at * 1_130_000) })
+  }
+
+  if @has_infinite_row { rows.push(Row { degrees: none, factor: integer(1_960_000) }) }
+  rows
+}
+
+fn Case.factor(self) -> Integer? {
+  is_correlated = @valid_links().any(link => link.thousandths != 0)
+  if is_correlated or @rows().is_empty() { return @stated_factor.map(factor => factor.positive()) }
+
+  effective = @effective_degrees() else return @rows().last()?.factor
+  @rows().last_where(row => row.degrees is some(count) and count.compare(effective) <= 0)?.factor
+}
+
+// Rounds up to millionths, which changes nothing for a margin that's in whole millionths.
+fn Case.guard_band(self) -> Integer? {
+  // This is in units of 10^-51.
+  square = @multiple.millionths().mul(try @factor()).pow(2).mul(@variance())
+  rounded = try square.div_rounded(integer(10).pow(39), :ceiling)
+  root = rounded.magnitude.sqrt().to_integer()
+  if root.pow(2) == rounded { root } else { root.add_int(1) }
+}
+
+fn Case.limits(self) -> (Integer, Integer) {
+  lower = @lower.millionths(@is_lower_negative)
+  room = if @leaves_room and @guard_band() is some(band) { band.mul_int(2) } else { integer(0) }
+  (lower, lower.add(room).add(@width.millionths()))
+}
+
+fn Case.expected(self, reading: Integer) -> Outcome {
+  all_sources = List.filled_by(@inputs().size, at => at)
+  if not has_no_negative_minor(@matrix(), all_sources) { return :rejected }
+
+  band = @guard_band() else return :withheld
+  (lower, upper) = @limits()
+  margins = [reading.sub(lower), upper.sub(reading)]
+  if margins.any(margin => margin.sign() < 0) { return :out_of_tolerance }
+  if margins.any(margin => margin.compare(band) < 0) { :within_guard_band } else { :pass }
+}
+
+// Writes a count of millionths in one of the many ways that mean the same.
+fn spelled(millionths: Integer, edit rng: random.Rng) -> Text {
+  sign = if millionths.sign() < 0 { "-" } else { ["", "", "+"][rng.below(3)] }
+  exponent = if rng.below(2) == 0 { 0 } else { rng.below(13) - 6 }
+  digits = millionths.magnitude.decimal().pad_start(7 + exponent, '0')
+  point = digits.size - 6 - exponent
+  padded = "{digits[..point]}.{digits[point..]}"
+  plain = if rng.below(4) == 0 { padded } else { padded.without_trailing_zeros() }
+  if exponent == 0 { "{sign}{plain}" } else { "{sign}{plain}{["e", "E"][rng.below(2)]}{exponent}" }
+}
+
+fn spelled_degrees(degrees: Integer?, edit rng: random.Rng) -> Text {
+  if degrees is some(count) { spelled(count, edit rng) } else { "inf" }
+}
+
+fn Input.line(self, position: Int, edit rng: random.Rng) -> Text {
+  var fields: List<Text> = [
+    "uncertainty={spelled(@uncertainty.millionths(), edit rng)}",
+    "sensitivity={spelled(@sensitivity.millionths(@is_negative), edit rng)}",
+    "dof={spelled_degrees(@degrees.map(figure => figure.positive()), edit rng)}",
+  ]
+
+  rng.shuffle(edit fields)
+  "source s{position} {fields.join(" ")}"
+}
+
+fn Case.file(self, reading: Integer) -> Text {
+  var rng = random.new(@layout_seed)
+  (lower, upper) = @limits()
+  var lines: List<Text> = [
+    "reading {spelled(reading, edit rng)}",
+    "tolerance {spelled(lower, edit rng)} {spelled(upper, edit rng)}",
+    "guard-band {spelled(@multiple.millionths(), edit rng)}",
+  ]
+
+  for at, input in @inputs() { lines.push(input.line(at, edit rng)) }
+  for link in @valid_links() {
+    coefficient = spelled(integer(link.thousandths * 1000), edit rng)
+    lines.push("correlation s{link.first} s{link.second} {coefficient}")
+  }
+
+  if @stated_factor is some(factor) { lines.push("factor {spelled(factor.positive(), edit rng)}") }
+  rng.shuffle(edit lines)
+
+  // The table's rows go among the other lines, but stay in order.
+  var next = 0
+  for row in @rows() {
+    at = next + rng.below(lines.size - next + 1)
+    degrees = spelled_degrees(row.degrees, edit rng)
+    lines.insert(at, "coverage {degrees} {spelled(row.factor, edit rng)}")
+    next = at + 1
+  }
+
+  endings = ["\n", "\r\n", "\n\n\t", " # factor 1\n"]
+  var text = ""
+  for line in lines { text.add(line + endings[rng.below(endings.size)]) }
   text
 }
 
-// Returns the factor in tenths. Every finite count of degrees of freedom divides 60.
-fn table_factor(inputs: [Input]) -> Int? {
-  var variance = 0, sixtieths = 0
-  for input in inputs {
-    contribution: Int = input.tenths * input.sensitivity
-    variance += contribution.pow(2)
-    if input.degrees > 0 { sixtieths += contribution.pow(4) * 60 / input.degrees }
-  }
+const headlines: List<(Text, Outcome)> = [
+  ("PASS: ", :pass),
+  ("FAIL: the reading is in tolerance, ", :within_guard_band),
+  ("FAIL: the reading is out of tolerance.", :out_of_tolerance),
+  ("VERDICT WITHHELD: ", :withheld),
+]
 
-  if sixtieths == 0 { return infinite_factor }
-  effective = variance * variance * 60 / sixtieths
-  table_rows.last_where(row => row.0 <= effective).map(row => row.1)
-}
-
-fn Case.expected(self, reading: Int) -> Outcome {
-  [ab, ac, bc] = (@coefficients else [0, 0, 0])
-  determinant = 1000 + 2 * ab * ac * bc - 10 * (ab * ab + ac * ac + bc * bc)
-  if determinant < 0 { return :rejected }
-
-  matrix: [[Int; 3]; 3] = [[10, ab, ac], [ab, 10, bc], [ac, bc, 10]]
-  var thousandths = 0
-  for i, a in @inputs {
-    for j, b in @inputs {
-      thousandths += matrix[i][j] * a.tenths * a.sensitivity * b.tenths * b.sensitivity
-    }
-  }
-
-  stated: Int? = if @states_factor { stated_factor } else { none }
-  is_independent = ab == 0 and ac == 0 and bc == 0
-  factor = (if is_independent { table_factor(@inputs) } else { stated }) else return :withheld
-
-  // Both sides are in units of 10^-7.
-  margin = limit - reading.abs()
-  band_squared = (@multiple * factor).pow(2) * thousandths
-  if margin >= 0 and margin * margin * 100_000 >= band_squared { :pass } else { :no_pass }
-}
-
-fn actual(text: Str) -> Outcome {
-  budget = budget_file.parse(text) catch e { panic("the model's files are well formed") }
+fn printed_outcome(text: Str) -> Outcome {
+  budget = budget_file.parse(text) catch e { panic("the model's file was refused: {e.message}") }
   assessment = budget.assess() catch _ { return :rejected }
-  if assessment.decision is none { return :withheld }
-  if assessment.passes() { :pass } else { :no_pass }
+  printed = report.render(budget, assessment)
+  [(_, outcome)] = headlines.filter(headline => printed.contains("\n{headline.0}"))
+    else panic("a report has exactly one headline")
+  outcome
 }
 
-test "the verdict is the model's, on both sides of every edge" (case: Case) {
-  for reading in -limit - 1..=limit + 1 {
-    expected = case.expected(reading)
-    is_edge = expected != case.expected(reading - 1) or expected != case.expected(reading + 1)
-    if is_edge or reading == 0 { expect actual(case.file(reading)) == expected }
+test "the printed verdict is the model's, on both sides of every edge" (case: Case) {
+  (lower, upper) = case.limits()
+  band = case.guard_band() else integer(0)
+  for inside in [band, band.sub_int(1), integer(0), integer(-1)] {
+    for reading in [lower.add(inside), upper.sub(inside)] {
+      expect printed_outcome(case.file(reading)) == case.expected(reading)
+    }
   }
 }
 
@@ -105,7 +253,7 @@ test "a damaged file is refused or reported, and never crashes" (
   position: u16,
   pick: u8,
 ) {
-  var bytes = case.file(0).into_bytes()
+  var bytes = case.file(integer(0)).into_bytes()
   at = Int(position) % bytes.size
   if damage.get(pick % 10) is some(byte) { bytes[at] = byte } else { bytes.truncate(at) }
   budget = budget_file.parse(bytes) catch _ { return }
