@@ -1,6 +1,33 @@
 // Chooses the coverage factor, from the lab's table or as the lab states it.
-import ./number { Number }
-import ./sources { DegreesOfFreedom, Positive, Sources }
+import ./fraction { Fraction, compare_alike, decimals_are_fractions, fraction, substitute }
+import ./number { Exact, Number, whole }
+import ./sources { DegreesOfFreedom, Positive, Source, Sources }
+
+part proofs/coverage
+
+// Whether independent sources have at least this many effective degrees of freedom. By the
+// Welch-Satterthwaite formula (GUM G.4.1), those are the variance squared, over the sum of
+// (c u)⁴ / ν. That sum may be 0, so this multiplies by it.
+pub spec fn supports(sources: Sources, degrees: DegreesOfFreedom) -> Bool {
+  match degrees {
+    :finite(count) => fraction(count.exact())
+      .times(sum_of_fourth_powers_over_degrees(sources.list))
+      .is_at_most(fraction(sources.exact_variance().squared()))
+    :infinite => every source in sources.list {
+      source.degrees_of_freedom is :infinite or source.exact_contribution().units == 0
+    }
+  }
+}
+
+spec fn sum_of_fourth_powers_over_degrees(list: [Source]) -> Fraction {
+  claim result.numerator >= 0, result.denominator > 0
+
+  last = list.last() else return fraction(whole(0))
+  others = sum_of_fourth_powers_over_degrees(list[..list.size - 1])
+  :finite(count) = last.degrees_of_freedom else return others
+  fourth_power = last.exact_contribution().squared().squared()
+  others.plus(fraction(fourth_power).over(fraction(count.exact())))
+}
 
 pub data Row { degrees_of_freedom: DegreesOfFreedom, factor: Positive }
 
@@ -9,11 +36,23 @@ pub type TableError = degrees_must_rise | factor_must_not_rise
 // Going down the table, the degrees of freedom rise and the factor doesn't. That's what makes it
 // safe to round degrees of freedom down to a row.
 pub type Table { pub readonly rows: List<Row> = [] }
-  claim every i in 1..@rows.size { order_error(@rows[i - 1], @rows[i]) is none }
+  claim every i in 1..@rows.size { @rows[i].may_follow(@rows[i - 1]) }
+
+spec fn Row.may_follow(self, earlier: Row) -> Bool {
+  @factor.exact().is_at_most(earlier.factor.exact())
+    and earlier.degrees_of_freedom is :finite(fewer)
+    and match @degrees_of_freedom {
+      :finite(count) => not count.exact().is_at_most(fewer.exact())
+      :infinite => true
+    }
+}
 
 pub fn Table.new() -> Table { Table {} }
 
 pub fn Table.add(edit self, take row: Row) {
+  claim if succeeds { @rows == old @rows + [row] }
+  claim fails == ((old @rows).last() is some(last) and not row.may_follow(last))
+
   if @rows.last() is some(last) and order_error(last, row) is some(error) { fail error }
   @rows.push(row)
 }
@@ -34,11 +73,15 @@ fn order_error(earlier: Row, later: Row) -> TableError? {
 // denominator of 0 stands for infinity.
 pub data Effective { numerator: Number, denominator: Number }
 
-pub fn Effective.reaches(self, degrees: DegreesOfFreedom) -> Bool {
-  claim result == match degrees {
+spec fn Effective.is_at_least(self, degrees: DegreesOfFreedom) -> Bool {
+  match degrees {
     :infinite => @denominator.exact().units == 0
     :finite(count) => count.exact().times(@denominator.exact()).is_at_most(@numerator.exact())
   }
+}
+
+pub fn Effective.reaches(self, degrees: DegreesOfFreedom) -> Bool {
+  claim result == @is_at_least(degrees)
 
   match degrees {
     :infinite => @denominator.is_zero()
@@ -46,31 +89,44 @@ pub fn Effective.reaches(self, degrees: DegreesOfFreedom) -> Bool {
   }
 }
 
-// The Welch-Satterthwaite formula (GUM G.4.1): the variance squared, over the sum of (c u)⁴ / ν.
 fn effective_degrees_of_freedom(sources: Sources) -> Effective {
   proved require sources.are_independent()
+  claim every degrees: DegreesOfFreedom {
+    result.is_at_least(degrees) == supports(sources, degrees)
+  }
 
   var sum_numerator = Number.of(0), sum_denominator = Number.of(1)
-  for source in sources.list {
+  for at, source in sources.list {
+    invariant is_sum_for(sources.list[..at], sum_numerator, sum_denominator)
+
     :finite(count) = source.degrees_of_freedom else continue
+    proof add_source(sources.list[..at + 1], sum_numerator, sum_denominator, count)
     term = source.variance().squared()
     sum_numerator = sum_numerator.times(count).plus(term.times(sum_denominator))
     sum_denominator = sum_denominator.times(count)
   }
 
-  Effective {
+  effective = Effective {
     numerator: sources.variance().squared().times(sum_denominator),
     denominator: sum_numerator,
   }
+
+  prove every degrees: DegreesOfFreedom {
+    effective.is_at_least(degrees) == supports(sources, degrees)
+  } by {
+    reaches_what_is_supported(sources, sum_denominator, effective, degrees)
+  }
+
+  effective
 }
 
 // Returns the last row whose degrees of freedom are reached. It never interpolates.
 fn Table.look_up(self, effective: Effective) -> Row? {
-  claim (result is none) == every row in @rows { not effective.reaches(row.degrees_of_freedom) }
+  claim (result is none) == every row in @rows { not effective.is_at_least(row.degrees_of_freedom) }
   claim if result is some(found) {
-    effective.reaches(found.degrees_of_freedom) and any at in 0..@rows.size {
+    effective.is_at_least(found.degrees_of_freedom) and any at in 0..@rows.size {
       @rows[at] == found and every later in at + 1..@rows.size {
-        not effective.reaches(@rows[later].degrees_of_freedom)
+        not effective.is_at_least(@rows[later].degrees_of_freedom)
       }
     }
   }
@@ -97,12 +153,18 @@ pub fn choose_coverage(sources: Sources, lab_table: Table, stated: Positive?) ->
   claim if not sources.are_independent() { result.factor() == stated }
   claim if not sources.are_independent() and stated is none { result is :unavailable(:correlated) }
 
-  // Independent sources get the table's factor or none, whatever is stated.
-  claim if sources.are_independent() and not lab_table.rows.is_empty() {
-    match lab_table.look_up(effective_degrees_of_freedom(sources)) {
-      some(row) => result.factor() == row.factor
+  // Independent sources get the last row that they support or no factor, whatever is stated.
+  spec rows = lab_table.rows
+  claim if sources.are_independent() and not rows.is_empty() {
+    match rows.find_last_where(row => supports(sources, row.degrees_of_freedom)) {
+      some(at) => result.factor() == rows[at].factor
       none => result is :unavailable(:below_table(_, _))
     }
+  }
+
+  // The harm: a factor that the table only gives for more evidence than there is.
+  claim if result is :from_table(_, row) {
+    rows.has(row) and supports(sources, row.degrees_of_freedom)
   }
 
   claim if lab_table.rows.is_empty() { result.factor() == stated }

@@ -35,6 +35,21 @@ test "degrees of freedom are infinite unless a finite source contributes" {
   expect factor_for([source("1"), source("1e-30", "1", "3")]) == num("2.13")
 }
 
+type Small = Int where 1 <= it <= 99
+
+// This holds of any sound way to pool evidence, so it doesn't depend on the formula.
+test "pooled degrees of freedom are between the weakest source's and the total" (
+  first: (Small, Small),
+  others: List<(Small, Small)>,
+) {
+  drawn = [first] + others
+  list = drawn.map(((uncertainty, tenths)) => source("{uncertainty}e-3", "-1.5", "{tenths}e-1"))
+  effective = effective_degrees_of_freedom(independent(list))
+  tenths = drawn.map(pair => Int(pair.1))
+  expect effective.reaches(dof("{tenths.min() else 0}e-1"))
+  expect not effective.reaches(dof("{tenths.sum()}.000000000000000000001e-1"))
+}
+
 test "a table with no row for infinity gives its last row" {
   short = Table { rows: [row("2", "4.30"), row("5", "2.57")] }
   expect choose_coverage(independent([source("1")]), short, none).factor() == num("2.57")

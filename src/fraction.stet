@@ -1,0 +1,79 @@
+// Fractions, for the claims about quantities that have no exact decimal.
+import big
+import ./number { Exact }
+
+// Every fraction here has a positive denominator.
+pub spec data Fraction { numerator: Int, denominator: Int }
+
+pub spec fn fraction(number: Exact) -> Fraction {
+  Fraction { numerator: number.units, denominator: number.denominator() }
+}
+
+pub spec fn Fraction.plus(self, other: Fraction) -> Fraction {
+  Fraction {
+    numerator: @numerator * other.denominator + other.numerator * @denominator,
+    denominator: @denominator * other.denominator,
+  }
+}
+
+pub spec fn Fraction.times(self, other: Fraction) -> Fraction {
+  Fraction {
+    numerator: @numerator * other.numerator,
+    denominator: @denominator * other.denominator,
+  }
+}
+
+// The divisor has to be positive.
+pub spec fn Fraction.over(self, divisor: Fraction) -> Fraction {
+  Fraction {
+    numerator: @numerator * divisor.denominator,
+    denominator: @denominator * divisor.numerator,
+  }
+}
+
+pub spec fn Fraction.is_at_most(self, other: Fraction) -> Bool {
+  @numerator * other.denominator <= other.numerator * @denominator
+}
+
+pub spec fn Fraction.has_value_of(self, other: Fraction) -> Bool {
+  @numerator * other.denominator == other.numerator * @denominator
+}
+
+// Decimals add and multiply as their fractions do.
+pub proof fn decimals_are_fractions(a: Exact, b: Exact) {
+  require a.places >= 0, b.places >= 0
+  claim fraction(a.times(b)) == fraction(a).times(fraction(b))
+  claim fraction(a.plus(b)).has_value_of(fraction(a).plus(fraction(b)))
+
+  big.exponents_add(10, a.places, b.places)
+  big.exponents_add(10, a.places, a.plus(b).places - a.places)
+  big.exponents_add(10, b.places, a.plus(b).places - b.places)
+}
+
+// A fraction can stand in for another of the same value.
+pub proof fn substitute(a: Fraction, b: Fraction, other: Fraction) {
+  require a.has_value_of(b)
+  claim a.plus(other).has_value_of(b.plus(other))
+  claim other.times(a).has_value_of(other.times(b))
+  claim a.over(other).has_value_of(b.over(other))
+
+  spec (left, right) = (a.numerator * b.denominator, b.numerator * a.denominator)
+  big.multiply_both_sides(other.denominator * other.denominator, left, right)
+  big.multiply_both_sides(other.numerator * other.denominator, left, right)
+}
+
+pub proof fn compare_alike(a: Fraction, b: Fraction, other: Fraction) {
+  require a.has_value_of(b), a.denominator > 0, b.denominator > 0
+  claim a.is_at_most(other) == b.is_at_most(other)
+  claim a.has_value_of(other) == b.has_value_of(other)
+
+  spec a_excess = a.numerator * other.denominator - other.numerator * a.denominator
+  spec b_excess = b.numerator * other.denominator - other.numerator * b.denominator
+  prove a_excess * b.denominator == b_excess * a.denominator
+  same_sign(a_excess, b.denominator, b_excess, a.denominator)
+}
+
+pub proof fn same_sign(a: Int, a_scale: Int, b: Int, b_scale: Int) {
+  require a * a_scale == b * b_scale, a_scale > 0, b_scale > 0
+  claim (a < 0) == (b < 0), (a > 0) == (b > 0)
+}
