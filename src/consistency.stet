@@ -1,10 +1,31 @@
 // Decides whether a set of correlations can all hold at once. They can if their matrix is positive
 // semidefinite, which is to say that no combination of the sources has a negative variance.
-import big { Integer }
+import big { Integer, power }
 import graph
-import ./number { Number }
+import ./fraction { same_sign }
+import ./number { Exact, Number, sum_at, whole }
 import ./sources { Correlation, Sources }
-import ./triangle { Triangle, find_indefinite_rows, is_triangle }
+import ./triangle {
+  Triangle, Weights, dot, find_indefinite_rows, form, form_is_not_negative, is_semidefinite,
+  is_triangle, weight,
+}
+
+part proofs/correlation_matrix
+
+// Whole weights are enough, since scaling all of them doesn't change the variance's sign.
+pub spec fn are_possible(correlations: [Correlation]) -> Bool {
+  opaque
+  every weights: Weights { variance_of_sum(correlations, weights.values).units >= 0 }
+}
+
+// The variance of a weighted sum of quantities that have these correlations, and a variance of 1
+// each.
+spec fn variance_of_sum(correlations: [Correlation], weights: [Int]) -> Exact {
+  last = correlations.last() else return whole(weights.sum(each => each * each))
+  product = whole(2 * weight(weights, last.first) * weight(weights, last.second))
+  variance_of_sum(correlations[..correlations.size - 1], weights)
+    .plus(last.coefficient.exact().times(product))
+}
 
 // Returns the positions of some sources whose correlations are impossible, or none if all can hold.
 pub fn find_conflict(sources: Sources) -> List<Int>? {
@@ -14,31 +35,78 @@ pub fn find_conflict(sources: Sources) -> List<Int>? {
 
   // The work is cubic, so each group of sources that correlations connect is tested by itself.
   groups = network.connected_components()
-  for group, group_links in links.group_by(link => groups.labels[link.first]) {
-    members = groups.members(group).map(member => Int(member))
-    if find_indefinite_rows(matrix_of(members, group_links)) is some(rows) {
-      return rows.map(row => members[row])
-    }
+  for _, group in links.group_by(link => groups.labels[link.first]) {
+    if find_conflict_in_group(group) is some(positions) { return positions }
   }
 
   none
 }
 
-// Returns the correlation matrix of `members`, which are ascending, scaled to whole numbers.
-fn matrix_of(members: [Int], links: [Correlation]) -> Triangle {
-  claim is_triangle(result)
+fn find_conflict_in_group(links: [Correlation]) -> List<Int>? {
+  claim (result is none) == are_possible(links)
 
-  var places = 0
+  members = members_of(links)
+  places = most_places(links)
+  matrix = matrix_of(members, links, places)
+  proof matrix_decides(matrix, members, links, places)
+  rows = try find_indefinite_rows(matrix)
+  rows.map(row => Int(members[row]))
+}
+
+// Returns the positions of the sources that these link.
+fn members_of(links: [Correlation]) -> List<Size> {
+  claim is_ascending(result), are_among(links, result)
+
+  var members = Set<Size>()
+  for at, link in links {
+    invariant every done in links[..at] { members.has(done.first) and members.has(done.second) }
+
+    members.add(link.first)
+    members.add(link.second)
+  }
+
+  members.keys().sorted()
+}
+
+fn most_places(links: [Correlation]) -> Size {
+  claim fit_in(links, result)
+
+  var places: Size = 0
   for link in links { places = max(places, link.coefficient.places) }
+  places
+}
 
-  var matrix =
-    List.filled_by(members.size, row => List.filled(members.size - row, Integer.from_int(0)))
-  for row in 0..members.size { matrix[row][0] = Number.of(1).units_at(places) }
-  for link in links {
-    row = members.partition_point(member => member < link.first)
-    column = members.partition_point(member => member < link.second)
-    matrix[row][column - row] = link.coefficient.units_at(places)
+// Returns the correlation matrix of `members`, times 10^places.
+fn matrix_of(members: [Size], links: [Correlation], places: Size) -> Triangle {
+  proved require is_ascending(members), are_among(links, members), fit_in(links, places)
+  claim is_triangle(result), is_matrix_of(result, members, links, places)
+
+  var matrix = diagonal(members.size, Number.of(1).units_at(places))
+  proof matrix_of_no_links(matrix, members, links[..0], places)
+  for at, link in links {
+    invariant matrix.size == members.size, is_triangle(matrix)
+    invariant is_matrix_of(matrix, members, links[..at], places)
+
+    spec before = matrix
+    row = index_of(members, link.first)
+    offset = index_of(members, link.second) - row
+    matrix[row][offset] = matrix[row][offset].add(link.coefficient.units_at(places))
+    proof matrix_of_one_more(before, matrix, members, links[..at + 1], places, row, offset)
   }
 
   matrix
+}
+
+fn diagonal(size: Size, entry: Integer) -> Triangle {
+  claim result.size == size, is_triangle(result), is_diagonal(result, entry.value())
+
+  zero = Integer.from_int(0)
+  List.filled_by(size, row => List.filled_by(size - row, at => if at == 0 { entry } else { zero }))
+}
+
+fn index_of(members: [Size], member: Size) -> Size {
+  proved require is_ascending(members), members.has(member)
+  claim result < members.size and members[result] == member
+
+  members.partition_point(other => other < member)
 }

@@ -1,7 +1,6 @@
 // Decides whether a reading passes. The guard band is a square root, which seldom has an exact
 // decimal, so it's passed and compared as its square.
-import big
-import ./number { Exact, Number }
+import ./number { Exact, Number, order_at, square_at, sum_at }
 import ./rounding { places_for_root, root_rounded_up }
 
 part proofs/decision

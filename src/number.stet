@@ -2,6 +2,8 @@
 import big { Integer, power }
 import decimal
 
+part proofs/number
+
 // The number `units / 10^places`. `==` tells 1.0 from 1.00, so compare values with `is_at_most`.
 pub data Number { units: Integer, places: Size }
 

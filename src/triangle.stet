@@ -14,13 +14,15 @@ pub spec fn is_triangle(rows: [List<Integer>]) -> Bool {
 // Whole numbers of any size. Those past the end of the list count as 0.
 pub spec data Weights { values: List<Int> }
 
+pub spec fn weight(weights: [Int], at: Int) -> Int { weights.get(at) else 0 }
+
 // The quadratic form xᵀ M x.
 pub spec fn form(rows: [List<Integer>], x: [Int]) -> Int {
   if rows.size == 0 or x.size == 0 or rows[0].size == 0 { return 0 }
   x[0] * (rows[0][0].value() * x[0] + 2 * dot(rows[0][1..], x[1..])) + form(rows[1..], x[1..])
 }
 
-spec fn dot(entries: [Integer], x: [Int]) -> Int {
+pub spec fn dot(entries: [Integer], x: [Int]) -> Int {
   if entries.size == 0 or x.size == 0 { return 0 }
   entries[0].value() * x[0] + dot(entries[1..], x[1..])
 }

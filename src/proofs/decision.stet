@@ -1,33 +1,6 @@
 // These proofs write every number with the same places, where only whole numbers are compared.
 part of decision
 
-proof fn rescale(a: Exact, middle: Int, places: Int) {
-  require 0 <= a.places <= middle <= places
-  claim a.units_at(places) == a.units_at(middle) * big.power(10, places - middle)
-}
-
-proof fn order_at(a: Exact, b: Exact, places: Int) {
-  require 0 <= a.places, 0 <= b.places, a.places + b.places <= places
-  claim a.is_at_most(b) == (a.units_at(places) <= b.units_at(places))
-
-  rescale(a, a.places + b.places, places)
-  rescale(b, a.places + b.places, places)
-}
-
-proof fn sum_at(a: Exact, b: Exact, places: Int) {
-  require 0 <= a.places <= places, 0 <= b.places <= places
-  claim a.plus(b).units_at(places) == a.units_at(places) + b.units_at(places)
-  claim a.minus(b).units_at(places) == a.units_at(places) - b.units_at(places)
-
-  rescale(a, max(a.places, b.places), places)
-  rescale(b, max(a.places, b.places), places)
-}
-
-proof fn square_at(a: Exact, places: Int) {
-  require 0 <= a.places <= places
-  claim a.squared().units_at(2 * places) == a.units_at(places) * a.units_at(places)
-}
-
 proof fn apart_by_more(low: Exact, high: Exact, band_squared: Exact, band: Exact, places: Int) {
   require 0 <= low.places, 0 <= high.places, 0 <= band_squared.places, 0 <= band.places
   require low.places + high.places + band_squared.places + band.places <= places

@@ -78,7 +78,7 @@ proof fn zero_pivot_that_shares(rows: [List<Integer>], offset: Int) {
   if is_semidefinite(rows) { form_is_not_negative(rows, [first] + others) }
 }
 
-proof fn dot_with_zeros(entries: [Integer], x: [Int]) {
+pub proof fn dot_with_zeros(entries: [Integer], x: [Int]) {
   require every entry in entries { entry.value() == 0 }
   claim dot(entries, x) == 0
 }

@@ -1,0 +1,36 @@
+// Writing numbers with the same places leaves only whole numbers to add and compare.
+part of number
+
+proof fn rescale(a: Exact, middle: Int, places: Int) {
+  require 0 <= a.places <= middle <= places
+  claim a.units_at(places) == a.units_at(middle) * big.power(10, places - middle)
+}
+
+pub proof fn order_at(a: Exact, b: Exact, places: Int) {
+  require 0 <= a.places, 0 <= b.places, a.places + b.places <= places
+  claim a.is_at_most(b) == (a.units_at(places) <= b.units_at(places))
+
+  rescale(a, a.places + b.places, places)
+  rescale(b, a.places + b.places, places)
+}
+
+pub proof fn sum_at(a: Exact, b: Exact, places: Int) {
+  require 0 <= a.places <= places, 0 <= b.places <= places
+  claim a.plus(b).units_at(places) == a.units_at(places) + b.units_at(places)
+  claim a.minus(b).units_at(places) == a.units_at(places) - b.units_at(places)
+
+  rescale(a, max(a.places, b.places), places)
+  rescale(b, max(a.places, b.places), places)
+}
+
+pub proof fn square_at(a: Exact, places: Int) {
+  require 0 <= a.places <= places
+  claim a.squared().units_at(2 * places) == a.units_at(places) * a.units_at(places)
+}
+
+pub proof fn product_at(a: Exact, a_places: Int, b: Exact, b_places: Int) {
+  require 0 <= a.places <= a_places, 0 <= b.places <= b_places
+  claim a.times(b).units_at(a_places + b_places) == a.units_at(a_places) * b.units_at(b_places)
+
+  big.exponents_add(10, a_places - a.places, b_places - b.places)
+}
