@@ -31,7 +31,7 @@ spec fn Budget.exact_band_squared(self, factor: Number) -> Exact {
 pub fn Assessment.passes(self) -> Bool { @decision is some(decision) and decision.verdict is :pass }
 
 pub fn Budget.assess(self) -> Assessment {
-  claim fails == (consistency.find_conflict(@sources) is not none)
+  claim succeeds == consistency.are_possible(@sources.correlations)
   claim if succeeds {
     result.coverage == choose_coverage(@sources, @lab_table, @stated_factor)
       and match result.coverage.factor() {

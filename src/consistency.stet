@@ -10,7 +10,7 @@ import ./triangle {
   is_triangle, weight,
 }
 
-part proofs/correlation_matrix
+part proofs/correlation_groups, proofs/correlation_matrix
 
 // Whole weights are enough, since scaling all of them doesn't change the variance's sign.
 pub spec fn are_possible(correlations: [Correlation]) -> Bool {
@@ -29,17 +29,58 @@ spec fn variance_of_sum(correlations: [Correlation], weights: [Int]) -> Exact {
 
 // Returns the positions of some sources whose correlations are impossible, or none if all can hold.
 pub fn find_conflict(sources: Sources) -> List<Int>? {
+  claim (result is none) == are_possible(sources.correlations)
+
   links = sources.correlations.filter(correlation => not correlation.coefficient.is_zero())
-  edges = links.map(link => (Int(link.first), Int(link.second)))
-  network = graph.Graph.from_edges(sources.list.size, edges) else panic("links join sources")
+  proof zeros_change_nothing(sources.correlations, links)
 
   // The work is cubic, so each group of sources that correlations connect is tested by itself.
-  groups = network.connected_components()
-  for _, group in links.group_by(link => groups.labels[link.first]) {
-    if find_conflict_in_group(group) is some(positions) { return positions }
+  labels = label_groups(sources.list.size, links)
+  groups = links.group_by(link => labels[link.first])
+  prove every label, group in groups { group == group_of(links, labels, label) }
+  for label, group in groups {
+    invariant every done, _ in groups {
+      _rest.has(done) or are_possible(group_of(links, labels, done))
+    }
+
+    if find_conflict_in_group(group) is some(positions) {
+      proof if are_possible(links) { groups_of_possible_links(links, labels, label) }
+      return positions
+    }
   }
 
+  prove every link in links {
+    are_possible(group_of(links, labels, label_of(labels, link.first)))
+  }
+
+  proof links_of_possible_groups(links, labels)
   none
+}
+
+// Returns a label for each source, which it shares with all that it's linked to.
+fn label_groups(source_count: Size, links: [Correlation]) -> List<Size> {
+  proved require every link in links { link.second < source_count }
+  claim result.size == source_count, stay_in_groups(links, result)
+
+  var groups = graph.UnionFind.new()
+  for at, link in links {
+    invariant every done in links[..at] {
+      groups.smallest_in_set(done.first) == groups.smallest_in_set(done.second)
+    }
+
+    _ = groups.union(link.first, link.second)
+  }
+
+  spec joined = groups
+  var labels = List<Size>()
+  for source in 0..source_count {
+    invariant labels.size == source, groups.has_same_roots(joined)
+    invariant every done, label in labels { label == joined.smallest_in_set(done) }
+
+    labels.push(groups.find(source))
+  }
+
+  labels
 }
 
 fn find_conflict_in_group(links: [Correlation]) -> List<Int>? {
