@@ -51,10 +51,14 @@ pub fn Budget.assess(self) -> Assessment {
     every correlation in @sources.correlations { correlation.coefficient.exact().units == 0 }
   }
 
+  // A negative variance would make a guard band that every reading in tolerance clears.
+  claim if succeeds { @sources.exact_variance().units >= 0 }
+
   if consistency.find_conflict(@sources) is some(positions) {
     fail ImpossibleCorrelations { source_names: positions.map(at => @sources.list[at].name) }
   }
 
+  proof consistency.variance_is_not_negative(@sources)
   coverage = choose_coverage(@sources, @lab_table, @stated_factor)
   Assessment { coverage, decision: coverage.factor().map(factor => @decide(factor)) }
 }

@@ -3,14 +3,14 @@
 import big { Integer, power }
 import graph
 import ./fraction { same_sign }
-import ./number { Exact, Number, sum_at, whole }
-import ./sources { Correlation, Sources }
+import ./number { Exact, Number, product_at, square_at, sum_at, whole }
+import ./sources { Correlation, Source, Sources, sum_of_covariances, sum_of_squares }
 import ./triangle {
   Triangle, Weights, dot, find_indefinite_rows, form, form_is_not_negative, is_semidefinite,
   is_triangle, weight,
 }
 
-part proofs/correlation_groups, proofs/correlation_matrix
+part proofs/correlation_groups, proofs/correlation_matrix, proofs/variance_sign
 
 // Whole weights are enough, since scaling all of them doesn't change the variance's sign.
 pub spec fn are_possible(correlations: [Correlation]) -> Bool {

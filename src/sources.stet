@@ -37,12 +37,12 @@ pub spec fn Source.exact_contribution(self) -> Exact {
   @sensitivity.exact().times(@uncertainty.exact())
 }
 
-spec fn sum_of_squares(list: [Source]) -> Exact {
+pub spec fn sum_of_squares(list: [Source]) -> Exact {
   last = list.last() else return whole(0)
   sum_of_squares(list[..list.size - 1]).plus(last.exact_contribution().squared())
 }
 
-spec fn sum_of_covariances(list: [Source], correlations: [Correlation]) -> Exact {
+pub spec fn sum_of_covariances(list: [Source], correlations: [Correlation]) -> Exact {
   last = correlations.last() else return whole(0)
   first = list.get(last.first) else return whole(0)
   second = list.get(last.second) else return whole(0)

@@ -1,7 +1,7 @@
 // Writing numbers with the same places leaves only whole numbers to add and compare.
 part of number
 
-proof fn rescale(a: Exact, middle: Int, places: Int) {
+pub proof fn rescale(a: Exact, middle: Int, places: Int) {
   require 0 <= a.places <= middle <= places
   claim a.units_at(places) == a.units_at(middle) * big.power(10, places - middle)
 }
