@@ -124,8 +124,33 @@ pub const max_exponent = 999
 
 pub type ReadError = not_a_number | exponent_too_large
 
+// A number as it's written: its digits with their sign, how many are after the point, and its
+// exponent.
+pub spec data Numeral { digits: Int, places: Int, exponent: Int }
+
+pub spec fn numeral(text: [u8]) -> Numeral? {
+  end = text.find_where(c => c == 'e' or c == 'E') else text.size
+  exponent = if end == text.size { 0 } else { try parsed_int(text[end + 1..]) }
+  (before_point, after_point) = text[..end].cut('.')
+  fraction = after_point else []
+  if fraction.any(c => not '0' <= c <= '9') { return none }
+  Numeral { digits: try parsed_int(before_point + fraction), places: fraction.size, exponent }
+}
+
+pub spec fn Numeral.value(self) -> Exact {
+  if @exponent < @places { return Exact { units: @digits, places: @places - @exponent } }
+  whole(@digits * power(10, @exponent - @places))
+}
+
+pub spec fn spells(text: [u8], number: Number) -> Bool {
+  numeral(text) is some(written) and written.value() == number.exact()
+}
+
 // Reads text such as -12.50 or 1.2e-7, and keeps the places that it was written with.
 pub fn Number.read(text: Str) -> Number {
+  claim if succeeds { spells(text, result) }
+  claim succeeds == (numeral(text) is some(written) and -999 <= written.exponent <= 999)
+
   written = decimal.split(text) else fail ReadError.not_a_number
   if written.exponent.abs() > max_exponent { fail ReadError.exponent_too_large }
 
@@ -139,9 +164,14 @@ pub fn Number.read(text: Str) -> Number {
 
 Number is Shown {
   fn text(self) -> Text {
+    claim spells(result, self)
+
     sign = if @is_negative() { "-" } else { "" }
     digits = @units.magnitude.decimal().pad_start(@places + 1, '0')
     point = digits.size - @places
+    proof padded_digits(@units.magnitude.value(), @places + 1)
+    proof plain_numeral(sign, digits[..point], digits[point..])
+    prove digits[..point] + digits[point..] == digits
     if @places == 0 { "{sign}{digits}" } else { "{sign}{digits[..point]}.{digits[point..]}" }
   }
 }

@@ -34,3 +34,38 @@ pub proof fn product_at(a: Exact, a_places: Int, b: Exact, b_places: Int) {
 
   big.exponents_add(10, a_places - a.places, b_places - b.places)
 }
+
+spec fn are_digits(text: [u8]) -> Bool {
+  every c in text { '0' <= c <= '9' }
+}
+
+proof fn padded_digits(n: Int, width: Int) {
+  require n >= 0
+
+  spec digits = signed_decimal(n).pad_start(width, '0')
+  claim are_digits(digits), value_of_digits(digits, 10) == n
+
+  decimal_back(n)
+  int_reads_back(n, width)
+}
+
+proof fn plain_numeral(sign: [u8], before_point: [u8], fraction: [u8]) {
+  require sign == "" or sign == "-",
+    before_point.size > 0,
+    are_digits(before_point),
+    are_digits(fraction)
+
+  spec text = if fraction.size == 0 {
+    sign + before_point
+  } else {
+    sign + before_point + "." + fraction
+  }
+
+  spec magnitude = value_of_digits(before_point + fraction, 10)
+  spec digits = if sign == "" { magnitude } else { -magnitude }
+  claim numeral(text) == Numeral { digits, places: fraction.size, exponent: 0 }
+
+  prove text.find_where(c => c == 'e' or c == 'E') is none
+  prove text.cut('.').0 == sign + before_point, (text.cut('.').1 else []) == fraction
+  prove parsed_int(sign + before_point + fraction) == digits
+}
