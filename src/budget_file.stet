@@ -50,10 +50,10 @@ pub fn parse(contents: [u8]) -> Budget {
 
 // Returns the words that come before any comment.
 fn words_of(bytes: [u8]) -> List<Str> {
-  text = bytes.trim_end().utf8() else fail BadLine { message: "this line isn't UTF-8 text" }
+  text = bytes.utf8() else fail BadLine { message: "this line isn't UTF-8 text" }
 
   // One of these could make an editor show a line that's really part of a comment.
-  if text.char_list().any(c => c != '\t' and c.is_unsafe_to_print()) {
+  if text.trim_suffix("\r").char_list().any(c => c != '\t' and c.is_unsafe_to_print()) {
     fail BadLine { message: "this line has a control character" }
   }
 

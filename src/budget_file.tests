@@ -72,6 +72,8 @@ const bad_lines = [
   ("coverage 5 2\ncoverage 4 2", "6: a coverage row needs more degrees of freedom"),
   ("coverage 5 2\ncoverage 6 3", "6: a coverage row can't have a larger factor"),
   ("# hides\rcorrelation a b 1", "5: this line has a control character"),
+  ("# note\u{c}", "5: this line has a control character"),
+  ("factor 2\r\r\n", "5: this line has a control character"),
 ]
 
 test "a bad line is reported with its number" {
