@@ -2,10 +2,13 @@
 import ./budget { Budget }
 import ./coverage { Row, Table }
 import ./decision { Tolerance }
-import ./number { Number, max_exponent }
+import ./layout { Line, beginning, line_of, lines_of }
+import ./number { Number, max_exponent, spells }
 import ./sources {
   Coefficient, Correlation, DegreesOfFreedom, NonNegative, Positive, Source, Sources,
 }
+
+part proofs/budget_file
 
 // `line` is none if the mistake is that a line is missing.
 pub data Mistake { line: Int?, message: Text }
@@ -37,19 +40,36 @@ type Draft {
   lab_table: Table = Table.new(),
   stated_factor: Positive? = none,
 }
+  claim every at, source in @sources { @positions.get(source.name) == at }
+  claim every name, at in @positions { at < @sources.size and @sources[at].name == name }
 
 pub fn parse(contents: [u8]) -> Budget {
-  var draft = Draft {}
-  for index, bytes in (contents.strip_prefix("\u{feff}") else contents).split('\n').list() {
-    line = index + 1
-    draft.add_line(line, words_of(bytes)) catch e { fail Mistake { line, message: e.message } }
+  claim if succeeds { layout.describe(lines_of(contents), result) }
+  claim if succeeds {
+    layout.has_no_name_twice(result.sources.list)
+      and layout.has_no_pair_twice(result.sources.correlations)
   }
 
+  spec lines = lines_of(contents)
+  var draft = Draft {}
+  for index, bytes in (contents.strip_prefix("\u{feff}") else contents).split('\n').list() {
+    invariant draft.reflects(lines[..index])
+
+    spec before = draft
+    line = index + 1
+    draft.add_line(line, words_of(bytes)) catch e { fail Mistake { line, message: e.message } }
+    proof one_more_line(before, draft, lines[..index], lines[index])
+    prove lines[..index] + [lines[index]] == lines[..index + 1]
+  }
+
+  prove draft.reflects(lines)
   draft.finish()
 }
 
 // Returns the words that come before any comment.
 fn words_of(bytes: [u8]) -> List<Str> {
+  claim if succeeds { result == line_of(bytes).words }
+
   text = bytes.utf8() else fail BadLine { message: "this line isn't UTF-8 text" }
 
   // One of these could make an editor show a line that's really part of a comment.
@@ -57,16 +77,14 @@ fn words_of(bytes: [u8]) -> List<Str> {
     fail BadLine { message: "this line has a control character" }
   }
 
-  var words = List<Str>()
-  for word in text.words() {
-    if word.starts_with("#") { break }
-    words.push(word)
-  }
-
+  var words = text.words().list()
+  if words.find_where(word => word.starts_with("#")) is some(comment) { words.truncate(comment) }
   words
 }
 
 fn Draft.add_line(edit self, line: Int, words: [Str]) {
+  claim if succeeds { @follows(old self, Line { words }) }
+
   first_word = words.first() else return
   keyword = Keyword.all.first_where(known => known.word == first_word) else {
     known_words = Keyword.all.map(known => known.word).join(", ")
@@ -143,8 +161,25 @@ fn missing(keyword: Keyword) -> Mistake {
 }
 
 fn Draft.resolve_correlations(self) -> List<Correlation> {
+  claim if succeeds {
+    result.size == @correlations.size and every at, named in @correlations {
+      result[at].coefficient == named.coefficient
+        and layout.joins(result[at], @sources, named.first, named.second)
+    }
+  }
+
+  claim if succeeds { layout.has_no_pair_twice(result) }
+
   var correlations = List<Correlation>(), pairs = Set<(Size, Size)>()
-  for named in @correlations {
+  for done, named in @correlations {
+    invariant correlations.size == done and every at, resolved in correlations {
+      resolved.coefficient == @correlations[at].coefficient
+        and layout.joins(resolved, @sources, @correlations[at].first, @correlations[at].second)
+    }
+
+    invariant every resolved in correlations { pairs.has((resolved.first, resolved.second)) }
+    invariant layout.has_no_pair_twice(correlations)
+
     line = named.line
     a = @position_of(named.first, line)
     b = @position_of(named.second, line)
@@ -186,6 +221,8 @@ fn read_source(name: Str, fields: [Str]) -> Source {
 }
 
 fn field(fields: [Str], label: Str) -> Text {
+  claim if succeeds { layout.labeled(fields, label) == result }
+
   for word in fields {
     if word.strip_prefix(label) is some(value) { return value }
   }
@@ -221,6 +258,8 @@ fn read_non_negative(text: Str, what: Str) -> NonNegative {
 }
 
 fn read_number(text: Str) -> Number {
+  claim if succeeds { spells(text, result) }
+
   Number.read(text) catch e {
     message = match e {
       :not_a_number => "'{text}' isn't a number such as 12, -0.5 or 1.5e-6"

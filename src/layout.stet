@@ -1,0 +1,133 @@
+// What a budget file says, for the claims on the code that reads one. Nothing here runs.
+import ./budget { Budget }
+import ./coverage { Row }
+import ./decision { Tolerance }
+import ./number { Number, spells }
+import ./sources { Correlation, DegreesOfFreedom, Source }
+
+// The words of a line, up to any comment.
+pub spec data Line { words: List<List<u8>> }
+
+pub spec fn line_of(bytes: [u8]) -> Line {
+  words = bytes.word_list()
+  Line { words: words[..words.find_where(word => word.starts_with("#")) else words.size] }
+}
+
+pub spec fn lines_of(contents: [u8]) -> [Line] {
+  (contents.strip_prefix("\u{feff}") else contents).parts('\n').map(bytes => line_of(bytes))
+}
+
+pub spec fn Line.begins(self, keyword: [u8]) -> Bool { @words.size > 0 and @words[0] == keyword }
+
+pub spec fn beginning(lines: [Line], keyword: [u8]) -> [Line] {
+  lines.filter(line => line.begins(keyword))
+}
+
+// Every line that has words is in the budget, and the budget has nothing else.
+pub spec fn describe(lines: [Line], budget: Budget) -> Bool {
+  every line in lines { line.is_blank_or_known() }
+    and give_number(beginning(lines, "reading"), budget.reading)
+    and give_tolerance(beginning(lines, "tolerance"), budget.tolerance)
+    and give_number(beginning(lines, "guard-band"), budget.guard_band_multiple)
+    and give_sources(beginning(lines, "source"), budget.sources.list)
+    and give_correlations(
+      beginning(lines, "correlation"),
+      budget.sources.correlations,
+      budget.sources.list,
+    )
+    and give_rows(beginning(lines, "coverage"), budget.lab_table.rows)
+    and give_number(beginning(lines, "factor"), budget.stated_factor)
+}
+
+pub spec fn Line.is_blank_or_known(self) -> Bool {
+  @words.size == 0
+    or @begins("reading")
+    or @begins("tolerance")
+    or @begins("guard-band")
+    or @begins("source")
+    or @begins("correlation")
+    or @begins("coverage")
+    or @begins("factor")
+}
+
+// There's exactly one line if there's a number, and otherwise none.
+pub spec fn give_number(lines: [Line], number: Number?) -> Bool {
+  value = number else return lines.size == 0
+  lines.size == 1 and lines[0].words is [_, written] and spells(written, value)
+}
+
+pub spec fn give_tolerance(lines: [Line], tolerance: Tolerance?) -> Bool {
+  limits = tolerance else return lines.size == 0
+  lines.size == 1
+    and lines[0].words is [_, lower, upper]
+    and spells(lower, limits.lower)
+    and spells(upper, limits.upper)
+}
+
+pub spec fn give_sources(lines: [Line], sources: [Source]) -> Bool {
+  lines.size == sources.size and every at, line in lines { line.gives_source(sources[at]) }
+}
+
+// With three fields for three labels, each label is there once and nothing else is.
+pub spec fn Line.gives_source(self, source: Source) -> Bool {
+  @words is [_, name, _, _, _]
+    and name == source.name
+    and labeled(@words[2..], "uncertainty=") is some(uncertainty)
+    and spells(uncertainty, source.uncertainty)
+    and labeled(@words[2..], "sensitivity=") is some(sensitivity)
+    and spells(sensitivity, source.sensitivity)
+    and labeled(@words[2..], "dof=") is some(degrees)
+    and spells_degrees(degrees, source.degrees_of_freedom)
+}
+
+pub spec fn labeled(fields: [List<u8>], label: [u8]) -> [u8]? {
+  at = try fields.find_where(field => field.starts_with(label))
+  fields[at][label.size..]
+}
+
+pub spec fn spells_degrees(text: [u8], degrees: DegreesOfFreedom) -> Bool {
+  if degrees is :finite(count) { spells(text, count) } else { text == "inf" }
+}
+
+pub spec fn give_correlations(
+  lines: [Line],
+  correlations: [Correlation],
+  sources: [Source],
+) -> Bool {
+  lines.size == correlations.size and every at, line in lines {
+    line.words is [_, a, b, coefficient]
+      and spells(coefficient, correlations[at].coefficient)
+      and joins(correlations[at], sources, a, b)
+  }
+}
+
+pub spec fn joins(correlation: Correlation, sources: [Source], a: [u8], b: [u8]) -> Bool {
+  first = sources.get(correlation.first) else return false
+  second = sources.get(correlation.second) else return false
+  (first.name == a and second.name == b) or (first.name == b and second.name == a)
+}
+
+pub spec fn give_rows(lines: [Line], rows: [Row]) -> Bool {
+  lines.size == rows.size and every at, line in lines { line.gives_row(rows[at]) }
+}
+
+pub spec fn Line.gives_row(self, row: Row) -> Bool {
+  @words is [_, degrees, factor]
+    and spells_degrees(degrees, row.degrees_of_freedom)
+    and spells(factor, row.factor)
+}
+
+// So a name means one source, and nothing is counted twice.
+pub spec fn has_no_name_twice(sources: [Source]) -> Bool {
+  every j in 0..sources.size {
+    every i in 0..j { sources[i].name != sources[j].name }
+  }
+}
+
+pub spec fn has_no_pair_twice(correlations: [Correlation]) -> Bool {
+  every j, later in correlations {
+    every earlier in correlations[..j] {
+      earlier.first != later.first or earlier.second != later.second
+    }
+  }
+}

@@ -1,0 +1,76 @@
+// A draft holds just what the lines so far have said, and each line keeps that true.
+part of budget_file
+
+spec fn Draft.reflects(self, lines: [Line]) -> Bool {
+  every line in lines { line.is_blank_or_known() }
+    and layout.give_number(beginning(lines, "reading"), @reading)
+    and layout.give_tolerance(beginning(lines, "tolerance"), @tolerance)
+    and layout.give_number(beginning(lines, "guard-band"), @guard_band_multiple)
+    and layout.give_sources(beginning(lines, "source"), @sources)
+    and give_named_correlations(beginning(lines, "correlation"), @correlations)
+    and layout.give_rows(beginning(lines, "coverage"), @lab_table.rows)
+    and layout.give_number(beginning(lines, "factor"), @stated_factor)
+}
+
+spec fn give_named_correlations(lines: [Line], correlations: [NamedCorrelation]) -> Bool {
+  lines.size == correlations.size
+    and every at, line in lines { gives_named_correlation(line, correlations[at]) }
+}
+
+spec fn gives_named_correlation(line: Line, named: NamedCorrelation) -> Bool {
+  line.words is [_, first, second, coefficient]
+    and first == named.first
+    and second == named.second
+    and spells(coefficient, named.coefficient)
+}
+
+// What reading one line does to a draft.
+spec fn Draft.follows(self, before: Draft, line: Line) -> Bool {
+  line.is_blank_or_known()
+    and (if line.begins("reading") {
+      before.reading is none and layout.give_number([line], @reading)
+    } else {
+      @reading == before.reading
+    })
+    and (if line.begins("tolerance") {
+      before.tolerance is none and layout.give_tolerance([line], @tolerance)
+    } else {
+      @tolerance == before.tolerance
+    })
+    and (if line.begins("guard-band") {
+      before.guard_band_multiple is none and layout.give_number([line], @guard_band_multiple)
+    } else {
+      @guard_band_multiple == before.guard_band_multiple
+    })
+    and (if line.begins("source") {
+      @sources.last() is some(source)
+        and @sources == before.sources + [source]
+        and line.gives_source(source)
+    } else {
+      @sources == before.sources
+    })
+    and (if line.begins("correlation") {
+      @correlations.last() is some(named)
+        and @correlations == before.correlations + [named]
+        and gives_named_correlation(line, named)
+    } else {
+      @correlations == before.correlations
+    })
+    and (if line.begins("coverage") {
+      @lab_table.rows.last() is some(row)
+        and @lab_table.rows == before.lab_table.rows + [row]
+        and line.gives_row(row)
+    } else {
+      @lab_table.rows == before.lab_table.rows
+    })
+    and (if line.begins("factor") {
+      before.stated_factor is none and layout.give_number([line], @stated_factor)
+    } else {
+      @stated_factor == before.stated_factor
+    })
+}
+
+proof fn one_more_line(before: Draft, after: Draft, earlier: [Line], line: Line) {
+  require before.reflects(earlier), after.follows(before, line)
+  claim after.reflects(earlier + [line])
+}
