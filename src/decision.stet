@@ -1,7 +1,7 @@
 // Decides whether a reading passes. The guard band is a square root, which seldom has an exact
 // decimal, so it's passed and compared as its square.
 import ./number { Exact, Number, order_at, square_at, sum_at }
-import ./rounding { places_for_root, root_rounded_up }
+import ./rounding { is_least_root, places_for_root, root_rounded_up }
 
 part proofs/decision
 
@@ -42,9 +42,18 @@ pub fn Tolerance.acceptance(self, reading: Number, band_squared: Number) -> Acce
     }
   }
 
+  // And they don't shut out this reading if it passes.
+  claim if @accepts(reading.exact(), band_squared.exact()) {
+    result.limits is some(limits) and limits.contains(reading.exact())
+  }
+
   // With one place more than the tolerance, its middle can be written, so rounding can't close it.
   input_places = max(reading.places, max(@lower.places, @upper.places) + 1)
   guard_band = root_rounded_up(band_squared, max(input_places, places_for_root(band_squared)))
+  proof if @accepts(reading.exact(), band_squared.exact()) {
+    least_band_is_cleared(self, reading, band_squared, guard_band)
+  }
+
   lower = @lower.plus(guard_band)
   upper = @upper.minus(guard_band)
   if not lower.is_at_most(upper) { return Acceptance { guard_band, limits: none } }

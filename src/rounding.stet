@@ -1,16 +1,37 @@
 // Rounds numbers for the report. No verdict depends on anything here.
-import ./number { Number }
+import ./number { Exact, Number }
 
 const significant_digits = 4
+
+// Whether one less in the last place would be below the square root, or below 0.
+pub spec fn is_least_root(root: Exact, square: Exact) -> Bool {
+  root.units == 0 or not square.is_at_most(Exact { ..root, units: root.units - 1 }.squared())
+}
 
 // Returns the least number with this many places whose square is at least `square`.
 pub fn root_rounded_up(square: Number, places: Size) -> Number {
   require not square.is_negative()
   claim result.exact().units >= 0 and square.exact().is_at_most(result.exact().squared())
+  claim result.places == places and is_least_root(result.exact(), square.exact())
 
   radicand = quotient(square, Number.of(1), 2 * places, :floor) else panic("1 isn't 0")
   var root = Number { units: radicand.units.magnitude.sqrt().to_integer(), places }
-  while not square.is_at_most(root.squared()) { root.units = root.units.add_int(1) }
+
+  // The library's square root isn't proved, so it only says where to start.
+  while root.is_positive() and square.is_at_most(root.squared()) {
+    invariant root.places == places, root.exact().units >= 0
+
+    root.units = root.units.sub_int(1)
+  }
+
+  proof if root.exact().units > 0 { below_root(root.exact(), square.exact()) }
+  while not square.is_at_most(root.squared()) {
+    invariant root.places == places,
+      root.exact().units >= 0,
+      is_least_root(root.exact(), square.exact())
+
+    root.units = root.units.add_int(1)
+  }
 
   root
 }
@@ -27,4 +48,11 @@ pub fn quotient(dividend: Number, divisor: Number, places: Size, rounding: Round
   top = dividend.units_at(dividend.places + divisor.places + places)
   bottom = divisor.units_at(dividend.places + divisor.places)
   Number { units: try top.div_rounded(bottom, rounding), places }
+}
+
+proof fn below_root(root: Exact, square: Exact) {
+  require root.units > 0, not square.is_at_most(root.squared())
+  claim is_least_root(root, square)
+
+  prove (root.units - 1) * (root.units - 1) <= root.units * root.units
 }

@@ -49,3 +49,51 @@ proof fn wider_band_is_safe(
     apart_by_more(value, upper, band_squared.exact(), width, places)
   }
 }
+
+// A gap that can be written with the band's places is no less than the least such root.
+proof fn gap_holds_band(low: Exact, high: Exact, band_squared: Exact, band: Exact) {
+  spec places = band.places
+
+  require 0 <= low.places <= places, 0 <= high.places <= places, 0 <= band_squared.places
+  require are_apart(low, high, band_squared), is_least_root(band, band_squared)
+
+  claim low.units_at(places) + band.units <= high.units_at(places)
+
+  spec gap = high.minus(low)
+  spec smaller = Exact { ..band, units: band.units - 1 }
+  spec wide = 2 * places + band_squared.places
+  order_at(low, high, places)
+  sum_at(high, low, places)
+  if gap.units_at(places) <= smaller.units {
+    square_at(gap, places)
+    prove gap.squared().units_at(2 * places) <= smaller.squared().units_at(2 * places)
+    order_at(gap.squared(), smaller.squared(), 2 * places)
+    order_at(gap.squared(), smaller.squared(), wide)
+    order_at(band_squared, gap.squared(), wide)
+    order_at(band_squared, smaller.squared(), wide)
+  }
+}
+
+proof fn least_band_is_cleared(
+  tolerance: Tolerance,
+  reading: Number,
+  band_squared: Number,
+  band: Number,
+) {
+  spec lower = tolerance.lower.exact().plus(band.exact())
+  spec upper = tolerance.upper.exact().minus(band.exact())
+  spec value = reading.exact()
+  spec places = band.places
+
+  require value.places <= places, tolerance.lower.places <= places, tolerance.upper.places <= places
+  require tolerance.accepts(value, band_squared.exact()),
+    is_least_root(band.exact(), band_squared.exact())
+
+  claim lower.is_at_most(value), value.is_at_most(upper), lower.is_at_most(upper)
+
+  gap_holds_band(tolerance.lower.exact(), value, band_squared.exact(), band.exact())
+  gap_holds_band(value, tolerance.upper.exact(), band_squared.exact(), band.exact())
+  order_at(lower, value, places)
+  order_at(value, upper, places)
+  order_at(lower, upper, places)
+}

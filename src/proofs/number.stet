@@ -7,11 +7,14 @@ pub proof fn rescale(a: Exact, middle: Int, places: Int) {
 }
 
 pub proof fn order_at(a: Exact, b: Exact, places: Int) {
-  require 0 <= a.places, 0 <= b.places, a.places + b.places <= places
+  require 0 <= a.places <= places, 0 <= b.places <= places
   claim a.is_at_most(b) == (a.units_at(places) <= b.units_at(places))
 
-  rescale(a, a.places + b.places, places)
-  rescale(b, a.places + b.places, places)
+  rescale(a, a.places + b.places, 2 * places)
+  rescale(b, a.places + b.places, 2 * places)
+  prove a.is_at_most(b) == (a.units_at(2 * places) <= b.units_at(2 * places))
+  rescale(a, places, 2 * places)
+  rescale(b, places, 2 * places)
 }
 
 pub proof fn sum_at(a: Exact, b: Exact, places: Int) {
