@@ -42,6 +42,12 @@ pub fn Budget.assess(self) -> Assessment {
       }
   }
 
+  claim if succeeds and result.decision is some(decision) {
+    (decision.verdict is :pass)
+        == @tolerance.accepts(@reading.exact(), decision.band_squared.exact())
+      and (decision.verdict is :out_of_tolerance) == not @tolerance.contains(@reading.exact())
+  }
+
   // The harms: passing a reading that's out of tolerance, and judging on a factor that isn't valid.
   claim if succeeds and result.passes() {
     @tolerance.lower.is_at_most(@reading) and @reading.is_at_most(@tolerance.upper)

@@ -167,7 +167,10 @@ pub fn choose_coverage(sources: Sources, lab_table: Table, stated: Positive?) ->
     rows.has(row) and supports(sources, row.degrees_of_freedom)
   }
 
-  claim if lab_table.rows.is_empty() { result.factor() == stated }
+  claim if rows.is_empty() { result.factor() == stated }
+  claim if rows.is_empty() and sources.are_independent() and stated is none {
+    result is :unavailable(:no_table)
+  }
 
   if not sources.are_independent() { return stated_or(stated, :correlated) }
   first_row = lab_table.rows.first() else return stated_or(stated, :no_table)

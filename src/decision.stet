@@ -21,6 +21,7 @@ pub spec fn Tolerance.accepts(self, reading: Exact, band_squared: Exact) -> Bool
 
 pub fn Tolerance.judge(self, reading: Number, band_squared: Number) -> Verdict {
   claim (result is :pass) == @accepts(reading.exact(), band_squared.exact())
+  claim (result is :out_of_tolerance) == not @contains(reading.exact())
 
   if not (@lower.is_at_most(reading) and reading.is_at_most(@upper)) { return :out_of_tolerance }
   clears_lower = band_squared.is_at_most(reading.minus(@lower).squared())

@@ -27,13 +27,27 @@ const exit_error: u8 = 2
 const exit_withheld: u8 = 3
 
 fn exit_code(assessment: Assessment) -> u8 {
-  claim (result == 0) == assessment.passes()
+  claim result == match assessment.decision?.verdict {
+    some(:pass) => 0
+    some(:within_guard_band | :out_of_tolerance) => 1
+    none => 3
+  }
 
   if assessment.decision is none { return exit_withheld }
   if assessment.passes() { exit_pass } else { exit_fail }
 }
 
 fn run(file: cli.FileOrDash) -> u8 {
+  // What's printed and the exit code both come from the budget that was read.
+  claim if succeeds {
+    any io.Reader.read_all(_, _) returned contents {
+      budget_file.parse(contents) returns budget
+        and budget.assess() returns assessment
+        and io.printed() == report.render(budget, assessment)
+        and result == exit_code(assessment)
+    }
+  }
+
   budget = budget_file.parse(io.reader_or_stdin(file.path()).read_all())
   assessment = budget.assess()
   io.write_stdout(report.render(budget, assessment))
@@ -41,6 +55,10 @@ fn run(file: cli.FileOrDash) -> u8 {
 }
 
 fn main() -> u8 {
+  claim every run(_) returned code { result == code }
+  claim if run failed _ { result == 2 }
+  claim run called or cli.report called
+
   options = cli.read<Options>("calbudget") catch e { return cli.report(e) }
   run(options.file) catch e {
     message = match e {

@@ -3,19 +3,25 @@ import unicode
 import ./budget { Assessment, Budget, Decision }
 import ./coverage { Coverage, Effective, Obstacle, Row }
 import ./decision { Acceptance, Tolerance, Verdict }
-import ./number { Number }
+import ./number { Number, spells }
 import ./rounding { places_for_root, quotient, root_rounded_up }
 import ./sources { Sources }
 
 pub fn render(budget: Budget, assessment: Assessment) -> Text {
+  claim result.ends_with(
+    unicode.format_table(summary_rows(budget, assessment), [])
+      + "\n"
+      + conclusion(budget, assessment)
+  )
+
   variance = budget.sources.variance()
-  var sections: List<Text> = [source_table(budget.sources, variance)]
+  var report = source_table(budget.sources, variance) + "\n"
   if not budget.sources.correlations.is_empty() {
-    sections.push(correlation_table(budget.sources, variance))
+    report += correlation_table(budget.sources, variance) + "\n"
   }
 
-  sections.push(summary(budget, assessment, variance))
-  sections.join("\n")
+  summary = unicode.format_table(summary_rows(budget, assessment), [])
+  report + (summary + "\n" + conclusion(budget, assessment))
 }
 
 fn source_table(sources: Sources, variance: Number) -> Text {
@@ -56,22 +62,51 @@ fn share_text(part: Number, total: Number) -> Text {
   "{percent}%"
 }
 
-fn summary(budget: Budget, assessment: Assessment, variance: Number) -> Text {
+fn summary_rows(budget: Budget, assessment: Assessment) -> List<List<Text>> {
+  // The limits are printed in full, so the claims on `acceptance` are about what's on the page.
+  claim if assessment.decision is some(decision) {
+    shown = budget.tolerance.acceptance(budget.reading, decision.band_squared).limits
+    result[5] is ["Acceptance limits", cell] and match shown {
+      some(limits) => cell == limits.lower.text() + " to " + limits.upper.text()
+      none => cell == "none"
+    }
+  }
+
+  claim result.last() is some(["Reading", cell]) and spells(cell, budget.reading)
+
+  variance = budget.sources.variance()
   var rows: List<List<Text>> = [["Combined standard uncertainty", root_text(variance)]]
   rows += coverage_rows(budget, assessment.coverage)
-  given: List<List<Text>> = [
-    ["Tolerance", range_text(budget.tolerance)],
-    ["Reading", "{budget.reading}"],
-  ]
+  if assessment.decision is some(decision) { rows += decision_rows(budget, decision) }
+  rows.push(["Tolerance", range_text(budget.tolerance)])
+  rows.push(["Reading", "{budget.reading}"])
+  rows
+}
+
+// Returns the report's last paragraph.
+fn conclusion(budget: Budget, assessment: Assessment) -> Text {
+  claim match assessment.decision?.verdict {
+    some(:pass) => result.starts_with("PASS")
+    some(:within_guard_band) => result.starts_with("FAIL: the reading is in tolerance, but")
+    some(:out_of_tolerance) => result.starts_with("FAIL: the reading is out of tolerance")
+    none => result.starts_with("VERDICT WITHHELD")
+  }
+
+  // A withheld verdict comes with its own reason.
+  claim if assessment.decision is none and assessment.coverage is :unavailable(obstacle) {
+    match obstacle {
+      :correlated => result.starts_with("VERDICT WITHHELD: some sources are correlated")
+      :no_table => result.starts_with("VERDICT WITHHELD: there's no coverage factor")
+      :below_table(_, _) => result.starts_with("VERDICT WITHHELD: the effective degrees of freedom")
+    }
+  }
 
   decision = assessment.decision else {
     :unavailable(obstacle) = assessment.coverage else panic("any factor gives a decision")
-    return unicode.format_table(rows + given, []) + "\n" + withheld_text(obstacle)
+    return withheld_text(obstacle)
   }
 
-  acceptance = budget.tolerance.acceptance(budget.reading, decision.band_squared)
-  rows += decision_rows(budget, decision, acceptance)
-  unicode.format_table(rows + given, []) + "\n" + verdict_text(decision.verdict, acceptance)
+  verdict_text(decision.verdict, budget.tolerance.acceptance(budget.reading, decision.band_squared))
 }
 
 fn coverage_rows(budget: Budget, coverage: Coverage) -> List<List<Text>> {
@@ -95,7 +130,8 @@ fn coverage_rows(budget: Budget, coverage: Coverage) -> List<List<Text>> {
   [["Effective degrees of freedom", degrees], ["Coverage factor", factor]]
 }
 
-fn decision_rows(budget: Budget, decision: Decision, acceptance: Acceptance) -> List<List<Text>> {
+fn decision_rows(budget: Budget, decision: Decision) -> List<List<Text>> {
+  acceptance = budget.tolerance.acceptance(budget.reading, decision.band_squared)
   rule = "{budget.guard_band_multiple} x the expanded uncertainty"
   [
     ["Expanded uncertainty", root_text(decision.expanded_squared)],
