@@ -41,3 +41,15 @@ equal_sources 10000 | expect 0 "1.96 (the table's row for 75000, not the stated 
 # The least correlation that 201 sources can all share is -1/200.
 equal_sources 201 -0.005 | expect 0 'Combined standard uncertainty  0'
 equal_sources 201 -0.00501 | expect 2 'are impossible'
+
+# Prints a budget of 50,000 sources in correlated pairs, each of which is checked by itself.
+many_pairs() {
+  printf 'reading 0\ntolerance -9 9\nguard-band 1\nfactor 2\n'
+  awk 'BEGIN {
+    for (i = 0; i < 50000; i++) print "source s" i " uncertainty=0.01 sensitivity=1 dof=inf"
+    for (i = 0; i < 25000; i++) print "correlation s" i " s" (i + 25000) " 0.8"
+  }'
+}
+
+many_pairs | expect 0 'Combined standard uncertainty  3.000'
+{ many_pairs; echo 'correlation s24998 s24999 0.9'; } | expect 2 'among s24998, s24999, s49998 are'
