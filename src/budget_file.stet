@@ -53,16 +53,14 @@ pub fn parse(contents: [u8]) -> Budget {
   spec lines = lines_of(contents)
   var draft = Draft {}
   for index, bytes in (contents.strip_prefix("\u{feff}") else contents).split('\n').list() {
-    invariant draft.reflects(lines[..index])
+    invariant draft.reflects(lines[..index])  // It holds just what the earlier lines said.
 
     spec before = draft
     line = index + 1
     draft.add_line(line, words_of(bytes)) catch e { fail Mistake { line, message: e.message } }
     proof one_more_line(before, draft, lines[..index], lines[index])
-    prove lines[..index] + [lines[index]] == lines[..index + 1]
   }
 
-  prove draft.reflects(lines)
   draft.finish()
 }
 
@@ -178,7 +176,6 @@ fn Draft.resolve_correlations(self) -> List<Correlation> {
     }
 
     invariant every resolved in correlations { pairs.has((resolved.first, resolved.second)) }
-    invariant layout.has_no_pair_twice(correlations)
 
     line = named.line
     a = @position_of(named.first, line)

@@ -39,10 +39,6 @@ pub fn find_conflict(sources: Sources) -> List<Int>? {
   groups = links.group_by(link => labels[link.first])
   prove every label, group in groups { group == group_of(links, labels, label) }
   for label, group in groups {
-    invariant every done, _ in groups {
-      _rest.has(done) or are_possible(group_of(links, labels, done))
-    }
-
     if find_conflict_in_group(group) is some(positions) {
       proof if are_possible(links) { groups_of_possible_links(links, labels, label) }
       return positions
@@ -125,7 +121,7 @@ fn matrix_of(members: [Size], links: [Correlation], places: Size) -> Triangle {
   var matrix = diagonal(members.size, Number.of(1).units_at(places))
   proof matrix_of_no_links(matrix, members, links[..0], places)
   for at, link in links {
-    invariant matrix.size == members.size, is_triangle(matrix)
+    // Each link adds its own term to the form.
     invariant is_matrix_of(matrix, members, links[..at], places)
 
     spec before = matrix

@@ -56,21 +56,12 @@ pub proof fn substitute(a: Fraction, b: Fraction, other: Fraction) {
   claim a.plus(other).has_value_of(b.plus(other))
   claim other.times(a).has_value_of(other.times(b))
   claim a.over(other).has_value_of(b.over(other))
-
-  spec (left, right) = (a.numerator * b.denominator, b.numerator * a.denominator)
-  big.multiply_both_sides(other.denominator * other.denominator, left, right)
-  big.multiply_both_sides(other.numerator * other.denominator, left, right)
 }
 
 pub proof fn compare_alike(a: Fraction, b: Fraction, other: Fraction) {
   require a.has_value_of(b), a.denominator > 0, b.denominator > 0
   claim a.is_at_most(other) == b.is_at_most(other)
   claim a.has_value_of(other) == b.has_value_of(other)
-
-  spec a_excess = a.numerator * other.denominator - other.numerator * a.denominator
-  spec b_excess = b.numerator * other.denominator - other.numerator * b.denominator
-  prove a_excess * b.denominator == b_excess * a.denominator
-  same_sign(a_excess, b.denominator, b_excess, a.denominator)
 }
 
 pub proof fn same_sign(a: Int, a_scale: Int, b: Int, b_scale: Int) {

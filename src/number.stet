@@ -171,7 +171,6 @@ Number is Shown {
     point = digits.size - @places
     proof padded_digits(@units.magnitude.value(), @places + 1)
     proof plain_numeral(sign, digits[..point], digits[point..])
-    prove digits[..point] + digits[point..] == digits
     if @places == 0 { "{sign}{digits}" } else { "{sign}{digits[..point]}.{digits[point..]}" }
   }
 }

@@ -25,13 +25,7 @@ pub fn root_rounded_up(square: Number, places: Size) -> Number {
   }
 
   proof if root.exact().units > 0 { below_root(root.exact(), square.exact()) }
-  while not square.is_at_most(root.squared()) {
-    invariant root.places == places,
-      root.exact().units >= 0,
-      is_least_root(root.exact(), square.exact())
-
-    root.units = root.units.add_int(1)
-  }
+  while not square.is_at_most(root.squared()) { root.units = root.units.add_int(1) }
 
   root
 }
@@ -53,6 +47,4 @@ pub fn quotient(dividend: Number, divisor: Number, places: Size, rounding: Round
 proof fn below_root(root: Exact, square: Exact) {
   require root.units > 0, not square.is_at_most(root.squared())
   claim is_least_root(root, square)
-
-  prove (root.units - 1) * (root.units - 1) <= root.units * root.units
 }

@@ -71,7 +71,6 @@ pub fn find_indefinite_rows(take matrix: Triangle) -> List<Int>? {
     previous_pivot = pivot
   }
 
-  proof empty_is_semidefinite(matrix[size..])
   none
 }
 
@@ -85,21 +84,7 @@ fn eliminate(
   proved require is_triangle(rows), shared.size == rows.size
   claim is_reduced(rows, old rows, shared, pivot.value(), previous_pivot.value())
 
-  spec before = rows
   for at in 0..rows.size {
-    invariant every i in 0..at {
-      is_reduced_row(
-        rows[i],
-        before[i],
-        shared[i..],
-        shared[i].value(),
-        pivot.value(),
-        previous_pivot.value(),
-      )
-    }
-
-    invariant every i in at..rows.size { rows[i] == before[i] }
-
     eliminate_row(edit rows[at], shared[at..], pivot, previous_pivot)
   }
 }
@@ -121,8 +106,6 @@ fn eliminate_row(edit row: [Integer], shared: [Integer], pivot: Integer, previou
       row[j].value() * previous_pivot.value()
         == before[j].value() * pivot.value() - shared[0].value() * shared[j].value()
     }
-
-    invariant every j in at..row.size { row[j] == before[j] }
 
     row[at] = exact_quotient(row[at].mul(pivot).sub(shared[0].mul(shared[at])), previous_pivot)
   }

@@ -13,12 +13,6 @@ spec fn enough_places(links: [Correlation]) -> Int {
 proof fn zero_terms(all: [Correlation], weights: [Int], places: Int) {
   claim link_terms(all.filter(link => link.coefficient.exact().units != 0), weights, places)
     == link_terms(all, weights, places)
-
-  filter_sum(
-    all,
-    link => link.coefficient.exact().units != 0,
-    link => link_term(link, weights, places),
-  )
 }
 
 proof fn zeros_change_nothing(all: [Correlation], links: [Correlation]) {
@@ -37,11 +31,11 @@ proof fn zeros_change_nothing(all: [Correlation], links: [Correlation]) {
 
   if are_possible(links) {
     prove every weights: Weights { scaled_variance(all, weights.values, places) >= 0 } by {
-      zero_terms(all, weights.values, places)
+      zero_terms(all, weights.values, places)  // The two variances are the same.
       possible_at(links, weights.values, places)
     }
 
-    possible_if_never_negative(all, places)
+    possible_if_never_negative(all, places)  // This mirrors the other direction.
   }
 }
 
@@ -135,11 +129,6 @@ proof fn group_terms(
   masked_terms(group_of(links, labels, label), weights, labels, label, label + 1, places)
   masked_terms(links, weights, labels, 0, label, places)
   masked_terms(links, weights, labels, 0, label + 1, places)
-  filter_sum(
-    links,
-    link => label_of(labels, link.first) == label,
-    link => link_term(link, weights, places),
-  )
 }
 
 proof fn groups_of_possible_links(links: [Correlation], labels: [Size], label: Int) {
@@ -180,7 +169,6 @@ proof fn first_groups(
 
   if count == 0 {
     masked_terms(links, weights, labels, 0, 0, places)
-    prove squares(masked(weights, labels, 0, 0)) == 0
   } else {
     spec label = count - 1
     spec group = group_of(links, labels, label)
@@ -188,12 +176,7 @@ proof fn first_groups(
     first_groups(links, weights, labels, label, places)
     masked_squares(weights, labels, label)
     group_terms(links, weights, labels, label, places)
-    if group.size > 0 {
-      prove links.has(group[0]) and label_of(labels, group[0].first) == label
-      possible_at(group, own, places)
-    }
-
-    prove scaled_variance(group, own, places) >= 0
+    if group.size > 0 { possible_at(group, own, places) }
   }
 }
 

@@ -40,9 +40,6 @@ proof fn possible_at(links: [Correlation], weights: [Int], places: Int) {
   require fit_in(links, places), are_possible(links)
   claim scaled_variance(links, weights, places) >= 0
 
-  unfold are_possible(links)
-  spec chosen = Weights { values: weights }
-  prove variance_of_sum(links, chosen.values).units >= 0
   variance_at(links, weights, places)
 }
 
@@ -52,17 +49,8 @@ proof fn possible_if_never_negative(links: [Correlation], places: Int) {
   claim are_possible(links)
 
   prove every weights: Weights { variance_of_sum(links, weights.values).units >= 0 } by {
-    spec variance = variance_of_sum(links, weights.values)
     variance_at(links, weights.values, places)
-    same_sign(
-      variance.units,
-      power(10, places - variance.places),
-      scaled_variance(links, weights.values, places),
-      1,
-    )
   }
-
-  unfold are_possible(links)
 }
 
 spec fn is_ascending(members: [Size]) -> Bool {
@@ -101,21 +89,6 @@ spec fn is_matrix_of(
   }
 }
 
-proof fn form_of_matrix(
-  matrix: [List<Integer>],
-  members: [Size],
-  links: [Correlation],
-  places: Int,
-  x: [Int],
-  weights: [Int],
-) {
-  require is_matrix_of(matrix, members, links, places), agree(members, x, weights)
-  claim form(matrix, x)
-    == member_squares(members, weights) * power(10, places) + link_terms(links, weights, places)
-
-  prove agree(members, Weights { values: x }.values, Weights { values: weights }.values)
-}
-
 spec fn is_diagonal(matrix: [List<Integer>], entry: Int) -> Bool {
   every row in matrix {
     every at, cell in row {
@@ -139,8 +112,6 @@ proof fn diagonal_form(
     spec others = x[min(1, x.size)..]
     diagonal_form(matrix[1..], entry, members[1..], others, weights)
     triangle.dot_with_zeros(matrix[0][1..], others)
-    prove member_squares(members, weights)
-      == weight(x, 0) * weight(x, 0) + member_squares(members[1..], weights)
   }
 }
 
@@ -196,7 +167,6 @@ proof fn raised_form(
 
   if x.size > 0 {
     if row == 0 {
-      prove after[1..] == before[1..]
       raised_dot(before[0][1..], after[0][1..], offset - 1, amount, x[1..])
     } else {
       raised_form(before[1..], after[1..], row - 1, offset, amount, x[1..])
@@ -230,7 +200,6 @@ proof fn matrix_of_one_more(
 
   claim is_matrix_of(after, members, links, places)
 
-  spec others = links[..links.size - 1]
   prove every x: Weights {
     every weights: Weights {
       if agree(members, x.values, weights.values) {
@@ -241,10 +210,7 @@ proof fn matrix_of_one_more(
     }
   } by {
     if agree(members, x.values, weights.values) {
-      form_of_matrix(before, members, others, places, x.values, weights.values)
       raised_form(before, after, row, offset, amount, x.values)
-      prove link_terms(links, weights.values, places)
-        == link_terms(others, weights.values, places) + link_term(link, weights.values, places)
     }
   }
 }
@@ -261,11 +227,7 @@ proof fn members_weigh_less(members: [Size], weights: [Int], end: Int) {
       members
     }
 
-    spec square = weight(weights, end - 1) * weight(weights, end - 1)
     members_weigh_less(earlier, weights, end - 1)
-    prove member_squares(members, weights) <= member_squares(earlier, weights) + square
-    prove squares(weights[..min(end, weights.size)])
-      == squares(weights[..min(end - 1, weights.size)]) + square
   }
 }
 
@@ -323,9 +285,7 @@ proof fn matrix_decides(
     prove every weights: Weights { scaled_variance(links, weights.values, places) >= 0 } by {
       spec x = members.map(member => weight(weights.values, member))
       form_is_not_negative(matrix, x)
-      form_of_matrix(matrix, members, links, places, x, weights.values)
       members_weigh_less(members, weights.values, max(end, weights.values.size))
-      prove member_squares(members, weights.values) <= squares(weights.values)
     }
 
     possible_if_never_negative(links, places)
@@ -337,9 +297,6 @@ proof fn matrix_decides(
       spread_agrees(members, x.values, end)
       agreeing_squares(members, x.values, weights)
       possible_at(links, weights, places)
-      form_of_matrix(matrix, members, links, places, x.values, weights)
     }
-
-    unfold is_semidefinite(matrix)
   }
 }

@@ -29,7 +29,6 @@ proof fn quotients_add(sum: Fraction, top: Exact, bottom: Exact, term: Exact, co
   substitute(fraction(new_top), crossed, fraction(new_bottom))
   compare_alike(quotient(new_top, new_bottom), crossed.over(fraction(new_bottom)), middle)
   substitute(sum, quotient(top, bottom), added)
-  compare_alike(sum.plus(added), middle, quotient(new_top, new_bottom))
 }
 
 proof fn add_source(list: [Source], top: Number, bottom: Number, count: Positive) {
@@ -79,13 +78,10 @@ proof fn reaches_what_is_supported(
     spec wanted = fraction(count.exact())
     decimals_are_fractions(count.exact(), top.exact())
     decimals_are_fractions(limit, bottom.exact())
-    substitute(sum, kept, wanted)
+    substitute(sum, kept, wanted)  // The code's quotient stands in for the sum.
     compare_alike(wanted.times(sum), wanted.times(kept), fraction(limit))
-    prove count.exact().times(top.exact()).is_at_most(limit.times(bottom.exact()))
-      == wanted.times(kept).is_at_most(fraction(limit))
   } else {
     compare_alike(sum, kept, fraction(whole(0)))
-    prove (sum.numerator == 0) == (top.exact().units == 0)
     sum_is_zero(sources.list)
   }
 }

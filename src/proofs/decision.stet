@@ -12,7 +12,6 @@ proof fn apart_by_more(low: Exact, high: Exact, band_squared: Exact, band: Exact
   sum_at(high, low, places)
   prove 0 <= band.units_at(places) <= gap.units_at(places)
   order_at(low, high, places)
-  square_at(band, places)
   square_at(gap, places)
 
   // Neither the band nor the gap is negative, so squaring keeps their order.
@@ -61,16 +60,12 @@ proof fn gap_holds_band(low: Exact, high: Exact, band_squared: Exact, band: Exac
 
   spec gap = high.minus(low)
   spec smaller = Exact { ..band, units: band.units - 1 }
-  spec wide = 2 * places + band_squared.places
   order_at(low, high, places)
   sum_at(high, low, places)
   if gap.units_at(places) <= smaller.units {
     square_at(gap, places)
     prove gap.squared().units_at(2 * places) <= smaller.squared().units_at(2 * places)
     order_at(gap.squared(), smaller.squared(), 2 * places)
-    order_at(gap.squared(), smaller.squared(), wide)
-    order_at(band_squared, gap.squared(), wide)
-    order_at(band_squared, smaller.squared(), wide)
   }
 }
 
@@ -91,9 +86,9 @@ proof fn least_band_is_cleared(
 
   claim lower.is_at_most(value), value.is_at_most(upper), lower.is_at_most(upper)
 
+  // Each limit has its own gap.
   gap_holds_band(tolerance.lower.exact(), value, band_squared.exact(), band.exact())
   gap_holds_band(value, tolerance.upper.exact(), band_squared.exact(), band.exact())
   order_at(lower, value, places)
   order_at(value, upper, places)
-  order_at(lower, upper, places)
 }

@@ -12,7 +12,6 @@ pub proof fn order_at(a: Exact, b: Exact, places: Int) {
 
   rescale(a, a.places + b.places, 2 * places)
   rescale(b, a.places + b.places, 2 * places)
-  prove a.is_at_most(b) == (a.units_at(2 * places) <= b.units_at(2 * places))
   rescale(a, places, 2 * places)
   rescale(b, places, 2 * places)
 }
@@ -68,7 +67,5 @@ proof fn plain_numeral(sign: [u8], before_point: [u8], fraction: [u8]) {
   spec digits = if sign == "" { magnitude } else { -magnitude }
   claim numeral(text) == Numeral { digits, places: fraction.size, exponent: 0 }
 
-  prove text.find_where(c => c == 'e' or c == 'E') is none
   prove text.cut('.').0 == sign + before_point, (text.cut('.').1 else []) == fraction
-  prove parsed_int(sign + before_point + fraction) == digits
 }

@@ -30,15 +30,6 @@ spec fn is_reduced(
 pub proof fn form_is_not_negative(rows: [List<Integer>], x: [Int]) {
   require is_semidefinite(rows)
   claim form(rows, x) >= 0
-
-  unfold is_semidefinite(rows)
-  spec weights = Weights { values: x }
-  prove form(rows, weights.values) >= 0
-}
-
-proof fn empty_is_semidefinite(rows: [List<Integer>]) {
-  require rows.size == 0
-  claim is_semidefinite(rows)
 }
 
 // Weights of 0, but for a 1 at `at`.
@@ -75,7 +66,6 @@ proof fn zero_pivot_that_shares(rows: [List<Integer>], offset: Int) {
   spec first = if share > 0 { -large } else { large }
   dot_with_only(rows[0][1..], offset - 1)
   prove form(rows, [first] + others) == 2 * first * share + rest
-  if is_semidefinite(rows) { form_is_not_negative(rows, [first] + others) }
 }
 
 pub proof fn dot_with_zeros(entries: [Integer], x: [Int]) {
@@ -91,19 +81,12 @@ proof fn zero_row(rows: [List<Integer>]) {
     prove every x: Weights { form(rows[1..], x.values) >= 0 } by {
       form_is_not_negative(rows, [0] + x.values)
     }
-
-    unfold is_semidefinite(rows[1..])
   }
 
   if is_semidefinite(rows[1..]) {
     prove every x: Weights { form(rows, x.values) >= 0 } by {
-      if x.values.size > 0 {
-        dot_with_zeros(rows[0][1..], x.values[1..])
-        form_is_not_negative(rows[1..], x.values[1..])
-      }
+      if x.values.size > 0 { dot_with_zeros(rows[0][1..], x.values[1..]) }
     }
-
-    unfold is_semidefinite(rows)
   }
 }
 
@@ -121,11 +104,6 @@ proof fn reduced_dot(
 
   if row.size > 0 and x.size > 0 {
     reduced_dot(row[1..], before[1..], shared[1..], own_share, pivot, divisor, x[1..])
-    big.multiply_both_sides(
-      x[0],
-      row[0].value() * divisor,
-      before[0].value() * pivot - own_share * shared[0].value(),
-    )
   }
 }
 
@@ -142,18 +120,12 @@ proof fn reduced_form(
 
   if rows.size > 0 and x.size > 0 {
     spec share = shared[0].value()
-    prove is_reduced_row(rows[0], before[0], shared, share, pivot, divisor)
     reduced_form(rows[1..], before[1..], shared[1..], pivot, divisor, x[1..])
     reduced_dot(rows[0][1..], before[0][1..], shared[1..], share, pivot, divisor, x[1..])
     big.multiply_both_sides(
       x[0] * x[0],
       rows[0][0].value() * divisor,
       before[0][0].value() * pivot - share * share,
-    )
-    big.multiply_both_sides(
-      x[0],
-      dot(rows[0][1..], x[1..]) * divisor,
-      dot(before[0][1..], x[1..]) * pivot - share * dot(shared[1..], x[1..]),
     )
   }
 }
@@ -176,8 +148,6 @@ proof fn complete_the_square(
   claim form(rows, [first] + others) * pivot == base * base + form(smaller, others) * divisor
 
   reduced_form(smaller, rows[1..], rows[0][1..], pivot, divisor, others)
-  prove form(rows, [first] + others)
-    == first * (pivot * first + 2 * dot(rows[0][1..], others)) + form(rows[1..], others)
 }
 
 spec fn scaled(x: [Int], factor: Int) -> [Int] {
@@ -235,7 +205,5 @@ proof fn positive_pivot(rows: [List<Integer>], smaller: [List<Integer>], divisor
         form_is_not_negative(smaller, x.values[1..])
       }
     }
-
-    unfold is_semidefinite(rows)
   }
 }

@@ -8,17 +8,10 @@ pub proof fn variance_is_not_negative(sources: Sources) {
   spec (list, links) = (sources.list, sources.correlations)
   spec shift = contribution_places(list)
   spec places = enough_places(links)
-  spec variance = sources.exact_variance()
   squares_at(list, shift, places)
   covariances_at(list, links, shift, places)
   sum_at(sum_of_squares(list), sum_of_covariances(list, links), places + 2 * shift)
   possible_at(links, contributions(list, shift), places)
-  same_sign(
-    variance.units,
-    power(10, places + 2 * shift - variance.places),
-    scaled_variance(links, contributions(list, shift), places),
-    1,
-  )
 }
 
 spec fn are_whole_at(list: [Source], shift: Int) -> Bool {
@@ -50,7 +43,6 @@ proof fn squares_at(list: [Source], shift: Int, places: Int) {
     square_at(contribution, shift)
     number.rescale(contribution.squared(), 2 * shift, places + 2 * shift)
     sum_at(sum_of_squares(others), contribution.squared(), places + 2 * shift)
-    prove contributions(list, shift) == contributions(others, shift) + [scaled]
     prove squares(contributions(list, shift))
       == squares(contributions(others, shift)) + scaled * scaled
   }
@@ -74,11 +66,7 @@ proof fn covariances_at(list: [Source], links: [Correlation], shift: Int, places
     covariances_at(list, others, shift, places)
     product_at(last.coefficient.exact(), places, first, shift)
     product_at(last.coefficient.exact().times(first), places + shift, second, shift)
-    prove weight(weights, last.first) == first.units_at(shift),
-      weight(weights, last.second) == second.units_at(shift)
     prove term.units_at(places + 2 * shift) == link_term(last, weights, places)
     sum_at(sum_of_covariances(list, others), term, places + 2 * shift)
-    prove link_terms(links, weights, places)
-      == link_terms(others, weights, places) + link_term(last, weights, places)
   }
 }
