@@ -29,5 +29,6 @@
   stated, since the table would have asked for more than any of its rows.
 - Names and keywords are case-sensitive, and a source's three fields may come in any order.
 - A control character other than a tab is an error, even in a comment, since it could hide a line.
+  A line may end with one carriage return.
 - A report that can't be written is an error, whatever its verdict.
 - If the variance is 0, the guard band is 0 too, and the report shows no shares.

@@ -72,19 +72,48 @@ and 400 take about 20.
 
 ## What's proved, and what's tested
 
-Proved, for any budget once it's been read:
-- The variance is exactly the sum in step 2, over every source and every correlation.
-- Given a factor, the verdict is a pass exactly when step 4 says so, with no rounding. A reading that's
-  out of tolerance never passes.
-- Any reading within the rounded acceptance limits would also pass the exact test.
+The proofs run from the bytes that were read to the verdict that's printed and the exit code. They
+cover every run that ends normally. They don't show that no input can crash the program or take too
+long, and they rely on the claims of Stet's own libraries, such as those on big integers.
+
+Proved, about reading the file (src/layout.stet says what a file means):
+- A number has exactly the value that was written, and any number in the form above can be read.
+- If a file is accepted, each of its lines is blank, a comment or one of the seven kinds. The budget
+  has every such line's names and numbers, and nothing else. No source or pair is in it twice.
+
+About the budget:
+- It's rejected exactly when its correlations are impossible, which is when some weighted sum of
+  quantities with those correlations would have a negative variance.
+- The variance is exactly the sum in step 2, over every source and every correlation. An accepted
+  budget's is never negative.
 - Correlated sources get the stated factor, or else no verdict. Effective degrees of freedom are never
   worked out for them.
-- For independent sources, a table gives the factor of the last row that the effective degrees of
-  freedom reach, or else no verdict. Working out those degrees of freedom is only tested.
-- A budget is rejected exactly when the check on its correlations finds a conflict. That the check is
-  right is only tested, against determinants and on sets at the very edge of what's possible.
+- For independent sources, a table gives the factor of the last row that the exact Welch-Satterthwaite
+  value reaches, or else no verdict. Down a table, degrees of freedom rise and factors don't.
+- Given a factor, the verdict is a pass exactly when step 4 says so, with no rounding. A failure is
+  called out of tolerance exactly when the reading is.
 
-Also only tested: reading the file and refusing its mistakes, the report's text and its other rounded
-figures, that the acceptance limits are wide enough to hold a reading that passes, and the command's
-exit codes. The path from a file's text to its verdict is compared with a separate model on generated
-budgets.
+About what comes out:
+- The report ends with a paragraph that begins with that verdict: PASS, one of the two kinds of FAIL,
+  or VERDICT WITHHELD and the reason that applies.
+- The exit code is 0, 1 or 3 for that same verdict. It's 2 if the file can't be read, has a mistake or
+  is rejected, or if the report can't be written.
+- Any reading within the rounded acceptance limits would pass the exact test, and the file's reading
+  is within them if it passes. Their row of the report has those limits, and the reading's row has
+  the reading, with no further rounding.
+
+Checked on every call: the check on correlations divides whole numbers, and Bareiss's theorem says
+that there's never a remainder. That theorem isn't proved here. A remainder would stop the program
+with no verdict.
+
+Only tested:
+- That a well-formed file is accepted, that a control character is refused, and each error's words.
+- That the sources named in a rejection are impossible by themselves.
+- Laying out the report's rows as tables, the rest of its words, and its other figures, such as the
+  shares, the printed factor and the printed degrees of freedom.
+- The command line, and that the file which it names is the one that's read.
+
+The whole path from a file's text to its printed verdict is also compared with a separate model, on
+both sides of each limit. Its generated budgets have one to five sources, their own tables and
+tolerances, shuffled lines and numbers spelled in many ways. The check on correlations is compared
+with determinants too, and test/run.sh runs the built program on very large budgets.
