@@ -2,7 +2,6 @@
 // semidefinite, which is to say that no combination of the sources has a negative variance.
 import big { Integer, power }
 import graph
-import ./fraction { same_sign }
 import ./number { Exact, Number, product_at, square_at, sum_at, whole }
 import ./sources { Correlation, Source, Sources, sum_of_covariances, sum_of_squares }
 import ./triangle {
