@@ -4,10 +4,11 @@ set -eu
 
 example="$(dirname "$0")/../examples/gauge-block.txt"
 
-# Takes an exit code and some text that has to be printed. The budget is on standard input.
+# Takes an exit code and some text that has to be printed. The budget is on standard input. No run
+# needs more than a second or two, and one that's stopped for taking too long exits with 124.
 expect() {
   code=0
-  "$PROGRAM" - > out 2>&1 || code=$?
+  timeout 30 "$PROGRAM" - > out 2>&1 || code=$?
   if [ "$code" != "$1" ] || ! grep -qF -- "$2" out; then
     echo "expected exit code $1 and '$2', but got $code:"
     tail -n 15 out
@@ -53,3 +54,20 @@ many_pairs() {
 
 many_pairs | expect 0 'Combined standard uncertainty  3.000'
 { many_pairs; echo 'correlation s24998 s24999 0.9'; } | expect 2 'among s24998, s24999, s49998 are'
+
+# Prints a budget of a spectrum's 201 channels, whose correlation falls off over $1 channels. The
+# coefficients have a float's 17 digits, as a spreadsheet or a script would export them.
+spectrum() {
+  printf 'reading 0\ntolerance -9 9\nguard-band 1\nfactor 2\n'
+  awk -v width="$1" 'BEGIN {
+    for (i = 0; i < 201; i++) {
+      print "source s" i " uncertainty=0.01 sensitivity=1 dof=inf"
+      for (j = 0; j < i; j++) {
+        power = ((i - j) / width) ^ 2
+        if (power < 700) printf "correlation s%d s%d %.17g\n", j, i, exp(-power)
+      }
+    }
+  }'
+}
+
+spectrum 2 | expect 0 'Combined standard uncertainty  0.2663'
