@@ -66,9 +66,11 @@ Numbers look like `12`, `-0.5` or `1.5e-6`, with any count of digits and an expo
 The verdict compares exact squares. Only the report rounds: uncertainties up, degrees of freedom down
 and acceptance limits inward, to at least as many places as the reading has.
 
-Ten thousand independent sources take a tenth of a second. The time to check correlations grows
-quickly with the number of sources that they link: 200 that are all correlated take under a second,
-and 400 take about 20.
+Ten thousand independent sources take under a second, and 400 that are all correlated take a second
+or two. Correlations that are exactly on the edge of what's possible can take far longer, if they
+link many sources and have many digits. With 17 digits, 200 linked sources take 20 seconds if two of
+them have a correlation of 1. Memory grows with the square of the number that are linked, to about
+800 MB for 5,000.
 
 ## What's proved, and what's tested
 
@@ -102,13 +104,14 @@ About what comes out:
   is within them if it passes. Their row of the report has those limits, and the reading's row has
   the reading, with no further rounding.
 
-Checked on every call: the check on correlations divides whole numbers, and Bareiss's theorem says
-that there's never a remainder. That theorem isn't proved here. A remainder would stop the program
-with no verdict.
+Checked on every call: for correlations at the edge of what's possible, the check divides whole
+numbers, and Bareiss's theorem says that there's never a remainder. That theorem isn't proved here.
+A remainder would stop the program with no verdict.
 
 Only tested:
 - That a well-formed file is accepted, that a control character is refused, and each error's words.
 - That the sources named in a rejection are impossible by themselves.
+- That correlations which are clear of the edge are checked quickly.
 - Laying out the report's rows as tables, the rest of its words, and its other figures, such as the
   shares, the printed factor and the printed degrees of freedom.
 - The command line, and that the file which it names is the one that's read.
@@ -116,4 +119,4 @@ Only tested:
 The whole path from a file's text to its printed verdict is also compared with a separate model, on
 both sides of each limit. Its generated budgets have one to five sources, their own tables and
 tolerances, shuffled lines and numbers spelled in many ways. The check on correlations is compared
-with determinants too, and test/run.sh runs the built program on very large budgets.
+with determinants too, and the scripts in test/ run the built program on very large budgets.

@@ -2,6 +2,7 @@
 // semidefinite, which is to say that no combination of the sources has a negative variance.
 import big { Integer, power }
 import graph
+import ./bounds
 import ./number { Exact, Number, product_at, square_at, sum_at, whole }
 import ./sources { Correlation, Source, Sources, sum_of_covariances, sum_of_squares }
 import ./triangle {
@@ -83,9 +84,21 @@ fn find_conflict_in_group(links: [Correlation]) -> List<Int>? {
 
   members = members_of(links)
   places = most_places(links)
-  matrix = matrix_of(members, links, places)
-  proof matrix_decides(matrix, members, links, places)
-  rows = try find_indefinite_rows(matrix)
+
+  // This many let the quick test see 20 places past the end of the longest coefficient.
+  fine_places = 2 * (places + 20)
+  fine = matrix_of(members, links, fine_places)
+  proof matrix_decides(fine, members, links, fine_places)
+  rows = match bounds.decide(fine) {
+    :semidefinite => return none
+    :indefinite(count) => List.filled_by(count, row => row)
+    :too_close => {
+      matrix = matrix_of(members, links, places)
+      proof matrix_decides(matrix, members, links, places)
+      try find_indefinite_rows(matrix)
+    }
+  }
+
   rows.map(row => Int(members[row]))
 }
 

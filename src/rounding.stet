@@ -1,4 +1,4 @@
-// Rounds numbers for the report. No verdict depends on anything here.
+// Rounds square roots and quotients.
 import ./number { Exact, Number }
 
 const significant_digits = 4

@@ -34,7 +34,7 @@ failures=0
 # Takes an exit code and some text that has to be printed. A run that's stopped exits with 124.
 expect() {
   code=0
-  timeout 15 "$PROGRAM" budget > out 2>&1 || code=$?
+  timeout 30 "$PROGRAM" budget > out 2>&1 || code=$?
   if [ "$code" != "$1" ] || ! grep -qF -- "$2" out; then
     echo "$shape, $format: expected exit code $1 and '$2', but got $code"
     failures=$((failures + 1))

@@ -71,3 +71,9 @@ spectrum() {
 }
 
 spectrum 2 | expect 0 'Combined standard uncertainty  0.2663'
+
+# A smoother one is so near the edge that the rounding of its coefficients makes it impossible.
+spectrum 10 | expect 2 'are impossible'
+
+# Sources that are all fully correlated are exactly on the edge.
+equal_sources 600 1 | expect 1 'Combined standard uncertainty  6.000'

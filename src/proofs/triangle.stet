@@ -2,7 +2,7 @@
 // smaller matrix that's semidefinite exactly if this one is.
 part of triangle
 
-spec fn is_reduced_row(
+pub spec fn is_reduced_row(
   row: [Integer],
   before: [Integer],
   shared: [Integer],
@@ -15,7 +15,7 @@ spec fn is_reduced_row(
   }
 }
 
-spec fn is_reduced(
+pub spec fn is_reduced(
   rows: [List<Integer>],
   before: [List<Integer>],
   shared: [Integer],
@@ -46,7 +46,7 @@ proof fn dot_with_only(entries: [Integer], at: Int) {
   if at > 0 { dot_with_only(entries[1..], at - 1) }
 }
 
-proof fn negative_pivot(rows: [List<Integer>]) {
+pub proof fn negative_pivot(rows: [List<Integer>]) {
   require rows.size > 0, is_triangle(rows), rows[0][0].value() < 0
   claim not is_semidefinite(rows)
 
@@ -107,7 +107,7 @@ proof fn reduced_dot(
   }
 }
 
-proof fn reduced_form(
+pub proof fn reduced_form(
   rows: [List<Integer>],
   before: [List<Integer>],
   shared: [Integer],
@@ -150,19 +150,19 @@ proof fn complete_the_square(
   reduced_form(smaller, rows[1..], rows[0][1..], pivot, divisor, others)
 }
 
-spec fn scaled(x: [Int], factor: Int) -> [Int] {
+pub spec fn scaled(x: [Int], factor: Int) -> [Int] {
   claim result.size == x.size
 
   if x.size == 0 { [] } else { [x[0] * factor] + scaled(x[1..], factor) }
 }
 
-proof fn scaled_dot(entries: [Integer], x: [Int], factor: Int) {
+pub proof fn scaled_dot(entries: [Integer], x: [Int], factor: Int) {
   claim dot(entries, scaled(x, factor)) == dot(entries, x) * factor
 
   if entries.size > 0 and x.size > 0 { scaled_dot(entries[1..], x[1..], factor) }
 }
 
-proof fn scaled_form(rows: [List<Integer>], x: [Int], factor: Int) {
+pub proof fn scaled_form(rows: [List<Integer>], x: [Int], factor: Int) {
   claim form(rows, scaled(x, factor)) == form(rows, x) * factor * factor
 
   if rows.size > 0 and x.size > 0 and rows[0].size > 0 {
