@@ -40,7 +40,6 @@ fn find_doubtful_pivot(take matrix: Triangle) -> Size? {
   spec original = matrix
   size = matrix.size
   for step in 0..size {
-    invariant matrix.size == size, is_triangle(matrix[step..])
     invariant if is_semidefinite(matrix[step..]) { is_semidefinite(original) }
 
     pivot = matrix[step][0]
@@ -61,7 +60,6 @@ fn has_negative_pivot(take matrix: Triangle, last: Size) -> Bool {
   spec original = matrix
   size = matrix.size
   for step in 0..last + 1 {
-    invariant matrix.size == size, is_triangle(matrix[step..])
     invariant if is_semidefinite(original) { is_semidefinite(matrix[step..]) }
 
     pivot = matrix[step][0]

@@ -94,7 +94,6 @@ fn find_conflict_in_group(links: [Correlation]) -> List<Int>? {
     :indefinite(count) => List.filled_by(count, row => row)
     :too_close => {
       matrix = matrix_of(members, links, places)
-      proof matrix_decides(matrix, members, links, places)
       try find_indefinite_rows(matrix)
     }
   }

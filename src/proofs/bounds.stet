@@ -51,6 +51,7 @@ proof fn one_remainder(remainder: Int, root: Int, a: Int, b: Int) {
   require -root < remainder < root
   claim 2 * a * b * remainder <= root * (a * a + b * b)
 
+  // The claim is half the sum of these two.
   prove (root + remainder) * ((a - b) * (a - b)) >= 0
   prove (root - remainder) * ((a + b) * (a + b)) >= 0
 }
@@ -136,7 +137,5 @@ proof fn rounded_step(
         form_is_not_negative(smaller, x.values[1..])
       }
     }
-
-    unfold is_semidefinite(rows)
   }
 }

@@ -81,7 +81,6 @@ proof fn reaches_what_is_supported(
     substitute(sum, kept, wanted)  // The code's quotient stands in for the sum.
     compare_alike(wanted.times(sum), wanted.times(kept), fraction(limit))
   } else {
-    compare_alike(sum, kept, fraction(whole(0)))
     sum_is_zero(sources.list)
   }
 }
