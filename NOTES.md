@@ -3,7 +3,15 @@
 ## Open questions about the spec
 - **Independent sources, with both a table and a stated factor: which is used?** The table, since
   the spec asks for a stated factor only when sources are correlated. The report says that the stated
-  one wasn't used. It serves independent sources only if the file has no table at all.
+  one wasn't used. It serves independent sources only if the file has no table at all. So a reading
+  can pass that a larger stated factor would have failed.
+- **Should a file have to mark its end?** It doesn't, so one that's cut short is judged on what's
+  left. Losing a source or a correlation, or the last digits of `coverage inf 2.58`, can turn a
+  failure into a pass. A required `end` line would catch that, but every file would need one.
+- **Should a coverage factor below 1 be refused?** Any above 0 is taken, as the spec leaves it to the
+  lab. So `factor 0.95`, written for 95% coverage, gives about half the usual guard band.
+- **Should the report's rows be indented?** They aren't, so a source named `PASS:` or `PASSBAND` begins
+  a line with PASS, even in a failing report. That would mislead a script that searches the text.
 - **Does a reading exactly on an acceptance limit pass?** It does.
 - **Is a reading inside the tolerance, but within the guard band, a failure?** It is. There's no
   "conditional pass", but the report tells it from a reading that's out of tolerance.

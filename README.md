@@ -26,8 +26,9 @@ PASS: the reading is within the acceptance limits.
 ```
 
 It exits with 0 for a pass, 1 for a failure, 2 for an error (such as a mistake in the file, or
-impossible correlations) and 3 if the verdict is withheld. `-` reads standard input. This gets no
-verdict until a line such as `factor 3` is added too:
+impossible correlations) and 3 if the verdict is withheld. A script should go by that code, since a
+source's name could put PASS in any report. `-` reads standard input. This gets no verdict until a
+line such as `factor 3` is added too:
 
 ```
 $ echo 'correlation standard comparator 0.4' | cat examples/gauge-block.txt - | tmp/main -
