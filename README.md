@@ -51,6 +51,9 @@ comment. Lines may come in any order, apart from the table's rows.
 
 Numbers look like `12`, `-0.5` or `1.5e-6`, with any count of digits and an exponent from -999 to 999.
 
+No line marks the end, so a file that's cut short is judged on what's left. Losing a source, a
+correlation or the last digits of a factor that way can turn a failure into a pass.
+
 ## How it decides
 
 1. Correlations that can't all hold (their matrix isn't positive semidefinite) are rejected.
