@@ -49,6 +49,9 @@ comment. Lines may come in any order, apart from the table's rows.
 | `coverage DOF FACTOR` | any | A row of the lab's table. Down the table, DOF has to rise, and FACTOR mustn't. The last DOF may be `inf`. |
 | `factor FACTOR` | one, at most | The coverage factor that the lab states. |
 
+A FACTOR is a multiplier such as 2, not a probability such as 0.95. One below 1 is a mistake in the
+file, even if it wouldn't have been used.
+
 Numbers look like `12`, `-0.5` or `1.5e-6`, with any count of digits and an exponent from -999 to 999.
 
 No line marks the end, so a file that's cut short is judged on what's left. Losing a source, a

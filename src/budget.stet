@@ -1,9 +1,9 @@
 // One calibration's uncertainty budget, and what follows from it.
 import ./consistency
-import ./coverage { Coverage, Table, choose_coverage }
+import ./coverage { Coverage, Factor, Table, choose_coverage }
 import ./decision { Tolerance, Verdict }
 import ./number { Exact, Number }
-import ./sources { NonNegative, Positive, Sources }
+import ./sources { NonNegative, Sources }
 
 pub data Budget {
   reading: Number,
@@ -11,7 +11,7 @@ pub data Budget {
   guard_band_multiple: NonNegative,
   sources: Sources,
   lab_table: Table,
-  stated_factor: Positive?,
+  stated_factor: Factor?,
 }
 
 pub data Assessment { coverage: Coverage, decision: Decision? }

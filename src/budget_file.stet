@@ -1,6 +1,6 @@
 // Reads a budget from the text of a file. README.md describes the layout.
 import ./budget { Budget }
-import ./coverage { Row, Table }
+import ./coverage { Factor, Row, Table }
 import ./decision { Tolerance }
 import ./layout { Line, beginning, line_of, lines_of }
 import ./number { Number, max_exponent, spells }
@@ -38,7 +38,7 @@ type Draft {
   positions: Map<Text, Size> = Map(),
   correlations: List<NamedCorrelation> = [],
   lab_table: Table = Table.new(),
-  stated_factor: Positive? = none,
+  stated_factor: Factor? = none,
 }
   claim every at, source in @sources { @positions.get(source.name) == at }
   claim every name, at in @positions { at < @sources.size and @sources[at].name == name }
@@ -102,7 +102,7 @@ fn Draft.add_line(edit self, line: Int, words: [Str]) {
       coefficient: read_coefficient(value),
     })
     (:coverage, [degrees, factor]) => @add_row(degrees, factor)
-    (:factor, [factor]) => set_once(edit @stated_factor, read_positive(factor, "a factor"), keyword)
+    (:factor, [factor]) => set_once(edit @stated_factor, read_factor(factor), keyword)
     else => fail BadLine { message: "expected {keyword.layout()}" }
   }
 }
@@ -127,7 +127,7 @@ fn Draft.add_source(edit self, take source: Source) {
 }
 
 fn Draft.add_row(edit self, degrees: Str, factor: Str) {
-  row = Row { degrees_of_freedom: read_degrees(degrees), factor: read_positive(factor, "a factor") }
+  row = Row { degrees_of_freedom: read_degrees(degrees), factor: read_factor(factor) }
   @lab_table.add(row) catch e {
     message = match e {
       :degrees_must_rise => "a coverage row needs more degrees of freedom than the row before it"
@@ -243,11 +243,16 @@ fn read_coefficient(text: Str) -> Coefficient {
 }
 
 fn read_degrees(text: Str) -> DegreesOfFreedom {
-  if text == "inf" { :infinite } else { :finite(read_positive(text, "degrees of freedom")) }
+  if text == "inf" { return :infinite }
+  count = Positive.of(read_number(text))
+    else fail BadLine { message: "degrees of freedom must be more than 0" }
+  :finite(count)
 }
 
-fn read_positive(text: Str, what: Str) -> Positive {
-  Positive.of(read_number(text)) else fail BadLine { message: "{what} must be more than 0" }
+fn read_factor(text: Str) -> Factor {
+  Factor.of(read_number(text)) else fail BadLine {
+    message: "a coverage factor must be at least 1 (it's a multiplier such as 2, not a probability)",
+  }
 }
 
 fn read_non_negative(text: Str, what: Str) -> NonNegative {

@@ -57,7 +57,7 @@ const bad_lines = [
   ("guard-band 1", "5: there's already a 'guard-band' line"),
   ("guard-band -1", "5: the multiple can't be negative"),
   ("factor 2\nfactor 2", "6: there's already a 'factor' line"),
-  ("factor 0", "5: a factor must be more than 0"),
+  ("factor 0", "5: a coverage factor must be at least 1"),
   ("source b 1 1 1", "5: expected 'source NAME uncertainty=U sensitivity=C dof=N'"),
   ("source b uncertainty=1 dof=1", "5: expected 'source NAME"),
   ("source b uncertainty=1 dof=1 dof=1", "5: expected 'source NAME"),
@@ -68,7 +68,7 @@ const bad_lines = [
   ("correlation a b -1.0001", "5: a correlation must be from -1 to 1"),
   ("correlation a A 0.5", "5: no source is named 'A'"),
   ("correlation a a 1", "5: a correlation needs two different sources"),
-  ("coverage 5 -2", "5: a factor must be more than 0"),
+  ("coverage 5 -2", "5: a coverage factor must be at least 1"),
   ("coverage 5 2\ncoverage 4 2", "6: a coverage row needs more degrees of freedom"),
   ("coverage 5 2\ncoverage 6 3", "6: a coverage row can't have a larger factor"),
   ("# hides\rcorrelation a b 1", "5: this line has a control character"),
@@ -79,6 +79,11 @@ const bad_lines = [
 test "a bad line is reported with its number" {
   (lines, message) = each(bad_lines)
   expect mistake_after_required(lines).starts_with(message)
+}
+
+test "a factor of exactly 1 is allowed, however it's written" {
+  one = each("1", "1.000", "+1", "0.1e1", "100e-2")
+  expect mistake_after_required("factor {one}\ncoverage inf {one}") == "no mistake"
 }
 
 test "a pair can't be correlated twice, in either order" {

@@ -29,7 +29,10 @@ spec fn sum_of_fourth_powers_over_degrees(list: [Source]) -> Fraction {
   others.plus(fraction(fourth_power).over(fraction(count.exact())))
 }
 
-pub data Row { degrees_of_freedom: DegreesOfFreedom, factor: Positive }
+// A number below 1 is likely to be a probability, such as 0.95, and would shrink the guard band.
+pub type Factor = Number where Number.of(1).is_at_most(it)
+
+pub data Row { degrees_of_freedom: DegreesOfFreedom, factor: Factor }
 
 pub type TableError = degrees_must_rise | factor_must_not_rise
 
@@ -135,7 +138,7 @@ fn Table.look_up(self, effective: Effective) -> Row? {
   @rows[at]
 }
 
-pub type Coverage = from_table(Effective, Row) | stated(Positive) | unavailable(Obstacle)
+pub type Coverage = from_table(Effective, Row) | stated(Factor) | unavailable(Obstacle)
 
 // Why there's no factor. `below_table` holds the table's first row.
 pub type Obstacle = correlated | no_table | below_table(Effective, Row)
@@ -148,7 +151,7 @@ pub fn Coverage.factor(self) -> Number? {
   }
 }
 
-pub fn choose_coverage(sources: Sources, lab_table: Table, stated: Positive?) -> Coverage {
+pub fn choose_coverage(sources: Sources, lab_table: Table, stated: Factor?) -> Coverage {
   // Correlated sources get the stated factor or none, whatever the table holds.
   claim if not sources.are_independent() { result.factor() == stated }
   claim if not sources.are_independent() and stated is none { result is :unavailable(:correlated) }
@@ -181,6 +184,6 @@ pub fn choose_coverage(sources: Sources, lab_table: Table, stated: Positive?) ->
   }
 }
 
-fn stated_or(stated: Positive?, take obstacle: Obstacle) -> Coverage {
+fn stated_or(stated: Factor?, take obstacle: Obstacle) -> Coverage {
   if stated is some(factor) { :stated(factor) } else { :unavailable(obstacle) }
 }

@@ -136,6 +136,59 @@ test "a bad file or command line prints no report" with scenarios {
   })
 }
 
+const weak_factor =
+  "a coverage factor must be at least 1 (it's a multiplier such as 2, not a probability)"
+
+fn run_on_one_source(
+  reading: Str,
+  lines: Str,
+  multiple: Str = "1",
+  dof: Str = "12",
+) -> CommandResult {
+  source = "source ref uncertainty=1 sensitivity=1 dof={dof}"
+  run_command(
+    "-",
+    input: "reading {reading}\ntolerance -5 5\nguard-band {multiple}\n{source}\n{lines}",
+  )
+}
+
+test "a factor below 1 is refused, whether or not it would be used" with scenarios {
+  weak = each("0.95", "0.99999999999999999999", "95e-2", "0", "-0", "-1", "-2")
+  with_tool(() => {
+    expect run_on_one_source("3.5", "factor {weak}\n") == refusal("line 5: {weak_factor}")
+    expect run_on_one_source("2", "coverage 10 {weak}\n") == refusal("line 5: {weak_factor}")
+    expect run_on_one_source("2", "coverage 10 2.28\nfactor {weak}\n")
+      == refusal("line 6: {weak_factor}")
+    expect run_on_one_source("2", "coverage 10 2.28\ncoverage inf {weak}\n")
+      == refusal("line 6: {weak_factor}")
+    expect run_on("correlation a b 0.5\nfactor 2\ncoverage 10 {weak}\nreading 0")
+      == refusal("line 7: {weak_factor}")
+  })
+}
+
+test "a factor may be exactly 1, and the multiple may be below 1" with scenarios {
+  stdout = """
+    Source  Uncertainty  Sensitivity  DoF  Contribution  Share of variance
+    ref               1            1   12             1             100.0%
+
+    Combined standard uncertainty  1.000
+    Effective degrees of freedom   not used, as there's no coverage table
+    Coverage factor                1 (stated by the lab)
+    Expanded uncertainty           1.000
+    Guard band                     0.5000 (0.5 x the expanded uncertainty)
+    Acceptance limits              -4.5000 to 4.5000
+    Tolerance                      -5 to 5
+    Reading                        4.5
+
+    PASS: the reading is within the acceptance limits.
+
+    """
+
+  with_tool(() => {
+    expect run_on_one_source("4.5", "factor 1\n", multiple: "0.5") == CommandResult { stdout }
+  })
+}
+
 test "a pass that can't be printed is an error" with scenarios {
   with_tool(() => {
     write_file("in", "{two_sources}{lab_table}reading 0")

@@ -39,7 +39,7 @@ data Case {
 
 data Row { degrees: Integer?, factor: Integer }
 
-type Outcome = pass | within_guard_band | out_of_tolerance | withheld | rejected
+type Outcome = pass | within_guard_band | out_of_tolerance | withheld | rejected | weak_factor
 
 fn integer(n: Int) -> Integer { Integer.from_int(n) }
 
@@ -127,9 +127,11 @@ fn Case.rows(self) -> List<Row> {
   rows
 }
 
+fn Case.stated(self) -> Integer? { @stated_factor.map(factor => factor.millionths()) }
+
 fn Case.factor(self) -> Integer? {
   is_correlated = @valid_links().any(link => link.thousandths != 0)
-  if is_correlated or @rows().is_empty() { return @stated_factor.map(factor => factor.positive()) }
+  if is_correlated or @rows().is_empty() { return @stated() }
 
   effective = @effective_degrees() else return @rows().last()?.factor
   @rows().last_where(row => row.degrees is some(count) and count.compare(effective) <= 0)?.factor
@@ -151,6 +153,8 @@ fn Case.limits(self) -> (Integer, Integer) {
 }
 
 fn Case.expected(self, reading: Integer) -> Outcome {
+  if @stated() is some(factor) and factor.compare(integer(1_000_000)) < 0 { return :weak_factor }
+
   all_sources = List.filled_by(@inputs().size, at => at)
   if not has_no_negative_minor(@matrix(), all_sources) { return :rejected }
 
@@ -202,7 +206,7 @@ fn Case.file(self, reading: Integer) -> Text {
     lines.push("correlation s{link.first} s{link.second} {coefficient}")
   }
 
-  if @stated_factor is some(factor) { lines.push("factor {spelled(factor.positive(), edit rng)}") }
+  if @stated() is some(factor) { lines.push("factor {spelled(factor, edit rng)}") }
   rng.shuffle(edit lines)
 
   // The table's rows go among the other lines, but stay in order.
@@ -228,7 +232,11 @@ const headlines: List<(Text, Outcome)> = [
 ]
 
 fn printed_outcome(text: Str) -> Outcome {
-  budget = budget_file.parse(text) catch e { panic("the model's file was refused: {e.message}") }
+  budget = budget_file.parse(text) catch e {
+    if e.message.starts_with("a coverage factor must be at least 1") { return :weak_factor }
+    panic("the model's file was refused: {e.message}")
+  }
+
   assessment = budget.assess() catch _ { return :rejected }
   printed = report.render(budget, assessment)
   [(_, outcome)] = headlines.filter(headline => printed.contains("\n{headline.0}"))
