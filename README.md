@@ -63,10 +63,11 @@ correlation or the last digits of a factor that way can turn a failure into a pa
 2. A source's contribution is its sensitivity times its uncertainty. The variance is the sum of their
    squares, plus twice the coefficient times both contributions for each correlated pair. The report
    gives each term's share, which is negative for a correlation that cancels.
-3. Independent sources get the table's factor. Their effective degrees of freedom
-   (Welch-Satterthwaite) are rounded down to a row, and only infinite ones reach the `inf` row.
-   Correlated sources get the stated factor, as does a file with no table. If that leaves no factor,
-   the verdict is withheld, and the report says why.
+3. Independent sources get the table's factor, or the stated one if that's larger. Their effective
+   degrees of freedom (Welch-Satterthwaite) are rounded down to a row, and only infinite ones reach the
+   `inf` row. Below the first row they get no factor, whatever is stated. Correlated sources get the
+   stated factor alone, as does a file with no table. If that leaves no factor, the verdict is
+   withheld, and the report says why.
 4. The instrument passes if the reading is inside both limits by at least the guard band: the
    multiple, times the factor, times the square root of the variance.
 
@@ -98,7 +99,8 @@ About the budget:
 - Correlated sources get the stated factor, or else no verdict. Effective degrees of freedom are never
   worked out for them.
 - For independent sources, a table gives the factor of the last row that the exact Welch-Satterthwaite
-  value reaches, or else no verdict. Down a table, degrees of freedom rise and factors don't.
+  value reaches, unless a larger one is stated. If it reaches no row, there's no verdict. Down a table,
+  degrees of freedom rise and factors don't.
 - Given a factor, the verdict is a pass exactly when step 4 says so, with no rounding. A failure is
   called out of tolerance exactly when the reading is.
 

@@ -138,7 +138,11 @@ fn Table.look_up(self, effective: Effective) -> Row? {
   @rows[at]
 }
 
-pub type Coverage = from_table(Effective, Row) | stated(Factor) | unavailable(Obstacle)
+pub type Coverage =
+  | from_table(Effective, Row)
+  | stated_above_table(Effective, Row, Factor)  // The row was reached, but the lab asks for more.
+  | stated(Factor)
+  | unavailable(Obstacle)
 
 // Why there's no factor. `below_table` holds the table's first row.
 pub type Obstacle = correlated | no_table | below_table(Effective, Row)
@@ -146,7 +150,7 @@ pub type Obstacle = correlated | no_table | below_table(Effective, Row)
 pub fn Coverage.factor(self) -> Number? {
   match self {
     :from_table(_, row) => row.factor
-    :stated(factor) => factor
+    :stated_above_table(_, _, factor) | :stated(factor) => factor
     :unavailable(_) => none
   }
 }
@@ -156,17 +160,22 @@ pub fn choose_coverage(sources: Sources, lab_table: Table, stated: Factor?) -> C
   claim if not sources.are_independent() { result.factor() == stated }
   claim if not sources.are_independent() and stated is none { result is :unavailable(:correlated) }
 
-  // Independent sources get the last row that they support or no factor, whatever is stated.
+  // Independent sources get the factor of the last row that they support, unless the stated one is
+  // larger. If they support no row they get no factor, whatever is stated.
   spec rows = lab_table.rows
   claim if sources.are_independent() and not rows.is_empty() {
     match rows.find_last_where(row => supports(sources, row.degrees_of_freedom)) {
-      some(at) => result.factor() == rows[at].factor
+      some(at) => match stated {
+        some(factor) if not factor.exact().is_at_most(rows[at].factor.exact()) =>
+          result.factor() == factor
+        else => result.factor() == rows[at].factor
+      }
       none => result is :unavailable(:below_table(_, _))
     }
   }
 
   // The harm: a factor that the table only gives for more evidence than there is.
-  claim if result is :from_table(_, row) {
+  claim if result is :from_table(_, row) | :stated_above_table(_, row, _) {
     rows.has(row) and supports(sources, row.degrees_of_freedom)
   }
 
@@ -178,10 +187,12 @@ pub fn choose_coverage(sources: Sources, lab_table: Table, stated: Factor?) -> C
   if not sources.are_independent() { return stated_or(stated, :correlated) }
   first_row = lab_table.rows.first() else return stated_or(stated, :no_table)
   effective = effective_degrees_of_freedom(sources)
-  match lab_table.look_up(effective) {
-    some(row) => :from_table(effective, row)
-    none => :unavailable(:below_table(effective, first_row))
+  row = lab_table.look_up(effective) else return :unavailable(:below_table(effective, first_row))
+  if stated is some(factor) and not factor.is_at_most(row.factor) {
+    return :stated_above_table(effective, row, factor)
   }
+
+  :from_table(effective, row)
 }
 
 fn stated_or(stated: Factor?, take obstacle: Obstacle) -> Coverage {

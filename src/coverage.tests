@@ -56,13 +56,21 @@ test "a table with no row for infinity gives its last row" {
 }
 
 test "below the table there's no factor, even if one is stated" {
-  coverage = choose_coverage(independent([source("1", "1", "1.9")]), sample_table(), num("2"))
+  stated = num(each("2", "99"))
+  coverage = choose_coverage(independent([source("1", "1", "1.9")]), sample_table(), stated)
   expect coverage is :unavailable(:below_table(_, _))
 }
 
-test "independent sources use a stated factor only if there's no table" {
+test "independent sources use a stated factor only if it's above the row that they reach" {
+  sources = independent([source("1", "1", "6")])
+  larger = num(each("2.57000000000000000001", "3", "10"))
+  expect choose_coverage(sources, sample_table(), larger).factor() == larger
+  no_larger = num(each("2.570", "2.56999999999999999999", "2.2", "1"))
+  expect choose_coverage(sources, sample_table(), no_larger).factor() == num("2.57")
+}
+
+test "with no table, independent sources use the stated factor" {
   sources = independent([source("1")])
-  expect choose_coverage(sources, sample_table(), num("3")).factor() == num("1.96")
   expect choose_coverage(sources, Table.new(), num("3")) == :stated(num("3"))
   expect choose_coverage(sources, Table.new(), none) == :unavailable(:no_table)
 }
@@ -70,6 +78,7 @@ test "independent sources use a stated factor only if there's no table" {
 test "correlated sources never use the table, even with infinite degrees of freedom" {
   sources = Sources { list: [source("1"), source("1")], correlations: [correlation(0, 1, "0.01")] }
   expect choose_coverage(sources, sample_table(), num("3")) == :stated(num("3"))
+  expect choose_coverage(sources, sample_table(), num("1.5")) == :stated(num("1.5"))
   expect choose_coverage(sources, sample_table(), none) == :unavailable(:correlated)
 }
 

@@ -16,7 +16,10 @@ const lab_table = "coverage 10 2.23\ncoverage 30 2.04\ncoverage inf 1.96\n"
 fn run_on(lines: Str) -> CommandResult { run_command("-", input: two_sources + lines) }
 
 fn expect_report(lines: Str, exit_code: Int, parts: [Str]) {
-  outcome = run_on(lines)
+  expect_outcome(run_on(lines), exit_code, parts)
+}
+
+fn expect_outcome(outcome: CommandResult, exit_code: Int, parts: [Str]) {
   expect outcome.exit_code == exit_code and outcome.stderr == ""
   for part in parts { expect outcome.stdout.contains(part) }
 }
@@ -84,7 +87,8 @@ test "a failure says why" with scenarios {
 test "the report says where the factor came from, or why there's none" with scenarios {
   with_tool(() => {
     expect_report("{lab_table}correlation a b 1\nfactor 3\nreading 0", 0, ["3 (stated by the lab)"])
-    expect_report("{lab_table}factor 3\nreading 0", 0, ["row for 30, not the stated 3)"])
+    expect_report("{lab_table}factor 3\nreading 0", 0, ["above the table's 2.04 for 30)"])
+    expect_report("{lab_table}factor 2\nreading 0", 0, ["row for 30, not the stated 2)"])
     expect_report("coverage 30.864 2\nreading 0", 0, ["30.864\n", "row for 30.864)"])
     expect_report("factor 3\nreading 0", 0, [
       "as there's no coverage table",
@@ -186,6 +190,84 @@ test "a factor may be exactly 1, and the multiple may be below 1" with scenarios
 
   with_tool(() => {
     expect run_on_one_source("4.5", "factor 1\n", multiple: "0.5") == CommandResult { stdout }
+  })
+}
+
+test "a stated factor above the table's fails a reading that the table's would pass"
+    with scenarios {
+  gauge_block = """
+    reading 905
+    tolerance -1000 1000
+    guard-band 1
+    source standard uncertainty=25 sensitivity=1 dof=18
+    source comparator uncertainty=9.7 sensitivity=1 dof=25.6
+    source expansion uncertainty=0.58e-6 sensitivity=5e6 dof=50
+    source temperature uncertainty=0.029 sensitivity=-575 dof=2
+    coverage 10 3.17
+    coverage 16 2.92
+    coverage inf 2.58
+
+    """
+
+  stdout = """
+    Source       Uncertainty  Sensitivity   DoF  Contribution  Share of variance
+    standard              25            1    18            25              62.2%
+    comparator           9.7            1  25.6           9.7               9.4%
+    expansion     0.00000058      5000000    50           2.9               0.8%
+    temperature        0.029         -575     2       -16.675              27.7%
+
+    Combined standard uncertainty  31.72
+    Effective degrees of freedom   16.65
+    Coverage factor                3.5 (stated by the lab, above the table's 2.92 for 16)
+    Expanded uncertainty           111.0
+    Guard band                     111.0 (1 x the expanded uncertainty)
+    Acceptance limits              -889.0 to 889.0
+    Tolerance                      -1000 to 1000
+    Reading                        905
+
+    FAIL: the reading is in tolerance, but within the guard band of a limit.
+
+    """
+
+  with_tool(() => {
+    expect run_command("-", input: gauge_block).exit_code == 0
+    expect run_command("-", input: "{gauge_block}factor 3.5\n")
+      == CommandResult { exit_code: 1, stdout }
+  })
+}
+
+test "a stated factor can be above the table's row for infinity" with scenarios {
+  with_tool(() => {
+    outcome = run_on_one_source("-2", "factor 3\ncoverage 2 4.53\ncoverage inf 2\n", dof: "inf")
+    expect_outcome(outcome, 0, [
+      "freedom   inf\n",
+      "  3 (stated by the lab, above the table's 2 for inf)\n",
+      "  -2.000 to 2.000\n",
+    ])
+  })
+}
+
+test "a stated factor that's smaller or equal in value leaves the table's" with scenarios {
+  rows = "coverage 10 2.28\ncoverage inf 2\n"
+  with_tool(() => {
+    expect_outcome(run_on_one_source("2.8", "factor 2\n{rows}"), 1, [
+      "  2.28 (the table's row for 10, not the stated 2)\n",
+      "  -2.720 to 2.720\n",
+    ])
+    expect_outcome(run_on_one_source("2.72", "factor 2.280\n{rows}"), 0, [
+      "  2.28 (the table's row for 10, not the stated 2.280)\n",
+      "  -2.720 to 2.720\n",
+    ])
+  })
+}
+
+test "a stated factor gives no verdict below the table, even if it's above every row"
+    with scenarios {
+  with_tool(() => {
+    expect_outcome(run_on_one_source("0", "factor 3\ncoverage 20 2.13\n"), 3, [
+      "Coverage factor                none\n",
+      "VERDICT WITHHELD: the effective degrees of freedom are below the coverage table.\n",
+    ])
   })
 }
 

@@ -9,6 +9,7 @@ import ./report
 type Digits = Int where 0 <= it <= 999
 type Exponent = Int where -6 <= it <= 2
 type Position = Int where 0 <= it < 5
+type Step = Int where -1 <= it <= 1
 type Thousandths = Int where -1000 <= it <= 1000
 
 // The number `digits * 10^exponent`.
@@ -16,6 +17,9 @@ data Figure { digits: Digits, exponent: Exponent }
 
 data Input { uncertainty: Figure, sensitivity: Figure, is_negative: Bool, degrees: Figure? }
 data Link { first: Position, second: Position, thousandths: Thousandths }
+
+// A stated factor is any number, or within a millionth of the table's.
+type Stated = figure(Figure) | near_table(Step)
 
 type Inputs = List<Input> where it.size <= 4
 type Links = List<Link> where it.size <= 10
@@ -28,7 +32,7 @@ data Case {
   row_degrees: Figures,
   has_rows_at_edge: Bool,  // One just reached by the effective degrees of freedom, and one not.
   has_infinite_row: Bool,
-  stated_factor: Figure?,
+  stated_factor: Stated?,
   multiple: Figure,
   lower: Figure,
   is_lower_negative: Bool,
@@ -127,14 +131,26 @@ fn Case.rows(self) -> List<Row> {
   rows
 }
 
-fn Case.stated(self) -> Integer? { @stated_factor.map(factor => factor.millionths()) }
+fn Case.table_factor(self) -> Integer? {
+  effective = @effective_degrees() else return @rows().last()?.factor
+  @rows().last_where(row => row.degrees is some(count) and count.compare(effective) <= 0)?.factor
+}
+
+// If the table gives no factor, the other edge to be near is 1.
+fn Case.stated(self) -> Integer? {
+  match try @stated_factor {
+    :figure(figure) => figure.millionths()
+    :near_table(step) => (@table_factor() else integer(1_000_000)).add_int(step)
+  }
+}
 
 fn Case.factor(self) -> Integer? {
   is_correlated = @valid_links().any(link => link.thousandths != 0)
   if is_correlated or @rows().is_empty() { return @stated() }
 
-  effective = @effective_degrees() else return @rows().last()?.factor
-  @rows().last_where(row => row.degrees is some(count) and count.compare(effective) <= 0)?.factor
+  from_table = try @table_factor()
+  stated = @stated() else return from_table
+  if stated.compare(from_table) > 0 { stated } else { from_table }
 }
 
 // Rounds up to millionths, which changes nothing for a margin that's in whole millionths.

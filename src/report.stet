@@ -122,6 +122,10 @@ fn coverage_rows(budget: Budget, coverage: Coverage) -> List<List<Text>> {
       origin = "the table's row for {row.degrees_of_freedom}"
       (effective_text(effective, row), "{row.factor} ({origin}{aside})")
     }
+    :stated_above_table(effective, row, stated) => {
+      aside = "above the table's {row.factor} for {row.degrees_of_freedom}"
+      (effective_text(effective, row), "{stated} (stated by the lab, {aside})")
+    }
     :stated(stated) => (no_lookup, "{stated} (stated by the lab)")
     :unavailable(:below_table(effective, row)) => (effective_text(effective, row), "none")
     :unavailable(:correlated | :no_table) => (no_lookup, "none")

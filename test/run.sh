@@ -23,6 +23,8 @@ grep -q '^Effective degrees of freedom   16\.65$' report
 grep -q '^Expanded uncertainty           92\.60$' report
 
 sed 's/^reading .*/reading 908/' "$example" | expect 1 'FAIL: the reading is in tolerance'
+{ sed 's/^reading .*/reading 905/' "$example"; echo 'factor 3.5'; } | expect 1 "above the table's"
+{ cat "$example"; echo 'factor 0.95'; } | expect 2 'line 19: a coverage factor must be at least 1'
 { cat "$example"; echo 'correlation standard comparator 0.4'; } | expect 3 'VERDICT WITHHELD'
 { cat "$example"; echo 'correlation standard comparator 0.4'; echo 'factor 3'; } | expect 0 PASS
 
@@ -37,7 +39,7 @@ equal_sources() {
   }'
 }
 
-equal_sources 10000 | expect 0 "1.96 (the table's row for 75000, not the stated 2)"
+equal_sources 10000 | expect 0 "2 (stated by the lab, above the table's 1.96 for 75000)"
 
 # The least correlation that 201 sources can all share is -1/200.
 equal_sources 201 -0.005 | expect 0 'Combined standard uncertainty  0'
