@@ -90,6 +90,7 @@ Proved, about reading the file (src/layout.stet says what a file means):
 - A number has exactly the value that was written, and any number in the form above can be read.
 - If a file is accepted, each of its lines is blank, a comment or one of the seven kinds. The budget
   has every such line's names and numbers, and nothing else. No source or pair is in it twice.
+- A file with a coverage factor below 1 is never accepted, on a `factor` line or in any row.
 
 About the budget:
 - It's rejected exactly when its correlations are impossible, which is when some weighted sum of
@@ -101,6 +102,8 @@ About the budget:
 - For independent sources, a table gives the factor of the last row that the exact Welch-Satterthwaite
   value reaches, unless a larger one is stated. If it reaches no row, there's no verdict. Down a table,
   degrees of freedom rise and factors don't.
+- The factor behind a verdict is never below 1, and never smaller than one that the lab states. For
+  independent sources, it's never smaller than the table's either.
 - Given a factor, the verdict is a pass exactly when step 4 says so, with no rounding. A failure is
   called out of tolerance exactly when the reading is.
 
@@ -122,7 +125,7 @@ Only tested:
 - That the sources named in a rejection are impossible by themselves.
 - That correlations which are clear of the edge are checked quickly.
 - Laying out the report's rows as tables, the rest of its words, and its other figures, such as the
-  shares, the printed factor and the printed degrees of freedom.
+  shares, the printed factor and where it came from, and the printed degrees of freedom.
 - The command line, and that the file which it names is the one that's read.
 
 The whole path from a file's text to its printed verdict is also compared with a separate model, on

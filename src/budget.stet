@@ -1,8 +1,8 @@
 // One calibration's uncertainty budget, and what follows from it.
 import ./consistency
-import ./coverage { Coverage, Factor, Table, choose_coverage }
+import ./coverage { Coverage, Factor, Table, choose_coverage, supports }
 import ./decision { Tolerance, Verdict }
-import ./number { Exact, Number }
+import ./number { Exact, Number, whole }
 import ./sources { NonNegative, Sources }
 
 pub data Budget {
@@ -55,6 +55,24 @@ pub fn Budget.assess(self) -> Assessment {
 
   claim if succeeds and @stated_factor is none and result.decision is not none {
     every correlation in @sources.correlations { correlation.coefficient.exact().units == 0 }
+  }
+
+  // The harm of a weak factor: one below 1, below the lab's, or below all that the table offers for
+  // the sources' evidence.
+  claim if succeeds and result.coverage.factor() is some(factor) {
+    whole(1).is_at_most(factor.exact())
+  }
+
+  claim if succeeds
+      and result.coverage.factor() is some(factor)
+      and @stated_factor is some(stated) {
+    stated.exact().is_at_most(factor.exact())
+  }
+
+  claim if succeeds and result.coverage.factor() is some(factor) and @sources.are_independent() {
+    @lab_table.rows.is_empty() or any row in @lab_table.rows {
+      supports(@sources, row.degrees_of_freedom) and row.factor.exact().is_at_most(factor.exact())
+    }
   }
 
   // A negative variance would make a guard band that every reading in tolerance clears.

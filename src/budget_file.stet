@@ -3,7 +3,7 @@ import ./budget { Budget }
 import ./coverage { Factor, Row, Table }
 import ./decision { Tolerance }
 import ./layout { Line, beginning, line_of, lines_of }
-import ./number { Number, max_exponent, spells }
+import ./number { Number, max_exponent, spells, whole }
 import ./sources {
   Coefficient, Correlation, DegreesOfFreedom, NonNegative, Positive, Source, Sources,
 }
@@ -48,6 +48,12 @@ pub fn parse(contents: [u8]) -> Budget {
   claim if succeeds {
     layout.has_no_name_twice(result.sources.list)
       and layout.has_no_pair_twice(result.sources.correlations)
+  }
+
+  // A factor below 1 is refused even if it wouldn't be used.
+  claim if succeeds {
+    (if result.stated_factor is some(factor) { whole(1).is_at_most(factor.exact()) })
+      and every row in result.lab_table.rows { whole(1).is_at_most(row.factor.exact()) }
   }
 
   spec lines = lines_of(contents)
