@@ -15,6 +15,9 @@ None.
 8. No verdict rests on a coverage factor below 1.
 9. The factor behind a verdict is never smaller than one that the lab states.
 10. For independent sources, it's never smaller than the table's either.
+11. An instrument passes only if every one of its points passes. The rules above hold at each point.
+12. Each point gets exactly the verdict that it would get in a file of its own, whatever the other
+    points hold.
 
 ## Other rules
 - A coverage factor below 1 is a mistake in the file, on a `factor` line or in a `coverage` row, even
@@ -27,15 +30,25 @@ None.
   are infinite.
 - Effective degrees of freedom below the table's first row withhold the verdict, even if a factor is
   stated, since the table would have asked for more than any of its rows.
-- Names and keywords are case-sensitive, and a source's three fields may come in any order.
+- Names and keywords are case-sensitive, and labeled fields may come in any order.
 - A control character other than a tab is an error, even in a comment, since it could hide a line.
   A line may end with one carriage return.
 - A report that can't be written is an error, whatever its verdict.
 - If the variance is 0, the guard band is 0 too, and the report shows no shares.
 - A file needs no line to mark its end, so one that's cut short is judged on what's left.
-- The report's rows aren't indented, so a source's name can begin a line with PASS in any report.
-  Scripts go by the exit code.
+- The report's rows aren't indented, so a source's or a point's name can begin a line with PASS in any
+  report. Scripts go by the exit code.
 - A reading exactly on an acceptance limit passes. One that's in tolerance but within the guard band
   fails, and the report tells it from one that's out of tolerance.
 - With no factor the verdict is withheld, even where no factor could change it, as when the reading is
   out of tolerance or the guard band's multiple is 0.
+- A point needs its `nominal=` even if it gives `lower=` and `upper=`. With those, `relative=` counts
+  as the other form of limits, and is a mistake.
+- A source with `relative=` has an uncertainty that's worked out, and so loses its trailing zeros, even
+  if P or the nominal is 0.
+- An `at` line may give `relative=` to a source that has none. One that gives only `uncertainty=` keeps
+  the source's `relative=`, so it takes `relative=0` to drop that.
+- A withheld point that's out of tolerance counts as withheld, and doesn't fail the instrument.
+- `--point` takes the next argument as the name, even if it begins with a dash. In a file without
+  points, no point has that name. An unknown name is reported after any mistake in the file, but
+  before impossible correlations.
