@@ -34,6 +34,15 @@ pub spec fn Exact.times(self, other: Exact) -> Exact {
 
 pub spec fn Exact.squared(self) -> Exact { @times(self) }
 
+pub spec fn Exact.abs(self) -> Exact { Exact { units: @units.abs(), places: @places } }
+
+// Whether this has the value of `other`, and no trailing zeros after its point.
+pub spec fn Exact.is_trimmed(self, other: Exact) -> Bool {
+  @places <= other.places
+    and @units_at(other.places) == other.units
+    and (@places == 0 or @units % 10 != 0)
+}
+
 pub spec fn Exact.is_at_most(self, other: Exact) -> Bool {
   @units * other.denominator() <= other.units * @denominator()
 }
@@ -93,6 +102,30 @@ pub fn Number.squared(self) -> Number {
   claim result.exact() == @exact().squared()
 
   @times(self)
+}
+
+pub fn Number.abs(self) -> Number {
+  claim result.exact() == @exact().abs()
+
+  Number { units: @units.abs(), places: @places }
+}
+
+// Drops the trailing zeros after the point. There may be thousands, so it tries many at once.
+pub fn Number.trimmed(self) -> Number {
+  claim result.exact().is_trimmed(@exact())
+
+  var number = self, zeros = @places
+  while zeros > 0 {
+    division = number.units.div_rem_truncated(power_of_ten(zeros)) else panic("a power isn't 0")
+    if division.remainder.is_zero() {
+      number = Number { units: division.quotient, places: number.places - zeros }
+      zeros = min(zeros, number.places)
+    } else {
+      zeros /= 2
+    }
+  }
+
+  number
 }
 
 pub fn Number.is_at_most(self, other: Number) -> Bool {

@@ -31,3 +31,15 @@ test "what's printed reads back" (units: Int, places: u8) {
   number = Number { units: Integer.from_int(units), places }
   expect num(number.text()) == number
 }
+
+test "trimming drops only the zeros after the point" {
+  expect num("-12.500").trimmed().text() == "-12.5"
+  expect num("1200.00").trimmed().text() == "1200"
+  expect num("0e-999").trimmed().text() == "0"
+  expect num("0.1001").trimmed().text() == "0.1001"
+}
+
+test "trimming agrees with trimming the text" (digits: Int, zeros: u8, places: u8) {
+  number = Number { units: Integer.from_int(digits).mul(power_of_ten(zeros)), places }
+  expect number.trimmed().text() == number.text().without_trailing_zeros()
+}

@@ -1,0 +1,117 @@
+// A calibration at several test points, each of which has a budget of its own.
+import ./budget { Budget }
+import ./coverage { Factor, Table }
+import ./decision { Tolerance }
+import ./number { Exact, Number }
+import ./sources { DegreesOfFreedom, NonNegative, Source, Sources }
+
+pub data Point { name: Text, nominal: Number, reading: Number, limits: Limits }
+
+pub type Limits = given(Tolerance) | around_nominal(tolerance: NonNegative, relative: NonNegative?)
+
+// What an `at` line replaces.
+pub data Override {
+  uncertainty: NonNegative? = none,
+  relative: NonNegative? = none,
+  sensitivity: Number? = none,
+  degrees_of_freedom: DegreesOfFreedom? = none,
+}
+
+pub data Calibration {
+  points: List<Point>,
+  guard_band_multiple: NonNegative,
+  sources: Sources,
+  relatives: List<NonNegative?>,           // Each source's `relative=`, in the same order.
+  overrides: Map<(Text, Text), Override>,  // By the names of the point and the source.
+  lab_table: Table,
+  stated_factor: Factor?,
+} where not points.is_empty(), relatives.size == sources.list.size
+
+// Whether `budget` is what a file of this point's own would hold. No other point comes into it.
+pub spec fn Calibration.has_budget(self, point: Point, budget: Budget) -> Bool {
+  budget.reading == point.reading
+    and point.has_tolerance(budget.tolerance)
+    and budget.guard_band_multiple == @guard_band_multiple
+    and budget.sources.list.size == @sources.list.size
+    and (every at, source in budget.sources.list { @has_source(point, at, source) })
+    and budget.sources.correlations == @sources.correlations
+    and budget.lab_table == @lab_table
+    and budget.stated_factor == @stated_factor
+}
+
+pub spec fn Point.has_tolerance(self, limits: Tolerance) -> Bool {
+  match @limits {
+    :given(given) => limits == given
+    :around_nominal(tolerance, relative) => {
+      width = if relative is some(part) { @exact_sum(tolerance, part) } else { tolerance.exact() }
+      limits.lower.exact().is_trimmed(@nominal.exact().minus(width))
+        and limits.upper.exact().is_trimmed(@nominal.exact().plus(width))
+    }
+  }
+}
+
+spec fn Calibration.has_source(self, point: Point, at: Int, source: Source) -> Bool {
+  shared = @sources.list.get(at) else return false
+  own = @overrides.get((point.name, shared.name))
+  uncertainty = own?.uncertainty else shared.uncertainty
+  source.name == shared.name
+    and source.sensitivity == (own?.sensitivity else shared.sensitivity)
+    and source.degrees_of_freedom == (own?.degrees_of_freedom else shared.degrees_of_freedom)
+    and match own?.relative else @relatives[at] {
+      some(part) => source.uncertainty.exact().is_trimmed(point.exact_sum(uncertainty, part))
+      none => source.uncertainty == uncertainty
+    }
+}
+
+spec fn Point.exact_sum(self, fixed: Number, relative: Number) -> Exact {
+  fixed.exact().plus(relative.exact().times(@nominal.exact().abs()))
+}
+
+pub fn Calibration.budget_at(self, point: Point) -> Budget {
+  claim @has_budget(point, result)
+
+  Budget {
+    reading: point.reading,
+    tolerance: point.tolerance(),
+    guard_band_multiple: @guard_band_multiple,
+    sources: Sources {
+      list: List.filled_by(@sources.list.size, at => @source_at(point, at)),
+      correlations: @sources.correlations,
+    },
+    lab_table: @lab_table,
+    stated_factor: @stated_factor,
+  }
+}
+
+pub fn Point.tolerance(self) -> Tolerance {
+  claim @has_tolerance(result)
+
+  match @limits {
+    :given(limits) => limits
+    :around_nominal(tolerance, relative) => {
+      width = relative.map(part => @sum(tolerance, part)) else tolerance
+      Tolerance { lower: @nominal.minus(width).trimmed(), upper: @nominal.plus(width).trimmed() }
+    }
+  }
+}
+
+fn Calibration.source_at(self, point: Point, at: Size) -> Source {
+  require at < @sources.list.size
+  claim @has_source(point, at, result)
+
+  shared = @sources.list[at]
+  own = @overrides.get((point.name, shared.name)) else Override {}
+  fixed = own.uncertainty else shared.uncertainty
+  relative = own.relative else @relatives[at]
+  Source {
+    name: shared.name,
+    uncertainty: relative.map(part => point.sum(fixed, part).trimmed()) else fixed,
+    sensitivity: own.sensitivity else shared.sensitivity,
+    degrees_of_freedom: own.degrees_of_freedom else shared.degrees_of_freedom,
+  }
+}
+
+// Works out a figure such as "35 ppm plus 5 µV" at this point.
+fn Point.sum(self, fixed: Number, relative: Number) -> Number {
+  fixed.plus(relative.times(@nominal.abs()))
+}

@@ -1,0 +1,62 @@
+import ./samples { dof, num, source }
+
+fn point(name: Str, nominal: Str, reading: Str, tolerance: Str, relative: Number? = none) -> Point {
+  limits: Limits = :around_nominal(num(tolerance), relative)
+  Point { name, nominal: num(nominal), reading: num(reading), limits }
+}
+
+// At a nominal of 0, the combined standard uncertainty is 0.5, so the guard band is 1.
+fn sample(take points: List<Point>) -> Calibration {
+  list = [Source { ..source("0.30"), name: "a" }, Source { ..source("0.40"), name: "b" }]
+  Calibration {
+    points,
+    guard_band_multiple: num("1"),
+    sources: Sources { list, correlations: [] },
+    relatives: [num("0.010"), none],
+    overrides: Map(),
+    lab_table: Table.new(),
+    stated_factor: num("2"),
+  }
+}
+
+fn limits_of(subject: Point) -> Text { "{subject.tolerance().lower} {subject.tolerance().upper}" }
+
+fn Calibration.sources_at(self, at: Size) -> Text {
+  @budget_at(@points[at]).sources.list
+    .map(each => "{each.name} {each.uncertainty} {each.sensitivity} {each.degrees_of_freedom}")
+    .join(", ")
+}
+
+test "limits that are worked out are exact, and have no trailing zeros" {
+  expect limits_of(point("p", "100.00", "0", "2.50")) == "97.5 102.5"
+  expect limits_of(point("p", "10", "0", "50e-6", num("35e-6"))) == "9.9996 10.0004"
+  expect limits_of(point("p", "-10", "0", "50e-6", num("35e-6"))) == "-10.0004 -9.9996"
+  expect limits_of(point("p", "0.0", "0", "0.0", num("1"))) == "0 0"
+}
+
+test "limits that are given keep their places" {
+  limits: Limits = :given(Tolerance { lower: num("400.0"), upper: num("404.00") })
+  expect limits_of(Point { ..point("p", "1", "0", "0"), limits }) == "400.0 404.00"
+}
+
+test "an uncertainty grows with the nominal's size, and is only trimmed if it's worked out" {
+  calibration = sample([point("zero", "0", "9", "1"), point("low", "-20", "9", "1")])
+  expect calibration.sources_at(0) == "a 0.3 1 inf, b 0.40 1 inf"
+  expect calibration.sources_at(1) == "a 0.5 1 inf, b 0.40 1 inf"
+}
+
+test "an override replaces just its fields, at just its point" {
+  (name, override, expected) = each(
+    ("a", Override { uncertainty: num("1") }, "a 1.1 1 inf, b 0.40 1 inf"),
+    ("a", Override { relative: num("0") }, "a 0.3 1 inf, b 0.40 1 inf"),
+    ("a", Override { sensitivity: num("-2.0") }, "a 0.4 -2.0 inf, b 0.40 1 inf"),
+    ("b", Override { uncertainty: num("1.0") }, "a 0.4 1 inf, b 1.0 1 inf"),
+    ("b", Override { relative: num("0.1") }, "a 0.4 1 inf, b 1.4 1 inf"),
+    ("b", Override { degrees_of_freedom: dof("4") }, "a 0.4 1 inf, b 0.40 1 4"),
+  )
+
+  var calibration = sample([point("p", "10", "0", "1"), point("a", "10", "0", "1")])
+  calibration.overrides[("p", name)] = override
+  expect calibration.sources_at(0) == expected
+  expect calibration.sources_at(1) == "a 0.4 1 inf, b 0.40 1 inf"
+}
