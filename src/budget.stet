@@ -78,11 +78,25 @@ pub fn Budget.assess(self) -> Assessment {
   // A negative variance would make a guard band that every reading in tolerance clears.
   claim if succeeds { @sources.exact_variance().units >= 0 }
 
-  if consistency.find_conflict(@sources) is some(positions) {
-    fail ImpossibleCorrelations { source_names: positions.map(at => @sources.list[at].name) }
-  }
+  claim if succeeds { result == @assess_unchecked() }
 
+  check_correlations(@sources)
   proof consistency.variance_is_not_negative(@sources)
+  @assess_unchecked()
+}
+
+pub fn check_correlations(sources: Sources) {
+  claim succeeds == consistency.are_possible(sources.correlations)
+
+  if consistency.find_conflict(sources) is some(positions) {
+    fail ImpossibleCorrelations { source_names: positions.map(at => sources.list[at].name) }
+  }
+}
+
+// For budgets that share their correlations, which then only need checking once.
+pub fn Budget.assess_unchecked(self) -> Assessment {
+  proved require consistency.are_possible(@sources.correlations)
+
   coverage = choose_coverage(@sources, @lab_table, @stated_factor)
   Assessment { coverage, decision: coverage.factor().map(factor => @decide(factor)) }
 }

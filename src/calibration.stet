@@ -1,5 +1,6 @@
 // A calibration at several test points, each of which has a budget of its own.
-import ./budget { Budget }
+import ./budget { Assessment, Budget, check_correlations }
+import ./consistency
 import ./coverage { Factor, Table }
 import ./decision { Tolerance }
 import ./number { Exact, Number }
@@ -114,4 +115,41 @@ fn Calibration.source_at(self, point: Point, at: Size) -> Source {
 // Works out a figure such as "35 ppm plus 5 µV" at this point.
 fn Point.sum(self, fixed: Number, relative: Number) -> Number {
   fixed.plus(relative.times(@nominal.abs()))
+}
+
+// Returns an assessment for each point, in order.
+pub fn Calibration.assess(self) -> List<Assessment> {
+  claim succeeds == consistency.are_possible(@sources.correlations)
+  claim if succeeds {
+    result.size == @points.size and every at, point in @points {
+      @budget_at(point).assess() returns alone and result[at] == alone
+    }
+  }
+
+  check_correlations(@sources)
+  @points.map(point => @budget_at(point).assess_unchecked())
+}
+
+// The verdict on one point, or on the instrument.
+pub type Outcome = passed | failed | withheld
+
+pub fn outcome_of(assessment: Assessment) -> Outcome {
+  claim result == match assessment.decision?.verdict {
+    some(:pass) => :passed
+    some(:within_guard_band | :out_of_tolerance) => :failed
+    none => :withheld
+  }
+
+  if assessment.decision is none { return :withheld }
+  if assessment.passes() { :passed } else { :failed }
+}
+
+pub fn overall_outcome(assessments: [Assessment]) -> Outcome {
+  claim (result is :passed) == every assessment in assessments { assessment.passes() }
+  claim (result is :failed) == any assessment in assessments {
+    assessment.decision is some(decision) and decision.verdict is not :pass
+  }
+
+  if assessments.any(assessment => outcome_of(assessment) is :failed) { return :failed }
+  if assessments.all(assessment => assessment.passes()) { :passed } else { :withheld }
 }

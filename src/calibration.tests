@@ -1,4 +1,6 @@
-import ./samples { dof, num, source }
+import ./budget { ImpossibleCorrelations }
+import ./coverage { Row }
+import ./samples { correlation, dof, num, source }
 
 fn point(name: Str, nominal: Str, reading: Str, tolerance: Str, relative: Number? = none) -> Point {
   limits: Limits = :around_nominal(num(tolerance), relative)
@@ -59,4 +61,38 @@ test "an override replaces just its fields, at just its point" {
   calibration.overrides[("p", name)] = override
   expect calibration.sources_at(0) == expected
   expect calibration.sources_at(1) == "a 0.4 1 inf, b 0.40 1 inf"
+}
+
+test "one failure fails the instrument, and otherwise one withheld point withholds it" {
+  outcomes: List<Outcome> = [each(Outcome.all), each(Outcome.all), each(Outcome.all)]
+  var calibration = sample(List.filled_by(3, at => {
+    point("p{at}", "0", if outcomes[at] is :failed { "1.1" } else { "1" }, "2")
+  }))
+
+  calibration.lab_table.add(Row { degrees_of_freedom: dof("10"), factor: num("2") })
+  for at, outcome in outcomes {
+    if outcome is :withheld {
+      calibration.overrides[("p{at}", "b")] = Override { degrees_of_freedom: dof("1") }
+    }
+  }
+
+  assessments = calibration.assess()
+  expect assessments.map(assessment => outcome_of(assessment)) == outcomes
+  worst_first: List<Outcome> = [:failed, :withheld, :passed]
+  expect overall_outcome(assessments) == worst_first.first_where(worst => outcomes.has(worst))
+}
+
+test "impossible correlations reject the whole calibration" {
+  sources = Sources {
+    list: List.filled(3, source("1")),
+    correlations: [correlation(0, 1, "0.9"), correlation(1, 2, "0.9")],
+  }
+
+  calibration = Calibration {
+    ..sample([point("p", "0", "0", "9")]),
+    sources,
+    relatives: [none, none, none],
+  }
+
+  expect calibration.assess() fails ImpossibleCorrelations { .. }
 }

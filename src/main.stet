@@ -1,8 +1,9 @@
 import cli
 import io
 import system
-import ./budget { Assessment, ImpossibleCorrelations }
+import ./budget { ImpossibleCorrelations }
 import ./budget_file { Mistake }
+import ./calibration { Outcome, outcome_of }
 import ./report
 
 // Combines a calibration's sources of uncertainty, and decides whether the instrument passes.
@@ -26,15 +27,18 @@ const exit_fail: u8 = 1
 const exit_error: u8 = 2
 const exit_withheld: u8 = 3
 
-fn exit_code(assessment: Assessment) -> u8 {
-  claim result == match assessment.decision?.verdict {
-    some(:pass) => 0
-    some(:within_guard_band | :out_of_tolerance) => 1
-    none => 3
+fn exit_code(outcome: Outcome) -> u8 {
+  claim result == match outcome {
+    :passed => 0
+    :failed => 1
+    :withheld => 3
   }
 
-  if assessment.decision is none { return exit_withheld }
-  if assessment.passes() { exit_pass } else { exit_fail }
+  match outcome {
+    :passed => exit_pass
+    :failed => exit_fail
+    :withheld => exit_withheld
+  }
 }
 
 fn run(file: cli.FileOrDash) -> u8 {
@@ -44,14 +48,14 @@ fn run(file: cli.FileOrDash) -> u8 {
       budget_file.parse(contents) returns budget
         and budget.assess() returns assessment
         and io.printed() == report.render(budget, assessment)
-        and result == exit_code(assessment)
+        and result == exit_code(outcome_of(assessment))
     }
   }
 
   budget = budget_file.parse(io.reader_or_stdin(file.path()).read_all())
   assessment = budget.assess()
   io.write_stdout(report.render(budget, assessment))
-  exit_code(assessment)
+  exit_code(outcome_of(assessment))
 }
 
 fn main() -> u8 {
