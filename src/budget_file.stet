@@ -1,14 +1,18 @@
-// Reads a budget from the text of a file. README.md describes the layout.
+// Reads a budget, or a calibration at several points, from the text of a file. README.md describes
+// the layout.
 import ./budget { Budget }
+import ./calibration { Calibration, Limits, Point }
 import ./coverage { Factor, Row, Table }
 import ./decision { Tolerance }
 import ./layout { Line, beginning, line_of, lines_of }
-import ./number { Number, max_exponent, spells, whole }
+import ./number { Number, max_exponent, spells }
 import ./sources {
   Coefficient, Correlation, DegreesOfFreedom, NonNegative, Positive, Source, Sources,
 }
 
-part proofs/budget_file
+part point_lines, proofs/budget_file
+
+pub type File = without_points(Budget) | with_points(Calibration)
 
 // `line` is none if the mistake is that a line is missing.
 pub data Mistake { line: Int?, message: Text }
@@ -16,7 +20,7 @@ pub data Mistake { line: Int?, message: Text }
 // A mistake on the line that's being read.
 type BadLine { message: Text }
 
-table Keyword | word: Str     | operands: Str {
+table Keyword | word: Str     | operands: Str                          | options: Str = "" {
   reading     | "reading"     | "VALUE"
   tolerance   | "tolerance"   | "LOWER UPPER"
   guard_band  | "guard-band"  | "MULTIPLE"
@@ -24,7 +28,10 @@ table Keyword | word: Str     | operands: Str {
   correlation | "correlation" | "NAME NAME COEFFICIENT"
   coverage    | "coverage"    | "DOF FACTOR"
   factor      | "factor"      | "FACTOR"
+  point       | "point"       | "NAME nominal=N reading=R tolerance=T" | limit_options
 }
+
+const limit_options = ", which may add relative=P, or have lower=L upper=U as its limits"
 
 // A correlation may come before its sources, so their names are looked up at the end.
 type NamedCorrelation { line: Int, first: Text, second: Text, coefficient: Coefficient }
@@ -39,21 +46,35 @@ type Draft {
   correlations: List<NamedCorrelation> = [],
   lab_table: Table = Table.new(),
   stated_factor: Factor? = none,
+  points: List<Point> = [],
+  point_names: Set<Text> = Set(),
+  mistake_if_points: Mistake? = none,  // A later line can make an earlier one a mistake.
 }
   claim every at, source in @sources { @positions.get(source.name) == at }
   claim every name, at in @positions { at < @sources.size and @sources[at].name == name }
 
-pub fn parse(contents: [u8]) -> Budget {
-  claim if succeeds { layout.describe(lines_of(contents), result) }
+pub fn parse(contents: [u8]) -> File {
+  claim if succeeds and result is :without_points(budget) {
+    layout.describe(lines_of(contents), budget)
+  }
+
   claim if succeeds {
-    layout.has_no_name_twice(result.sources.list)
-      and layout.has_no_pair_twice(result.sources.correlations)
+    match result {
+      :without_points(budget) => layout.has_no_name_twice(budget.sources.list)
+        and layout.has_no_pair_twice(budget.sources.correlations)
+      :with_points(calibration) => layout.has_no_name_twice(calibration.sources.list)
+        and layout.has_no_pair_twice(calibration.sources.correlations)
+    }
   }
 
   // A factor below 1 is refused even if it wouldn't be used.
   claim if succeeds {
-    (if result.stated_factor is some(factor) { whole(1).is_at_most(factor.exact()) })
-      and every row in result.lab_table.rows { whole(1).is_at_most(row.factor.exact()) }
+    match result {
+      :without_points(budget) =>
+        layout.has_no_weak_factor(budget.stated_factor, budget.lab_table.rows)
+      :with_points(calibration) =>
+        layout.has_no_weak_factor(calibration.stated_factor, calibration.lab_table.rows)
+    }
   }
 
   spec lines = lines_of(contents)
@@ -95,6 +116,11 @@ fn Draft.add_line(edit self, line: Int, words: [Str]) {
     fail BadLine { message: "a line can't begin with '{first_word}', only with {known_words}" }
   }
 
+  if keyword is :reading | :tolerance and @mistake_if_points is none {
+    message = "a file with points can't have a '{keyword.word}' line, since each point has its own"
+    @mistake_if_points = Mistake { line, message }
+  }
+
   match (keyword, words[1..]) {
     (:reading, [value]) => set_once(edit @reading, read_number(value), keyword)
     (:tolerance, [lower, upper]) => set_once(edit @tolerance, read_tolerance(lower, upper), keyword)
@@ -109,11 +135,14 @@ fn Draft.add_line(edit self, line: Int, words: [Str]) {
     })
     (:coverage, [degrees, factor]) => @add_row(degrees, factor)
     (:factor, [factor]) => set_once(edit @stated_factor, read_factor(factor), keyword)
-    else => fail BadLine { message: "expected {keyword.layout()}" }
+    (:point, [name, ..]) => @add_point(read_point(name, words[2..]))
+    else => fail keyword.expected()
   }
 }
 
 fn Keyword.layout(self) -> Text { "'{@word} {@operands}'" }
+
+fn Keyword.expected(self) -> BadLine { BadLine { message: "expected {@layout()}{@options}" } }
 
 fn set_once<T>(edit slot: T?, take value: T, keyword: Keyword) {
   if slot is not none {
@@ -144,20 +173,39 @@ fn Draft.add_row(edit self, degrees: Str, factor: Str) {
   }
 }
 
-fn Draft.finish(self) -> Budget {
-  reading = @reading else fail missing(:reading)
-  tolerance = @tolerance else fail missing(:tolerance)
-  guard_band_multiple = @guard_band_multiple else fail missing(:guard_band)
-  if @sources.is_empty() { fail missing(:source) }
+fn Draft.finish(self) -> File {
+  if @points.is_empty() { :without_points(@to_budget()) } else { :with_points(@to_calibration()) }
+}
 
+fn Draft.to_budget(self) -> Budget {
   Budget {
-    reading,
-    tolerance,
-    guard_band_multiple,
-    sources: Sources { list: @sources, correlations: @resolve_correlations() },
+    reading: @reading else fail missing(:reading),
+    tolerance: @tolerance else fail missing(:tolerance),
+    guard_band_multiple: @guard_band_multiple else fail missing(:guard_band),
+    sources: @resolve_sources(),
     lab_table: @lab_table,
     stated_factor: @stated_factor,
   }
+}
+
+fn Draft.to_calibration(self) -> Calibration {
+  require not @points.is_empty()
+
+  if @mistake_if_points is some(mistake) { fail mistake }
+  Calibration {
+    points: @points,
+    guard_band_multiple: @guard_band_multiple else fail missing(:guard_band),
+    sources: @resolve_sources(),
+    relatives: List.filled(@sources.size, none),
+    overrides: Map(),
+    lab_table: @lab_table,
+    stated_factor: @stated_factor,
+  }
+}
+
+fn Draft.resolve_sources(self) -> Sources {
+  if @sources.is_empty() { fail missing(:source) }
+  Sources { list: @sources, correlations: @resolve_correlations() }
 }
 
 fn missing(keyword: Keyword) -> Mistake {
@@ -217,20 +265,26 @@ fn Draft.position_of(self, name: Str, line: Int) -> Size {
 fn read_source(name: Str, fields: [Str]) -> Source {
   Source {
     name,
-    uncertainty: read_non_negative(field(fields, "uncertainty="), "an uncertainty"),
-    sensitivity: read_number(field(fields, "sensitivity=")),
-    degrees_of_freedom: read_degrees(field(fields, "dof=")),
+    uncertainty: read_non_negative(field(fields, "uncertainty=", :source), "an uncertainty"),
+    sensitivity: read_number(field(fields, "sensitivity=", :source)),
+    degrees_of_freedom: read_degrees(field(fields, "dof=", :source)),
   }
 }
 
-fn field(fields: [Str], label: Str) -> Text {
+fn field(fields: [Str], label: Str, keyword: Keyword) -> Text {
   claim if succeeds { layout.labeled(fields, label) == result }
+
+  optional_field(fields, label) else fail keyword.expected()
+}
+
+fn optional_field(fields: [Str], label: Str) -> Text? {
+  claim layout.labeled(fields, label) == result
 
   for word in fields {
     if word.strip_prefix(label) is some(value) { return value }
   }
 
-  fail BadLine { message: "expected {Keyword.source.layout()}" }
+  none
 }
 
 fn read_tolerance(lower_text: Str, upper_text: Str) -> Tolerance {

@@ -21,7 +21,8 @@ fn mistake_after_required(lines: Str) -> Text { mistake_in(required.join("\n") +
 
 test "every kind of line is read, in any order" {
   lines = "correlation b#2 a -0.5\ncoverage 4 2.78\nfactor 2\ncoverage inf 1.96\n"
-  budget = parse("{lines}{required.join("\n")}\n{second_source}")
+  :without_points(budget) =
+    parse("{lines}{required.join("\n")}\n{second_source}") else panic("it has no points")
   expect budget.reading == num("1.5")
   expect budget.tolerance == Tolerance { lower: num("-2"), upper: num("3") }
   expect budget.guard_band_multiple == num("0.83")
@@ -93,4 +94,53 @@ test "a pair can't be correlated twice, in either order" {
 
 test "a file that isn't UTF-8 is refused" {
   expect mistake_in(['\n', '#', 0xb5]) == "2: this line isn't UTF-8 text"
+}
+
+const with_a_point = """
+  guard-band 1
+  source a uncertainty=1 sensitivity=1 dof=4
+  point a nominal=1 reading=1 tolerance=1
+
+  """
+
+const bad_point_lines = [
+  ("point", "4: expected 'point NAME nominal=N reading=R tolerance=T', which may add"),
+  ("point p", "4: expected 'point NAME"),
+  ("point nominal=1 reading=1 tolerance=1", "4: expected 'point NAME"),
+  ("point p reading=1 lower=0 upper=2", "4: expected 'point NAME"),
+  ("point p nominal=1 tolerance=1", "4: expected 'point NAME"),
+  ("point p nominal=1 reading=1", "4: expected 'point NAME"),
+  ("point p nominal=1 reading=1 relative=1", "4: expected 'point NAME"),
+  ("point p nominal=1 reading=1 lower=0", "4: expected 'point NAME"),
+  ("point p nominal=1 reading=1 upper=2", "4: expected 'point NAME"),
+  ("point p nominal=1 reading=1 tolerance=1 reading=1", "4: this line has reading= more than once"),
+  ("point p nominal=1 reading=1 tolerance=1 dof=1", "4: 'dof=1' isn't one of this line's fields"),
+  ("point p q nominal=1 reading=1 tolerance=1", "4: 'q' isn't one of this line's fields"),
+  ("point p nominal=1 reading=1 tolerance=1 lower=0 upper=2", "4: lower= and upper= can't be"),
+  ("point p nominal=1 reading=1 tolerance=1 upper=2", "4: lower= and upper= can't be"),
+  ("point p nominal=1 reading=1 relative=0 lower=0 upper=2", "4: lower= and upper= can't be"),
+  ("point p nominal= reading=1 tolerance=1", "4: '' isn't a number"),
+  ("point p nominal=1 reading=1 tolerance=-1 relative=2", "4: a tolerance can't be negative"),
+  ("point p nominal=0 reading=1 tolerance=1 relative=-1", "4: relative= can't be negative"),
+  ("point p nominal=1 reading=1 lower=2 upper=1.9", "4: the lower limit is above the upper one"),
+  ("point a nominal=2 reading=2 tolerance=1", "4: there's already a point named 'a'"),
+  ("reading 1", "4: a file with points can't have a 'reading' line"),
+  ("tolerance 0 2\nreading 1", "4: a file with points can't have a 'tolerance' line"),
+  ("correlation a b 1", "4: no source is named 'b'"),
+]
+
+test "a bad line in a file with points is reported with its number" {
+  (lines, message) = each(bad_point_lines)
+  expect mistake_in(with_a_point + lines).starts_with(message)
+}
+
+test "a later point makes a reading line a mistake" {
+  expect mistake_after_required("point p nominal=1 reading=1 lower=1 upper=1")
+    .starts_with("1: a file with points can't have a 'reading' line")
+}
+
+test "a file with points still needs a guard band and a source" {
+  keyword = each("guard-band", "source")
+  expect mistake_in(with_a_point.replace(keyword, "#"))
+    .starts_with("the file needs a line '{keyword} ")
 }

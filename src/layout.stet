@@ -1,8 +1,8 @@
 // What a budget file says, for the claims on the code that reads one. Nothing here runs.
 import ./budget { Budget }
-import ./coverage { Row }
+import ./coverage { Factor, Row }
 import ./decision { Tolerance }
-import ./number { Number, spells }
+import ./number { Number, spells, whole }
 import ./sources { Correlation, DegreesOfFreedom, Source }
 
 // The words of a line, up to any comment.
@@ -130,4 +130,9 @@ pub spec fn has_no_pair_twice(correlations: [Correlation]) -> Bool {
       earlier.first != later.first or earlier.second != later.second
     }
   }
+}
+
+pub spec fn has_no_weak_factor(stated: Factor?, rows: [Row]) -> Bool {
+  (if stated is some(factor) { whole(1).is_at_most(factor.exact()) })
+    and every row in rows { whole(1).is_at_most(row.factor.exact()) }
 }

@@ -1,9 +1,9 @@
 import cli
 import io
 import system
-import ./budget { ImpossibleCorrelations }
-import ./budget_file { Mistake }
-import ./calibration { Outcome, outcome_of }
+import ./budget { Budget, ImpossibleCorrelations }
+import ./budget_file { File, Mistake }
+import ./calibration { Calibration, Outcome, outcome_of, overall_outcome }
 import ./report
 
 // Combines a calibration's sources of uncertainty, and decides whether the instrument passes.
@@ -42,20 +42,60 @@ fn exit_code(outcome: Outcome) -> u8 {
 }
 
 fn run(file: cli.FileOrDash) -> u8 {
-  // What's printed and the exit code both come from the budget that was read.
+  // What's printed and the exit code both come from the file that was read.
   claim if succeeds {
     any io.Reader.read_all(_, _) returned contents {
-      budget_file.parse(contents) returns budget
-        and budget.assess() returns assessment
-        and io.printed() == report.render(budget, assessment)
-        and result == exit_code(outcome_of(assessment))
+      budget_file.parse(contents) returns parsed
+        and judge(parsed) returns judgment
+        and io.printed() == judgment.report
+        and result == exit_code(judgment.outcome)
     }
   }
 
-  budget = budget_file.parse(io.reader_or_stdin(file.path()).read_all())
+  judgment = judge(budget_file.parse(io.reader_or_stdin(file.path()).read_all()))
+  io.write_stdout(judgment.report)
+  exit_code(judgment.outcome)
+}
+
+data Judgment { report: Text, outcome: Outcome }
+
+fn judge(file: File) -> Judgment {
+  match file {
+    :without_points(budget) => judge_budget(budget)
+    :with_points(calibration) => judge_points(calibration)
+  }
+}
+
+fn judge_budget(budget: Budget) -> Judgment {
+  claim if succeeds {
+    budget.assess() returns assessment
+      and result.report == report.render(budget, assessment)
+      and result.outcome == outcome_of(assessment)
+  }
+
   assessment = budget.assess()
-  io.write_stdout(report.render(budget, assessment))
-  exit_code(outcome_of(assessment))
+  Judgment { report: report.render(budget, assessment), outcome: outcome_of(assessment) }
+}
+
+fn judge_points(calibration: Calibration) -> Judgment {
+  claim if succeeds {
+    calibration.assess() returns assessments
+      and result.report == report.render_points(calibration.points, assessments)
+      and result.outcome == overall_outcome(assessments)
+  }
+
+  // The harm: passing an instrument, when one of its points wouldn't pass by itself.
+  claim if succeeds and result.outcome is :passed {
+    every point in calibration.points {
+      calibration.budget_at(point).assess() returns alone and alone.passes()
+    }
+  }
+
+  assessments = calibration.assess()
+  Judgment {
+    report: report.render_points(calibration.points, assessments),
+    outcome: overall_outcome(assessments),
+  }
 }
 
 fn main() -> u8 {

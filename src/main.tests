@@ -279,3 +279,49 @@ test "a pass that can't be printed is an error" with scenarios {
     expect process.wait_for_exit(1m) == 2
   })
 }
+
+test "correlated points without a stated factor are withheld, even out of tolerance"
+    with scenarios {
+  input = """
+    guard-band 1
+    coverage 1 13.97
+    coverage inf 2
+    source a uncertainty=3 sensitivity=1 dof=5
+    source b uncertainty=5 sensitivity=1 dof=5
+    correlation a b 0.5
+    point low nominal=0 reading=0 tolerance=50
+    point high nominal=100 reading=200 tolerance=50
+
+    """
+
+  stdout = """
+    Point  Reading  Tolerance  Factor  Expanded uncertainty  Acceptance limits  Verdict
+    low          0  -50 to 50       -                     -                  -  WITHHELD: correlated, with no stated factor
+    high       200  50 to 150       -                     -                  -  WITHHELD: correlated, with no stated factor
+
+    VERDICT WITHHELD: 0 passed, 0 failed, 2 withheld.
+
+    """
+
+  with_tool(() => {
+    expect run_command("-", input: input) == CommandResult { exit_code: 3, stdout }
+  })
+}
+
+const one_source = "guard-band 1\nsource a uncertainty=1 sensitivity=1 dof=5\n"
+
+test "the instrument's verdict and exit code follow its points" with scenarios {
+  good = "{one_source}point good reading=1 upper=3 nominal=0 lower=-3\n"
+  bad = "point bad nominal=0 reading=1.01 tolerance=3\n"
+  with_tool(() => {
+    expect_outcome(run_command("-", input: "{good}factor 2"), 0, [
+      "  PASS\n\nPASS: 1 passed, 0 failed, 0 withheld.\n",
+    ])
+    expect_outcome(run_command("-", input: "{good}{bad}factor 2"), 1, [
+      "  FAIL: within the guard band\n\nFAIL: 1 passed, 1 failed, 0 withheld.\n",
+    ])
+    expect_outcome(run_command("-", input: good), 3, [
+      "  WITHHELD: no coverage factor\n\nVERDICT WITHHELD: 0 passed, 0 failed, 1 withheld.\n",
+    ])
+  })
+}

@@ -248,11 +248,12 @@ const headlines: List<(Text, Outcome)> = [
 ]
 
 fn printed_outcome(text: Str) -> Outcome {
-  budget = budget_file.parse(text) catch e {
+  file = budget_file.parse(text) catch e {
     if e.message.starts_with("a coverage factor must be at least 1") { return :weak_factor }
     panic("the model's file was refused: {e.message}")
   }
 
+  :without_points(budget) = file else panic("the model's file has no points")
   assessment = budget.assess() catch _ { return :rejected }
   printed = report.render(budget, assessment)
   [(_, outcome)] = headlines.filter(headline => printed.contains("\n{headline.0}"))
@@ -280,7 +281,8 @@ test "a damaged file is refused or reported, and never crashes" (
   var bytes = case.file(integer(0)).into_bytes()
   at = Int(position) % bytes.size
   if damage.get(pick % 10) is some(byte) { bytes[at] = byte } else { bytes.truncate(at) }
-  budget = budget_file.parse(bytes) catch _ { return }
+  file = budget_file.parse(bytes) catch _ { return }
+  :without_points(budget) = file else panic("damage can't add a point")
   assessment = budget.assess() catch _ { return }
   expect report.render(budget, assessment).contains("\nPASS") == assessment.passes()
 }

@@ -1,6 +1,7 @@
 // Writes the report that a technician reads.
 import unicode
 import ./budget { Assessment, Budget, Decision }
+import ./calibration { Point, outcome_of, overall_outcome }
 import ./coverage { Coverage, Effective, Obstacle, Row }
 import ./decision { Acceptance, Tolerance, Verdict }
 import ./number { Number, spells }
@@ -140,7 +141,7 @@ fn decision_rows(budget: Budget, decision: Decision) -> List<List<Text>> {
   [
     ["Expanded uncertainty", root_text(decision.expanded_squared)],
     ["Guard band", "{acceptance.guard_band} ({rule})"],
-    ["Acceptance limits", acceptance.limits.map(limits => range_text(limits)) else "none"],
+    ["Acceptance limits", limits_text(acceptance)],
   ]
 }
 
@@ -176,6 +177,77 @@ fn withheld_text(obstacle: Obstacle) -> Text {
 
       """
   }
+}
+
+// Writes a row for each point, and then the instrument's verdict.
+pub fn render_points(points: [Point], assessments: [Assessment]) -> Text {
+  require points.size == assessments.size
+
+  alignments: List<unicode.Align> = [:left, :right, :right, :right, :right, :right, :left]
+  unicode.format_table(point_rows(points, assessments), alignments) + "\n" + tally(assessments)
+}
+
+fn point_rows(points: [Point], assessments: [Assessment]) -> List<List<Text>> {
+  require points.size == assessments.size
+
+  var rows: List<List<Text>> = [
+    [
+      "Point",
+      "Reading",
+      "Tolerance",
+      "Factor",
+      "Expanded uncertainty",
+      "Acceptance limits",
+      "Verdict",
+    ],
+  ]
+
+  for at, point in points { rows.push(point_row(point, assessments[at])) }
+  rows
+}
+
+fn point_row(point: Point, assessment: Assessment) -> List<Text> {
+  tolerance = point.tolerance()
+  (factor, expanded, limits): (Text, Text, Text) = match assessment.decision {
+    some(decision) => (
+      (assessment.coverage.factor() else panic("a decision has a factor")).text(),
+      root_text(decision.expanded_squared),
+      limits_text(tolerance.acceptance(point.reading, decision.band_squared)),
+    )
+    none => ("-", "-", "-")
+  }
+
+  verdict = short_verdict(assessment)
+  [point.name, point.reading.text(), range_text(tolerance), factor, expanded, limits, verdict]
+}
+
+fn short_verdict(assessment: Assessment) -> Text {
+  match (assessment.decision?.verdict, assessment.coverage) {
+    (some(:pass), _) => "PASS"
+    (some(:within_guard_band), _) => "FAIL: within the guard band"
+    (some(:out_of_tolerance), _) => "FAIL: out of tolerance"
+    (none, :unavailable(:correlated)) => "WITHHELD: correlated, with no stated factor"
+    (none, :unavailable(:no_table)) => "WITHHELD: no coverage factor"
+    (none, :unavailable(:below_table(_, _))) => "WITHHELD: below the coverage table"
+    (none, _) => panic("any factor gives a decision")
+  }
+}
+
+fn tally(assessments: [Assessment]) -> Text {
+  headline = match overall_outcome(assessments) {
+    :passed => "PASS"
+    :failed => "FAIL"
+    :withheld => "VERDICT WITHHELD"
+  }
+
+  passed = assessments.count(assessment => outcome_of(assessment) is :passed)
+  failed = assessments.count(assessment => outcome_of(assessment) is :failed)
+  withheld = assessments.count(assessment => outcome_of(assessment) is :withheld)
+  "{headline}: {passed} passed, {failed} failed, {withheld} withheld.\n"
+}
+
+fn limits_text(acceptance: Acceptance) -> Text {
+  acceptance.limits.map(limits => range_text(limits)) else "none"
 }
 
 fn root_text(square: Number) -> Text { root_rounded_up(square, places_for_root(square)).text() }
