@@ -1,7 +1,7 @@
 // Reads a budget, or a calibration at several points, from the text of a file. README.md describes
 // the layout.
 import ./budget { Budget }
-import ./calibration { Calibration, Limits, Point }
+import ./calibration { Calibration, Limits, Override, Point }
 import ./coverage { Factor, Row, Table }
 import ./decision { Tolerance }
 import ./layout { Line, beginning, line_of, lines_of }
@@ -20,21 +20,27 @@ pub data Mistake { line: Int?, message: Text }
 // A mistake on the line that's being read.
 type BadLine { message: Text }
 
-table Keyword | word: Str     | operands: Str                          | options: Str = "" {
+table Keyword | word: Str     | operands: Str                            | options: Str = "" {
   reading     | "reading"     | "VALUE"
   tolerance   | "tolerance"   | "LOWER UPPER"
   guard_band  | "guard-band"  | "MULTIPLE"
-  source      | "source"      | "NAME uncertainty=U sensitivity=C dof=N"
+  source      | "source"      | "NAME uncertainty=U sensitivity=C dof=N" | source_options
   correlation | "correlation" | "NAME NAME COEFFICIENT"
   coverage    | "coverage"    | "DOF FACTOR"
   factor      | "factor"      | "FACTOR"
-  point       | "point"       | "NAME nominal=N reading=R tolerance=T" | limit_options
+  point       | "point"       | "NAME nominal=N reading=R tolerance=T"   | limit_options
+  at          | "at"          | "POINT SOURCE FIELD..."                  | field_options
 }
 
+const source_options = ", which may add relative=P in a file with points"
 const limit_options = ", which may add relative=P, or have lower=L upper=U as its limits"
+const field_options = ", with one or more of uncertainty=, relative=, sensitivity= and dof="
 
 // A correlation may come before its sources, so their names are looked up at the end.
 type NamedCorrelation { line: Int, first: Text, second: Text, coefficient: Coefficient }
+
+// So may an `at` line, before its point too.
+type NamedOverride { line: Int, point: Text, source: Text, override: Override }
 
 // What the lines so far have said.
 type Draft {
@@ -42,13 +48,18 @@ type Draft {
   tolerance: Tolerance? = none,
   guard_band_multiple: NonNegative? = none,
   sources: List<Source> = [],
+  relatives: List<NonNegative?> = [],
   positions: Map<Text, Size> = Map(),
   correlations: List<NamedCorrelation> = [],
   lab_table: Table = Table.new(),
   stated_factor: Factor? = none,
   points: List<Point> = [],
   point_names: Set<Text> = Set(),
-  mistake_if_points: Mistake? = none,  // A later line can make an earlier one a mistake.
+  overrides: List<NamedOverride> = [],
+
+  // The first line that's wrong for each kind of file, whose kind may not be known until its end.
+  mistake_if_points: Mistake? = none,
+  mistake_if_no_points: Mistake? = none,
 }
   claim every at, source in @sources { @positions.get(source.name) == at }
   claim every name, at in @positions { at < @sources.size and @sources[at].name == name }
@@ -116,17 +127,17 @@ fn Draft.add_line(edit self, line: Int, words: [Str]) {
     fail BadLine { message: "a line can't begin with '{first_word}', only with {known_words}" }
   }
 
-  if keyword is :reading | :tolerance and @mistake_if_points is none {
-    message = "a file with points can't have a '{keyword.word}' line, since each point has its own"
-    @mistake_if_points = Mistake { line, message }
-  }
-
+  @note_kind_of_file(line, keyword, words[1..])
   match (keyword, words[1..]) {
     (:reading, [value]) => set_once(edit @reading, read_number(value), keyword)
     (:tolerance, [lower, upper]) => set_once(edit @tolerance, read_tolerance(lower, upper), keyword)
     (:guard_band, [multiple]) =>
       set_once(edit @guard_band_multiple, read_non_negative(multiple, "the multiple"), keyword)
-    (:source, [name, _, _, _]) => @add_source(read_source(name, words[2..]))
+    (:source, [name, _, _, _]) => @add_source(read_source(name, words[2..]), none)
+    (:source, [name, _, _, _, _]) => {
+      relative = read_relative(words[2..]) else fail keyword.expected()
+      @add_source(read_source(name, words[2..]), relative)
+    }
     (:correlation, [first, second, value]) => @correlations.push(NamedCorrelation {
       line,
       first,
@@ -136,6 +147,8 @@ fn Draft.add_line(edit self, line: Int, words: [Str]) {
     (:coverage, [degrees, factor]) => @add_row(degrees, factor)
     (:factor, [factor]) => set_once(edit @stated_factor, read_factor(factor), keyword)
     (:point, [name, ..]) => @add_point(read_point(name, words[2..]))
+    (:at, [point, source, _, ..]) =>
+      @overrides.push(NamedOverride { line, point, source, override: read_override(words[3..]) })
     else => fail keyword.expected()
   }
 }
@@ -152,13 +165,14 @@ fn set_once<T>(edit slot: T?, take value: T, keyword: Keyword) {
   slot = value
 }
 
-fn Draft.add_source(edit self, take source: Source) {
+fn Draft.add_source(edit self, take source: Source, take relative: NonNegative?) {
   if @positions.has(source.name) {
     fail BadLine { message: "there's already a source named '{source.name}'" }
   }
 
   @positions[source.name] = @sources.size
   @sources.push(source)
+  @relatives.push(relative)
 }
 
 fn Draft.add_row(edit self, degrees: Str, factor: Str) {
@@ -178,6 +192,7 @@ fn Draft.finish(self) -> File {
 }
 
 fn Draft.to_budget(self) -> Budget {
+  if @mistake_if_no_points is some(mistake) { fail mistake }
   Budget {
     reading: @reading else fail missing(:reading),
     tolerance: @tolerance else fail missing(:tolerance),
@@ -196,8 +211,8 @@ fn Draft.to_calibration(self) -> Calibration {
     points: @points,
     guard_band_multiple: @guard_band_multiple else fail missing(:guard_band),
     sources: @resolve_sources(),
-    relatives: List.filled(@sources.size, none),
-    overrides: Map(),
+    relatives: @relatives,
+    overrides: @resolve_overrides(),
     lab_table: @lab_table,
     stated_factor: @stated_factor,
   }
@@ -265,7 +280,7 @@ fn Draft.position_of(self, name: Str, line: Int) -> Size {
 fn read_source(name: Str, fields: [Str]) -> Source {
   Source {
     name,
-    uncertainty: read_non_negative(field(fields, "uncertainty=", :source), "an uncertainty"),
+    uncertainty: read_uncertainty(field(fields, "uncertainty=", :source)),
     sensitivity: read_number(field(fields, "sensitivity=", :source)),
     degrees_of_freedom: read_degrees(field(fields, "dof=", :source)),
   }
@@ -296,6 +311,8 @@ fn read_tolerance(lower_text: Str, upper_text: Str) -> Tolerance {
 
   Tolerance { lower, upper }
 }
+
+fn read_uncertainty(text: Str) -> NonNegative { read_non_negative(text, "an uncertainty") }
 
 fn read_coefficient(text: Str) -> Coefficient {
   Coefficient.of(read_number(text))

@@ -74,6 +74,11 @@ const bad_lines = [
   ("coverage 5 2\ncoverage 6 3", "6: a coverage row can't have a larger factor"),
   ("# hides\rcorrelation a b 1", "5: this line has a control character"),
   ("# note\u{c}", "5: this line has a control character"),
+  ("at p a dof=1\nat p a dof=1", "5: an 'at' line needs a file with 'point' lines"),
+  (
+    "source b relative=0 uncertainty=1 sensitivity=1 dof=1",
+    "5: relative= needs a file with 'point'",
+  ),
   ("factor 2\r\r\n", "5: this line has a control character"),
 ]
 
@@ -127,6 +132,22 @@ const bad_point_lines = [
   ("reading 1", "4: a file with points can't have a 'reading' line"),
   ("tolerance 0 2\nreading 1", "4: a file with points can't have a 'tolerance' line"),
   ("correlation a b 1", "4: no source is named 'b'"),
+  ("source b uncertainty=1 sensitivity=1 dof=1 relative=-1", "4: relative= can't be negative"),
+  ("source b uncertainty=1 sensitivity=1 dof=1 dof=1", "4: expected 'source NAME"),
+  ("source b relative=1 sensitivity=1 dof=1", "4: expected 'source NAME"),
+  ("source b relative=1 relative=1 sensitivity=1 dof=1", "4: expected 'source NAME"),
+  ("source b uncertainty=1 sensitivity=1 dof=1 relative=1 relative=1", "4: expected 'source NAME"),
+  ("at a", "4: expected 'at POINT SOURCE FIELD...', with one or more of"),
+  ("at a a # dof=1", "4: expected 'at POINT SOURCE"),
+  ("at A a dof=1", "4: no point is named 'A'"),
+  ("at a b dof=1", "4: no source is named 'b'"),
+  ("at a a dof=1 dof=1", "4: this line has dof= more than once"),
+  ("at a a dof=1 reading=1", "4: 'reading=1' isn't one of this line's fields"),
+  ("at a a dof=0", "4: degrees of freedom must be more than 0"),
+  ("at a a uncertainty=-1", "4: an uncertainty can't be negative"),
+  ("at a a relative=-1", "4: relative= can't be negative"),
+  ("at a a sensitivity=inf", "4: 'inf' isn't a number"),
+  ("at a a dof=1\nat a a sensitivity=2", "5: there's already a line 'at a a'"),
 ]
 
 test "a bad line in a file with points is reported with its number" {
@@ -143,4 +164,14 @@ test "a file with points still needs a guard band and a source" {
   keyword = each("guard-band", "source")
   expect mistake_in(with_a_point.replace(keyword, "#"))
     .starts_with("the file needs a line '{keyword} ")
+}
+
+test "a file that has lost its points is refused at the first line that needs them" {
+  expect mistake_in(with_a_point.replace("point", "#") + "at a a dof=1")
+    .starts_with("4: an 'at' line")
+}
+
+test "a source's name may look like a field or a keyword" {
+  name = each("relative=1", "point", "at")
+  expect mistake_after_required("source {name} uncertainty=1 sensitivity=1 dof=1") == "no mistake"
 }

@@ -1,12 +1,45 @@
 // Reads the lines and fields that only a file with points has.
 part of budget_file
 
+fn Draft.note_kind_of_file(edit self, line: Int, keyword: Keyword, operands: [Str]) {
+  if keyword is :reading | :tolerance and @mistake_if_points is none {
+    message = "a file with points can't have a '{keyword.word}' line, since each point has its own"
+    @mistake_if_points = Mistake { line, message }
+  }
+
+  // A source that has a fourth field is refused, unless that's relative=.
+  is_relative = keyword is :source and operands.size > 4
+  if (keyword is :at or is_relative) and @mistake_if_no_points is none {
+    what = if is_relative { "relative=" } else { "an 'at' line" }
+    @mistake_if_no_points = Mistake { line, message: "{what} needs a file with 'point' lines" }
+  }
+}
+
 fn Draft.add_point(edit self, take point: Point) {
   if not @point_names.add(point.name) {
     fail BadLine { message: "there's already a point named '{point.name}'" }
   }
 
   @points.push(point)
+}
+
+fn Draft.resolve_overrides(self) -> Map<(Text, Text), Override> {
+  var overrides = Map<(Text, Text), Override>()
+  for named in @overrides {
+    line = named.line
+    if not @point_names.has(named.point) {
+      fail Mistake { line, message: "no point is named '{named.point}'" }
+    }
+
+    _ = @position_of(named.source, line)
+    if overrides.has((named.point, named.source)) {
+      fail Mistake { line, message: "there's already a line 'at {named.point} {named.source}'" }
+    }
+
+    overrides[(named.point, named.source)] = named.override
+  }
+
+  overrides
 }
 
 fn read_point(name: Str, fields: [Str]) -> Point {
@@ -31,6 +64,16 @@ fn read_limits(fields: [Str]) -> Limits {
   }
 
   :given(read_tolerance(field(fields, "lower=", :point), field(fields, "upper=", :point)))
+}
+
+fn read_override(fields: [Str]) -> Override {
+  check_labels(fields, ["uncertainty=", "relative=", "sensitivity=", "dof="])
+  Override {
+    uncertainty: optional_field(fields, "uncertainty=").map(text => read_uncertainty(text)),
+    relative: read_relative(fields),
+    sensitivity: optional_field(fields, "sensitivity=").map(text => read_number(text)),
+    degrees_of_freedom: optional_field(fields, "dof=").map(text => read_degrees(text)),
+  }
 }
 
 fn read_relative(fields: [Str]) -> NonNegative? {
