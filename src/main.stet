@@ -17,10 +17,20 @@ import ./report
 // coverage DOF FACTOR                            for each row of the lab's table
 // factor FACTOR                                  needed if sources are correlated
 //
+// A file with several test points has these, and no reading or tolerance line.
+// point NAME nominal=N reading=R tolerance=T      limits of N - T and N + T
+// point NAME ... tolerance=T relative=P           adds P x |N| to T
+// point NAME nominal=N reading=R lower=L upper=U  the limits themselves
+// source NAME ... relative=P                      adds P x |N| to U at each point
+// at POINT SOURCE FIELD...                        replaces those fields at that point
+//
 // Exits with 0 for a pass, 1 for a failure, 2 for an error and 3 if the verdict is withheld.
-data Options { file: cli.FileOrDash }
+data Options {
+  file: cli.FileOrDash,
+  point: cli.AnyText?,  // give this point's full report and exit code
+}
 
-Options is cli.Cli { file as "FILE" }
+Options is cli.Cli { file as "FILE", point as "--point NAME" }
 
 const exit_pass: u8 = 0
 const exit_fail: u8 = 1
@@ -41,28 +51,49 @@ fn exit_code(outcome: Outcome) -> u8 {
   }
 }
 
-fn run(file: cli.FileOrDash) -> u8 {
+fn run(file: cli.FileOrDash, point_name: Text?) -> u8 {
   // What's printed and the exit code both come from the file that was read.
   claim if succeeds {
     any io.Reader.read_all(_, _) returned contents {
       budget_file.parse(contents) returns parsed
-        and judge(parsed) returns judgment
+        and judge(parsed, point_name) returns judgment
         and io.printed() == judgment.report
         and result == exit_code(judgment.outcome)
     }
   }
 
-  judgment = judge(budget_file.parse(io.reader_or_stdin(file.path()).read_all()))
+  judgment = judge(budget_file.parse(io.reader_or_stdin(file.path()).read_all()), point_name)
   io.write_stdout(judgment.report)
   exit_code(judgment.outcome)
 }
 
 data Judgment { report: Text, outcome: Outcome }
 
-fn judge(file: File) -> Judgment {
-  match file {
-    :without_points(budget) => judge_budget(budget)
-    :with_points(calibration) => judge_points(calibration)
+data UnknownPoint { name: Text }
+
+fn judge(file: File, point_name: Text?) -> Judgment {
+  claim if succeeds {
+    match (file, point_name) {
+      (:without_points(budget), none) => judge_budget(budget) returns whole and result == whole
+      (:with_points(calibration), none) => judge_points(calibration) returns all and result == all
+      (:with_points(calibration), some(name)) => any point in calibration.points {
+        point.name == name
+          and judge_budget(calibration.budget_at(point)) returns alone
+          and result == alone
+      }
+      (:without_points(_), some(_)) => false
+    }
+  }
+
+  match (file, point_name) {
+    (:without_points(budget), none) => judge_budget(budget)
+    (:with_points(calibration), none) => judge_points(calibration)
+    (:with_points(calibration), some(name)) => {
+      point = calibration.points.first_where(each => each.name == name)
+        else fail UnknownPoint { name }
+      judge_budget(calibration.budget_at(point))
+    }
+    (:without_points(_), some(name)) => fail UnknownPoint { name }
   }
 }
 
@@ -99,12 +130,12 @@ fn judge_points(calibration: Calibration) -> Judgment {
 }
 
 fn main() -> u8 {
-  claim every run(_) returned code { result == code }
+  claim every run(_, _) returned code { result == code }
   claim if run failed _ { result == 2 }
   claim run called or cli.report called
 
   options = cli.read<Options>("calbudget") catch e { return cli.report(e) }
-  run(options.file) catch e {
+  run(options.file, options.point?.text()) catch e {
     message = match e {
       io.Error(error) => "{error}"
       Mistake(mistake) => if mistake.line is some(line) {
@@ -112,6 +143,7 @@ fn main() -> u8 {
       } else {
         mistake.message
       }
+      UnknownPoint(unknown) => "no point is named '{unknown.name}'"
       ImpossibleCorrelations(impossible) => impossible_text(impossible.source_names)
     }
 

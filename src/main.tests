@@ -475,3 +475,69 @@ test "relative= is a mistake in a file without points" with scenarios {
       == refusal("line 5: relative= needs a file with 'point' lines")
   })
 }
+
+test "--point gives one point's full report" with scenarios {
+  stdout = """
+    Source      Uncertainty  Sensitivity  DoF  Contribution  Share of variance
+    calibrator    0.0000415            1  inf     0.0000415              51.7%
+    resolution    0.0000029            1  inf     0.0000029               0.3%
+    repeat         0.000040            1    4       0.00004              48.0%
+
+    Combined standard uncertainty  0.00005772
+    Effective degrees of freedom   17.33
+    Coverage factor                2.28 (the table's row for 10)
+    Expanded uncertainty           0.0001316
+    Guard band                     0.0001316 (1 x the expanded uncertainty)
+    Acceptance limits              9.9997316 to 10.0002684
+    Tolerance                      9.9996 to 10.0004
+    Reading                        10.00021
+
+    PASS: the reading is within the acceptance limits.
+
+    """
+
+  with_tool(() => {
+    expect run_command("--point 10V -", input: meter) == CommandResult { stdout }
+  })
+}
+
+test "--point has that point's exit code, and takes a name that begins with a dash" with scenarios {
+  input = "{good_and_noisy}point -x nominal=0 reading=3 tolerance=2\n"
+  with_tool(() => {
+    expect_outcome(run_command("--point good -", input: input), 0, ["\nPASS: the reading"])
+    expect_outcome(run_command("- --point noisy", input: input), 3, ["\nVERDICT WITHHELD: the"])
+    expect_outcome(run_command("--point -x -", input: input), 1, ["\nFAIL: the reading is out"])
+    expect_outcome(run_command("--point -10V -", input: meter), 0, ["  -10.0004 to -9.9996\n"])
+  })
+}
+
+test "--point needs a point of that name" with scenarios {
+  with_tool(() => {
+    expect run_command("--point 1v -", input: meter) == refusal("no point is named '1v'")
+    expect run_command("--point a -", input: "{two_sources}factor 2\nreading 0")
+      == refusal("no point is named 'a'")
+  })
+}
+
+test "a mistake at any point, or impossible correlations, stops every report" with scenarios {
+  args = each("-", "--point 1V -")
+  impossible = "correlation calibrator repeat 0.9\ncorrelation repeat resolution 0.9\n"
+  with_tool(() => {
+    expect run_command(args, input: meter.replace("at 10V repeat", "at 10v repeat"))
+      == refusal("line 12: no point is named '10v'")
+    expect run_command(args, input: meter + impossible)
+      == refusal(impossible_text(["calibrator", "resolution", "repeat"]))
+  })
+}
+
+test "the help shows the lines for points" with scenarios {
+  with_tool(() => {
+    expect_outcome(run_command("--help"), 0, [
+      "point NAME nominal=N",
+      "lower=L upper=U",
+      "relative=P",
+      "at POINT SOURCE",
+      "--point NAME",
+    ])
+  })
+}
