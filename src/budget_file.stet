@@ -63,10 +63,18 @@ type Draft {
 }
   claim every at, source in @sources { @positions.get(source.name) == at }
   claim every name, at in @positions { at < @sources.size and @sources[at].name == name }
+  claim every point in @points { @point_names.has(point.name) }
+  claim every name in @point_names {
+    any point in @points { point.name == name }
+  }
+  claim layout.has_no_point_twice(@points)
 
 pub fn parse(contents: [u8]) -> File {
-  claim if succeeds and result is :without_points(budget) {
-    layout.describe(lines_of(contents), budget)
+  claim if succeeds {
+    match result {
+      :without_points(budget) => layout.describe(lines_of(contents), budget)
+      :with_points(calibration) => layout.describe_points(lines_of(contents), calibration)
+    }
   }
 
   claim if succeeds {
@@ -75,6 +83,8 @@ pub fn parse(contents: [u8]) -> File {
         and layout.has_no_pair_twice(budget.sources.correlations)
       :with_points(calibration) => layout.has_no_name_twice(calibration.sources.list)
         and layout.has_no_pair_twice(calibration.sources.correlations)
+        and layout.has_no_point_twice(calibration.points)
+        and layout.has_no_stray_override(calibration)
     }
   }
 

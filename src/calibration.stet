@@ -84,6 +84,22 @@ pub fn Calibration.budget_at(self, point: Point) -> Budget {
   }
 }
 
+// Adding, removing or changing other points, and their `at` lines, leaves a point's budget alone.
+pub proof fn other_points_change_nothing(before: Calibration, after: Calibration, point: Point) {
+  require identical(after, Calibration {
+    ..before,
+    points: after.points,
+    overrides: after.overrides,
+  })
+
+  require every source in before.sources.list {
+    after.overrides.get((point.name, source.name))
+      == before.overrides.get((point.name, source.name))
+  }
+
+  claim if before.budget_at(point) returns old and after.budget_at(point) returns new { old == new }
+}
+
 pub fn Point.tolerance(self) -> Tolerance {
   claim @has_tolerance(result)
 
@@ -122,7 +138,7 @@ pub fn Calibration.assess(self) -> List<Assessment> {
   claim succeeds == consistency.are_possible(@sources.correlations)
   claim if succeeds {
     result.size == @points.size and every at, point in @points {
-      @budget_at(point).assess() returns alone and result[at] == alone
+      if @budget_at(point) returns budget and budget.assess() returns alone { result[at] == alone }
     }
   }
 

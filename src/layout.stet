@@ -1,9 +1,10 @@
 // What a budget file says, for the claims on the code that reads one. Nothing here runs.
 import ./budget { Budget }
+import ./calibration { Calibration, Limits, Override, Point }
 import ./coverage { Factor, Row }
 import ./decision { Tolerance }
 import ./number { Number, spells, whole }
-import ./sources { Correlation, DegreesOfFreedom, Source }
+import ./sources { Correlation, DegreesOfFreedom, NonNegative, Source }
 
 // The words of a line, up to any comment.
 pub spec data Line { words: List<List<u8>> }
@@ -37,6 +38,23 @@ pub spec fn describe(lines: [Line], budget: Budget) -> Bool {
     )
     and give_rows(beginning(lines, "coverage"), budget.lab_table.rows)
     and give_number(beginning(lines, "factor"), budget.stated_factor)
+    and beginning(lines, "point").size == 0
+    and beginning(lines, "at").size == 0
+}
+
+// The same, for a file with points.
+pub spec fn describe_points(lines: [Line], calibration: Calibration) -> Bool {
+  sources = calibration.sources
+  every line in lines { line.is_blank_or_known() }
+    and beginning(lines, "reading").size == 0
+    and beginning(lines, "tolerance").size == 0
+    and give_number(beginning(lines, "guard-band"), calibration.guard_band_multiple)
+    and give_relative_sources(beginning(lines, "source"), sources.list, calibration.relatives)
+    and give_correlations(beginning(lines, "correlation"), sources.correlations, sources.list)
+    and give_rows(beginning(lines, "coverage"), calibration.lab_table.rows)
+    and give_number(beginning(lines, "factor"), calibration.stated_factor)
+    and give_points(beginning(lines, "point"), calibration.points)
+    and give_overrides(beginning(lines, "at"), calibration.overrides)
 }
 
 pub spec fn Line.is_blank_or_known(self) -> Bool {
@@ -48,6 +66,8 @@ pub spec fn Line.is_blank_or_known(self) -> Bool {
     or @begins("correlation")
     or @begins("coverage")
     or @begins("factor")
+    or @begins("point")
+    or @begins("at")
 }
 
 // There's exactly one line if there's a number, and otherwise none.
@@ -65,19 +85,97 @@ pub spec fn give_tolerance(lines: [Line], tolerance: Tolerance?) -> Bool {
 }
 
 pub spec fn give_sources(lines: [Line], sources: [Source]) -> Bool {
-  lines.size == sources.size and every at, line in lines { line.gives_source(sources[at]) }
+  lines.size == sources.size and every at, line in lines { line.gives_source(sources[at], none) }
 }
 
-// With three fields for three labels, each label is there once and nothing else is.
-pub spec fn Line.gives_source(self, source: Source) -> Bool {
-  @words is [_, name, _, _, _]
-    and name == source.name
+pub spec fn give_relative_sources(
+  lines: [Line],
+  sources: [Source],
+  relatives: [NonNegative?],
+) -> Bool {
+  lines.size == sources.size
+    and lines.size == relatives.size
+    and every at, line in lines { line.gives_source(sources[at], relatives[at]) }
+}
+
+// With as many fields as labels, each label is there once and nothing else is.
+pub spec fn Line.gives_source(self, source: Source, relative: NonNegative?) -> Bool {
+  @words.size == (if relative is none { 5 } else { 6 })
+    and @words[1] == source.name
+    and (relative is none or give_field(@words[2..], "relative=", relative))
     and labeled(@words[2..], "uncertainty=") is some(uncertainty)
     and spells(uncertainty, source.uncertainty)
     and labeled(@words[2..], "sensitivity=") is some(sensitivity)
     and spells(sensitivity, source.sensitivity)
     and labeled(@words[2..], "dof=") is some(degrees)
     and spells_degrees(degrees, source.degrees_of_freedom)
+}
+
+pub spec fn give_points(lines: [Line], points: [Point]) -> Bool {
+  lines.size == points.size and every at, line in lines { line.gives_point(points[at]) }
+}
+
+pub spec fn Line.gives_point(self, point: Point) -> Bool {
+  @words is [_, name, ..] and name == point.name and give_point(@words[2..], point)
+}
+
+pub spec fn give_point(fields: [List<u8>], point: Point) -> Bool {
+  have_only(fields, ["nominal=", "reading=", "tolerance=", "relative=", "lower=", "upper="])
+    and give_field(fields, "nominal=", point.nominal)
+    and give_field(fields, "reading=", point.reading)
+    and give_limits(fields, point.limits)
+}
+
+pub spec fn give_limits(fields: [List<u8>], limits: Limits) -> Bool {
+  match limits {
+    :given(given) => give_field(fields, "lower=", given.lower)
+      and give_field(fields, "upper=", given.upper)
+      and give_field(fields, "tolerance=", none)
+      and give_field(fields, "relative=", none)
+    :around_nominal(tolerance, relative) => give_field(fields, "tolerance=", tolerance)
+      and give_field(fields, "relative=", relative)
+      and give_field(fields, "lower=", none)
+      and give_field(fields, "upper=", none)
+  }
+}
+
+// A Map has no key twice, so no two lines are for the same point and source.
+pub spec fn give_overrides(lines: [Line], overrides: Map<(Text, Text), Override>) -> Bool {
+  entries = overrides.entry_list()
+  lines.size == entries.size and every at, line in lines {
+    line.gives_override(entries[at].key.0, entries[at].key.1, entries[at].value)
+  }
+}
+
+pub spec fn Line.gives_override(self, point: [u8], source: [u8], override: Override) -> Bool {
+  @words.size > 3
+    and @words[1] == point
+    and @words[2] == source
+    and give_override(@words[3..], override)
+}
+
+pub spec fn give_override(fields: [List<u8>], override: Override) -> Bool {
+  have_only(fields, ["uncertainty=", "relative=", "sensitivity=", "dof="])
+    and give_field(fields, "uncertainty=", override.uncertainty)
+    and give_field(fields, "relative=", override.relative)
+    and give_field(fields, "sensitivity=", override.sensitivity)
+    and match override.degrees_of_freedom {
+      some(degrees) => labeled(fields, "dof=") is some(text) and spells_degrees(text, degrees)
+      none => labeled(fields, "dof=") is none
+    }
+}
+
+// No field is unknown or repeated.
+pub spec fn have_only(fields: [List<u8>], labels: [List<u8>]) -> Bool {
+  every field in fields {
+    any label in labels { field.starts_with(label) }
+  } and every label in labels { fields.count(field => field.starts_with(label)) <= 1 }
+}
+
+// The field is there if there's a number, and otherwise it isn't.
+pub spec fn give_field(fields: [List<u8>], label: [u8], number: Number?) -> Bool {
+  value = number else return labeled(fields, label) is none
+  labeled(fields, label) is some(written) and spells(written, value)
 }
 
 pub spec fn labeled(fields: [List<u8>], label: [u8]) -> [u8]? {
@@ -121,6 +219,20 @@ pub spec fn Line.gives_row(self, row: Row) -> Bool {
 pub spec fn has_no_name_twice(sources: [Source]) -> Bool {
   every j in 0..sources.size {
     every i in 0..j { sources[i].name != sources[j].name }
+  }
+}
+
+pub spec fn has_no_point_twice(points: [Point]) -> Bool {
+  every j in 0..points.size {
+    every i in 0..j { points[i].name != points[j].name }
+  }
+}
+
+// So no `at` line goes unused.
+pub spec fn has_no_stray_override(calibration: Calibration) -> Bool {
+  every names, _ in calibration.overrides {
+    any point in calibration.points { point.name == names.0 }
+      and any source in calibration.sources.list { source.name == names.1 }
   }
 }
 

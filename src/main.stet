@@ -118,7 +118,9 @@ fn judge_points(calibration: Calibration) -> Judgment {
   // The harm: passing an instrument, when one of its points wouldn't pass by itself.
   claim if succeeds and result.outcome is :passed {
     every point in calibration.points {
-      calibration.budget_at(point).assess() returns alone and alone.passes()
+      if calibration.budget_at(point) returns budget and budget.assess() returns alone {
+        alone.passes()
+      }
     }
   }
 

@@ -24,8 +24,16 @@ fn Draft.add_point(edit self, take point: Point) {
 }
 
 fn Draft.resolve_overrides(self) -> Map<(Text, Text), Override> {
+  claim if succeeds { are_entries(@overrides, result) }
+  claim if succeeds {
+    every names, _ in result { @point_names.has(names.0) and @positions.has(names.1) }
+  }
+
   var overrides = Map<(Text, Text), Override>()
-  for named in @overrides {
+  for done, named in @overrides {
+    invariant are_entries(@overrides[..done], overrides)
+    invariant every names, _ in overrides { @point_names.has(names.0) and @positions.has(names.1) }
+
     line = named.line
     if not @point_names.has(named.point) {
       fail Mistake { line, message: "no point is named '{named.point}'" }
@@ -43,6 +51,8 @@ fn Draft.resolve_overrides(self) -> Map<(Text, Text), Override> {
 }
 
 fn read_point(name: Str, fields: [Str]) -> Point {
+  claim if succeeds { result.name == name and layout.give_point(fields, result) }
+
   check_labels(fields, ["nominal=", "reading=", "tolerance=", "relative=", "lower=", "upper="])
   Point {
     name,
@@ -53,6 +63,8 @@ fn read_point(name: Str, fields: [Str]) -> Point {
 }
 
 fn read_limits(fields: [Str]) -> Limits {
+  claim if succeeds { layout.give_limits(fields, result) }
+
   relative = read_relative(fields)
   if optional_field(fields, "lower=") is none and optional_field(fields, "upper=") is none {
     tolerance = read_non_negative(field(fields, "tolerance=", :point), "a tolerance")
@@ -67,6 +79,8 @@ fn read_limits(fields: [Str]) -> Limits {
 }
 
 fn read_override(fields: [Str]) -> Override {
+  claim if succeeds { layout.give_override(fields, result) }
+
   check_labels(fields, ["uncertainty=", "relative=", "sensitivity=", "dof="])
   Override {
     uncertainty: optional_field(fields, "uncertainty=").map(text => read_uncertainty(text)),
@@ -77,10 +91,14 @@ fn read_override(fields: [Str]) -> Override {
 }
 
 fn read_relative(fields: [Str]) -> NonNegative? {
+  claim if succeeds { layout.give_field(fields, "relative=", result) }
+
   read_non_negative(try optional_field(fields, "relative="), "relative=")
 }
 
 fn check_labels(fields: [Str], labels: [Str]) {
+  claim succeeds == layout.have_only(fields, labels)
+
   if fields.first_where(word => not labels.any(label => word.starts_with(label))) is some(unknown) {
     fail BadLine { message: "'{unknown}' isn't one of this line's fields: {labels.join(" ")}" }
   }

@@ -179,16 +179,22 @@ fn withheld_text(obstacle: Obstacle) -> Text {
   }
 }
 
+const point_alignments: List<unicode.Align> = [:left, :right, :right, :right, :right, :right, :left]
+
 // Writes a row for each point, and then the instrument's verdict.
 pub fn render_points(points: [Point], assessments: [Assessment]) -> Text {
   require points.size == assessments.size
+  claim result.ends_with("\n" + tally(assessments))
 
-  alignments: List<unicode.Align> = [:left, :right, :right, :right, :right, :right, :left]
-  unicode.format_table(point_rows(points, assessments), alignments) + "\n" + tally(assessments)
+  unicode.format_table(point_rows(points, assessments), point_alignments)
+    + "\n"
+    + tally(assessments)
 }
 
 fn point_rows(points: [Point], assessments: [Assessment]) -> List<List<Text>> {
   require points.size == assessments.size
+  claim result.size == points.size + 1
+  claim every at, point in points { result[at + 1] == point_row(point, assessments[at]) }
 
   var rows: List<List<Text>> = [
     [
@@ -207,6 +213,19 @@ fn point_rows(points: [Point], assessments: [Assessment]) -> List<List<Text>> {
 }
 
 fn point_row(point: Point, assessment: Assessment) -> List<Text> {
+  claim result is [name, reading, _, _, _, _, verdict]
+    and name == point.name
+    and spells(reading, point.reading)
+    and verdict == short_verdict(assessment)
+
+  // As in the full report, the limits are printed with no further rounding.
+  claim if assessment.decision is some(decision) {
+    match point.tolerance().acceptance(point.reading, decision.band_squared).limits {
+      some(limits) => result[5] == limits.lower.text() + " to " + limits.upper.text()
+      none => result[5] == "none"
+    }
+  }
+
   tolerance = point.tolerance()
   (factor, expanded, limits): (Text, Text, Text) = match assessment.decision {
     some(decision) => (
@@ -222,6 +241,12 @@ fn point_row(point: Point, assessment: Assessment) -> List<Text> {
 }
 
 fn short_verdict(assessment: Assessment) -> Text {
+  claim match outcome_of(assessment) {
+    :passed => result == "PASS"
+    :failed => result.starts_with("FAIL: ")
+    :withheld => result.starts_with("WITHHELD: ")
+  }
+
   match (assessment.decision?.verdict, assessment.coverage) {
     (some(:pass), _) => "PASS"
     (some(:within_guard_band), _) => "FAIL: within the guard band"
@@ -234,6 +259,12 @@ fn short_verdict(assessment: Assessment) -> Text {
 }
 
 fn tally(assessments: [Assessment]) -> Text {
+  claim match overall_outcome(assessments) {
+    :passed => result.starts_with("PASS: ")
+    :failed => result.starts_with("FAIL: ")
+    :withheld => result.starts_with("VERDICT WITHHELD: ")
+  }
+
   headline = match overall_outcome(assessments) {
     :passed => "PASS"
     :failed => "FAIL"

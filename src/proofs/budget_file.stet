@@ -6,10 +6,36 @@ spec fn Draft.reflects(self, lines: [Line]) -> Bool {
     and layout.give_number(beginning(lines, "reading"), @reading)
     and layout.give_tolerance(beginning(lines, "tolerance"), @tolerance)
     and layout.give_number(beginning(lines, "guard-band"), @guard_band_multiple)
-    and layout.give_sources(beginning(lines, "source"), @sources)
+    and layout.give_relative_sources(beginning(lines, "source"), @sources, @relatives)
     and give_named_correlations(beginning(lines, "correlation"), @correlations)
     and layout.give_rows(beginning(lines, "coverage"), @lab_table.rows)
     and layout.give_number(beginning(lines, "factor"), @stated_factor)
+    and layout.give_points(beginning(lines, "point"), @points)
+    and give_named_overrides(beginning(lines, "at"), @overrides)
+    and @notes_its_kind()
+}
+
+// Whatever one kind of file would leave out is a mistake in that kind.
+spec fn Draft.notes_its_kind(self) -> Bool {
+  (if @mistake_if_points is none { @reading is none and @tolerance is none })
+    and if @mistake_if_no_points is none {
+      @overrides.size == 0 and every relative in @relatives { relative is none }
+    }
+}
+
+spec fn give_named_overrides(lines: [Line], overrides: [NamedOverride]) -> Bool {
+  lines.size == overrides.size and every at, line in lines {
+    line.gives_override(overrides[at].point, overrides[at].source, overrides[at].override)
+  }
+}
+
+spec fn are_entries(list: [NamedOverride], overrides: Map<(Text, Text), Override>) -> Bool {
+  entries = overrides.entry_list()
+  list.size == entries.size and every at, named in list {
+    entries[at].key.0 == named.point
+      and entries[at].key.1 == named.source
+      and entries[at].value == named.override
+  }
 }
 
 spec fn give_named_correlations(lines: [Line], correlations: [NamedCorrelation]) -> Bool {
@@ -45,9 +71,11 @@ spec fn Draft.follows(self, before: Draft, line: Line) -> Bool {
     and (if line.begins("source") {
       @sources.last() is some(source)
         and @sources == before.sources + [source]
-        and line.gives_source(source)
+        and @relatives.last() is some(relative)
+        and @relatives == before.relatives + [relative]
+        and line.gives_source(source, relative)
     } else {
-      @sources == before.sources
+      @sources == before.sources and @relatives == before.relatives
     })
     and (if line.begins("correlation") {
       @correlations.last() is some(named)
@@ -68,6 +96,21 @@ spec fn Draft.follows(self, before: Draft, line: Line) -> Bool {
     } else {
       @stated_factor == before.stated_factor
     })
+    and (if line.begins("point") {
+      @points.last() is some(point)
+        and @points == before.points + [point]
+        and line.gives_point(point)
+    } else {
+      @points == before.points
+    })
+    and (if line.begins("at") {
+      @overrides.last() is some(named)
+        and @overrides == before.overrides + [named]
+        and line.gives_override(named.point, named.source, named.override)
+    } else {
+      @overrides == before.overrides
+    })
+    and if before.notes_its_kind() { @notes_its_kind() }
 }
 
 proof fn one_more_line(before: Draft, after: Draft, earlier: [Line], line: Line) {
