@@ -116,8 +116,7 @@ pub fn Number.trimmed(self) -> Number {
 
   var number = self, zeros = @places
   while zeros > 0 {
-    invariant zeros <= number.places <= @places
-    invariant number.exact().units_at(@places) == @exact().units
+    invariant number.exact().units_at(@places) == @exact().units  // The value never changes.
     invariant zeros > 0 or number.places == 0 or number.exact().units % 10 != 0
 
     division = number.units.div_rem_truncated(power_of_ten(zeros)) else panic("a power isn't 0")

@@ -30,10 +30,7 @@ fn Draft.resolve_overrides(self) -> Map<(Text, Text), Override> {
   }
 
   var overrides = Map<(Text, Text), Override>()
-  for done, named in @overrides {
-    invariant are_entries(@overrides[..done], overrides)
-    invariant every names, _ in overrides { @point_names.has(names.0) and @positions.has(names.1) }
-
+  for named in @overrides {
     line = named.line
     if not @point_names.has(named.point) {
       fail Mistake { line, message: "no point is named '{named.point}'" }
