@@ -1,7 +1,8 @@
 # Calibration Uncertainty Budgeter
 
 `calbudget` combines a calibration's sources of uncertainty, including correlated ones, and decides
-whether the instrument passes with a guard band. It calculates with exact decimals, never floats.
+whether the instrument passes with a guard band, at one test point or at many. It calculates with
+exact decimals, never floats.
 
 Build it with `stet build`, which writes tmp/main, or with `stet release -o out/calbudget` to ship it.
 
@@ -27,8 +28,8 @@ PASS: the reading is within the acceptance limits.
 
 It exits with 0 for a pass, 1 for a failure, 2 for an error (such as a mistake in the file, or
 impossible correlations) and 3 if the verdict is withheld. A script should go by that code, since a
-source's name could put PASS in any report. `-` reads standard input. This gets no verdict until a
-line such as `factor 3` is added too:
+source's or a point's name could put PASS in any report. `-` reads standard input. This gets no
+verdict until a line such as `factor 3` is added too:
 
 ```
 $ echo 'correlation standard comparator 0.4' | cat examples/gauge-block.txt - | tmp/main -
@@ -41,8 +42,8 @@ comment. Lines may come in any order, apart from the table's rows.
 
 | Line | How many | Meaning |
 |-|-|-|
-| `reading VALUE` | one | The result to judge. |
-| `tolerance LOWER UPPER` | one | The limits themselves, in the reading's unit. |
+| `reading VALUE` | one, unless there are points | The result to judge. |
+| `tolerance LOWER UPPER` | one, unless there are points | The limits themselves, in the reading's unit. |
 | `guard-band MULTIPLE` | one | The guard band, as a multiple of the expanded uncertainty. 0 or more. |
 | `source NAME uncertainty=U sensitivity=C dof=N` | one or more | A standard uncertainty (0 or more), the signed sensitivity that turns it into the reading's unit, and its degrees of freedom (more than 0, or `inf`). NAME is one word. |
 | `correlation NAME NAME COEFFICIENT` | one for a pair, at most | From -1 to 1. A pair that isn't listed has 0. |
@@ -55,7 +56,55 @@ file, even if it wouldn't have been used.
 Numbers look like `12`, `-0.5` or `1.5e-6`, with any count of digits and an exponent from -999 to 999.
 
 No line marks the end, so a file that's cut short is judged on what's left. Losing a source, a
-correlation or the last digits of a factor that way can turn a failure into a pass.
+correlation, a point, an `at` line or the last digits of a factor that way can turn a failure into a
+pass.
+
+## Several test points
+
+One file can hold a whole calibration. It has these lines, and no `reading` or `tolerance` line.
+Labeled fields may come in any order.
+
+| Line | Meaning |
+|-|-|
+| `point NAME nominal=N reading=R tolerance=T` | A test point, with limits of N − T and N + T. NAME is one word, which no other point has. |
+| `point NAME … tolerance=T relative=P` | Adds P × \|N\| to T. T and P are 0 or more. |
+| `point NAME nominal=N reading=R lower=L upper=U` | A test point that gives the limits themselves. |
+| `source NAME … relative=P` | Adds P × \|N\| to the source's standard uncertainty at each point, before the sensitivity. |
+| `at POINT SOURCE FIELD…` | Replaces one or more of the source's `uncertainty=`, `relative=`, `sensitivity=` and `dof=`, at just that point. One line for a point and a source, at most. |
+
+A file without points can't have `relative=` or an `at` line. In [this meter's file](examples/meter.txt),
+the tolerance at 1 V is 35 ppm plus 5 µV, and the readings scatter more at 10 V:
+
+```
+source calibrator  uncertainty=1.5e-6  relative=4e-6  sensitivity=1  dof=inf
+source repeat      uncertainty=1.2e-6                 sensitivity=1  dof=9
+point 1V    nominal=1    reading=1.000012    tolerance=5e-6   relative=35e-6
+point 10V   nominal=10   reading=10.00021    tolerance=50e-6  relative=35e-6
+at 10V repeat uncertainty=40e-6 dof=4
+…
+```
+
+```
+$ tmp/main examples/meter.txt
+Point    Reading              Tolerance  Factor  Expanded uncertainty            Acceptance limits  Verdict
+zero    0.000001  -0.000005 to 0.000005    2.05           0.000003983  -0.000001017 to 0.000001017  PASS
+1V      1.000012     0.99996 to 1.00004    2.05            0.00001156     0.99997156 to 1.00002844  PASS
+10V     10.00021      9.9996 to 10.0004    2.28             0.0001316      9.9997316 to 10.0002684  PASS
+-10V   -10.00018    -10.0004 to -9.9996    2.05            0.00008839  -10.00031161 to -9.99968839  PASS
+
+PASS: 4 passed, 0 failed, 0 withheld.
+```
+
+Every source and correlation, the table, the stated factor and the guard band's multiple apply at
+every point. Each point has its own effective degrees of freedom, and so its own factor. Limits and
+uncertainties that are worked out are exact, and are written with no trailing zeros.
+
+A point's verdict is `PASS`, or else `FAIL` or `WITHHELD` with the reason. If any point fails, the
+last line begins with `FAIL` and the exit code is 1. Otherwise, if any is withheld, it's
+`VERDICT WITHHELD` and 3. Otherwise it's `PASS` and 0.
+
+`tmp/main --point 10V examples/meter.txt` gives that point's full report and exit code instead, just
+as a file of its own would. A mistake anywhere in the file still stops it.
 
 ## How it decides
 
@@ -78,7 +127,8 @@ Ten thousand independent sources take under a second, and 400 that are all corre
 or two. Correlations that are exactly on the edge of what's possible can take far longer, if they
 link many sources and have many digits. With 17 digits, 200 linked sources take 20 seconds if two of
 them have a correlation of 1. Memory grows with the square of the number that are linked, to about
-800 MB for 5,000.
+800 MB for 5,000. The correlations are checked once for all points, so 500 points with 30 sources that
+are all correlated take under a second.
 
 ## What's proved, and what's tested
 
@@ -88,11 +138,13 @@ long, and they rely on the claims of Stet's own libraries, such as those on big 
 
 Proved, about reading the file (src/layout.stet says what a file means):
 - A number has exactly the value that was written, and any number in the form above can be read.
-- If a file is accepted, each of its lines is blank, a comment or one of the seven kinds. The budget
-  has every such line's names and numbers, and nothing else. No source or pair is in it twice.
+- If a file is accepted, each of its lines is blank, a comment or one of the nine kinds. What's read
+  has every such line's names and numbers, and nothing else. No source, pair or point is in it twice.
+- No accepted file has both points and a `reading` or `tolerance` line, or has `relative=` or an `at`
+  line without points. Each `at` line names a point and a source that exist, and no two name the same.
 - A file with a coverage factor below 1 is never accepted, on a `factor` line or in any row.
 
-About the budget:
+About a budget, whether it's a whole file's or one point's:
 - It's rejected exactly when its correlations are impossible, which is when some weighted sum of
   quantities with those correlations would have a negative variance.
 - The variance is exactly the sum in step 2, over every source and every correlation. An accepted
@@ -107,9 +159,19 @@ About the budget:
 - Given a factor, the verdict is a pass exactly when step 4 says so, with no rounding. A failure is
   called out of tolerance exactly when the reading is.
 
+About test points:
+- A point's budget has exactly the limits and uncertainties given above, with no trailing zeros in
+  those that are worked out. Changing other points, or their `at` lines, can't change it.
+- Each point gets the verdict that its budget gets alone. A calibration is rejected exactly when its
+  correlations are impossible.
+- The instrument passes exactly when every point does, and fails exactly when some point does.
+- `--point` gives the full report and exit code of that point's budget.
+
 About what comes out:
-- The report ends with a paragraph that begins with that verdict: PASS, one of the two kinds of FAIL,
+- A full report ends with a paragraph that begins with that verdict: PASS, one of the two kinds of FAIL,
   or VERDICT WITHHELD and the reason that applies.
+- A table of points has a row for each, in order, with its name, its reading, its acceptance limits
+  and its PASS, FAIL or WITHHELD. It ends with a paragraph that begins with the instrument's verdict.
 - The exit code is 0, 1 or 3 for that same verdict. It's 2 if the file can't be read, has a mistake or
   is rejected, or if the report can't be written.
 - Any reading within the rounded acceptance limits would pass the exact test, and the file's reading
@@ -126,9 +188,12 @@ Only tested:
 - That correlations which are clear of the edge are checked quickly.
 - Laying out the report's rows as tables, the rest of its words, and its other figures, such as the
   shares, the printed factor and where it came from, and the printed degrees of freedom.
+- In a table of points, the other columns, the reason after FAIL or WITHHELD, and the last line's counts.
 - The command line, and that the file which it names is the one that's read.
 
 The whole path from a file's text to its printed verdict is also compared with a separate model, on
 both sides of each limit. Its generated budgets have one to five sources, their own tables and
-tolerances, shuffled lines and numbers spelled in many ways. The check on correlations is compared
-with determinants too, and the scripts in test/ run the built program on very large budgets.
+tolerances, shuffled lines and numbers spelled in many ways. Generated files with points are compared
+with a file written out for each point, both row by row and by their full reports. The check on
+correlations is compared with determinants too, and the scripts in test/ run the built program on very
+large budgets and calibrations.
