@@ -1,7 +1,12 @@
 # Notes
 
 ## Open questions about the spec
-None.
+- Is it right that a divisor's rounding gives way to rules 2 and 6? The report is meant to work on from
+  each quotient rounded up, but a larger uncertainty isn't always safer. It can cancel more of a
+  correlated source, or lift the effective degrees of freedom onto a row with a smaller factor, and so
+  pass an instrument that the unrounded quotient wouldn't. On just those budgets, the rules are kept:
+  one figure comes from the unrounded quotients, and the report says so. An assessor then needs the
+  file to follow that figure.
 
 ## Rules that must always hold
 1. An instrument passes only if its reading is inside both tolerance limits by the whole guard band.
@@ -18,6 +23,7 @@ None.
 11. An instrument passes only if every one of its points passes. The rules above hold at each point.
 12. Each point gets exactly the verdict that it would get in a file of its own, whatever the other
     points hold.
+13. A divisor applies to its own source alone, and one on an `at` line to its own point alone.
 
 ## Other rules
 - A coverage factor below 1 is a mistake in the file, on a `factor` line or in a `coverage` row, even
@@ -52,3 +58,11 @@ None.
 - `--point` takes the next argument as the name, even if it begins with a dash. In a file without
   points, no point has that name. An unknown name is reported after any mistake in the file, but
   before impossible correlations.
+- An `at` line's `uncertainty=` and `relative=` are divided by the source's divisor, unless the line has
+  its own, which replaces it. Nothing drops a divisor, since `divisor=1` still rounds.
+- If the unrounded quotients would get a larger factor, or none, the table is looked up by their
+  effective degrees of freedom, whatever the reading. The combined uncertainty is still the page's.
+- If the printed acceptance limits would be wider than the unrounded quotients allow, the combined
+  uncertainty and all that follows come from those, whatever the reading. The sources' rows and the
+  shares don't change.
+- Unrounded quotients never help an instrument: one that fails on the rounded figures doesn't pass.
