@@ -65,7 +65,7 @@ pub fn Number.of(n: Int) -> Number {
   Number { units: Integer.from_int(n), places: 0 }
 }
 
-fn power_of_ten(exponent: Size) -> Integer {
+pub fn power_of_ten(exponent: Size) -> Integer {
   claim result.value() == power(10, exponent)
 
   Integer.from_int(10).pow(exponent)

@@ -1,5 +1,7 @@
 // Rounds square roots and quotients.
+import ./fraction { Fraction }
 import ./number { Exact, Number }
+import ./ratio { Ratio, is_rounded_up, shows_digits }
 
 const significant_digits = 4
 
@@ -42,6 +44,24 @@ pub fn quotient(dividend: Number, divisor: Number, places: Size, rounding: Round
   top = dividend.units_at(dividend.places + divisor.places + places)
   bottom = divisor.units_at(dividend.places + divisor.places)
   Number { units: try top.div_rounded(bottom, rounding), places }
+}
+
+// Whether `shown` is `value` rounded up to four significant digits, or to a whole number from 1000
+// up, with no trailing zeros after its point.
+pub spec fn has_four_digits_of(shown: Exact, value: Fraction) -> Bool {
+  any full: Number {
+    is_rounded_up(full.exact(), value)
+      and (value.numerator == 0 or shows_digits(value, full.places, 4))
+      and (full.places == 0 or not shows_digits(value, full.places - 1, 4))
+      and shown.is_trimmed(full.exact())
+  }
+}
+
+pub fn to_four_digits(value: Ratio) -> Number {
+  require value.numerator.sign() >= 0
+  claim has_four_digits_of(result.exact(), value.exact())
+
+  value.rounded_up(value.places_for(significant_digits)).trimmed()
 }
 
 proof fn below_root(root: Exact, square: Exact) {

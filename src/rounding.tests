@@ -28,3 +28,25 @@ test "a quotient is rounded as asked" {
   expect quotient(num("-2"), num("0.3"), 1, :half_even) == num("-6.7")
   expect quotient(num("1"), num("0.0"), 1, :floor) is none
 }
+
+const divisions = [
+  ("0.8", "2.13", "0.3756"),
+  ("0.50", "2", "0.25"),
+  ("123457", "2", "61729"),
+  ("1", "3", "0.3334"),
+  ("0.12345", "1", "0.1235"),
+  ("0.99991", "1", "1"),
+  ("1.00000000000000000001", "1", "1.001"),
+  ("999.85", "1", "999.9"),
+  ("999.95", "1", "1000"),
+  ("1000.01", "1", "1001"),
+  ("20000", "2.0", "10000"),
+  ("5e-2", "5e-1", "0.1"),
+  ("0.5e-6", "1.732", "0.0000002887"),
+  ("0.00", "1.732", "0"),
+]
+
+test "a ratio is rounded up to four digits, or to a whole number from 1000 up" {
+  (dividend, divisor, shown) = each(divisions)
+  expect to_four_digits(Ratio.of(num(dividend)).over(Ratio.of(num(divisor)))).text() == shown
+}

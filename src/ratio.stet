@@ -1,0 +1,61 @@
+// Exact quotients, such as a third, which may have no decimal.
+import big { Integer, power }
+import ./fraction { Fraction, fraction }
+import ./number { Exact, Number, power_of_ten }
+
+// It needn't be in its lowest terms.
+pub data Ratio { numerator: Integer, denominator: Integer } where denominator.sign() > 0
+
+pub spec fn Ratio.exact(self) -> Fraction {
+  Fraction { numerator: @numerator.value(), denominator: @denominator.value() }
+}
+
+pub fn Ratio.of(number: Number) -> Ratio {
+  claim result.exact() == fraction(number.exact())
+
+  Ratio { numerator: number.units, denominator: power_of_ten(number.places) }
+}
+
+pub fn Ratio.over(self, divisor: Ratio) -> Ratio {
+  require divisor.numerator.sign() > 0
+  claim result.exact() == @exact().over(divisor.exact())
+
+  Ratio {
+    numerator: @numerator.mul(divisor.denominator),
+    denominator: @denominator.mul(divisor.numerator),
+  }
+}
+
+// Whether `rounded` is the least number with its places that's at least `value`.
+pub spec fn is_rounded_up(rounded: Exact, value: Fraction) -> Bool {
+  value.is_at_most(fraction(rounded))
+    and not value.is_at_most(fraction(Exact { ..rounded, units: rounded.units - 1 }))
+}
+
+pub fn Ratio.rounded_up(self, places: Size) -> Number {
+  claim result.places == places and is_rounded_up(result.exact(), @exact())
+
+  units = @numerator.mul(power_of_ten(places)).div_rounded(@denominator, :ceiling)
+    else panic("a denominator isn't 0")
+  Number { units, places }
+}
+
+// Whether this many places show at least this many significant digits.
+pub spec fn shows_digits(value: Fraction, places: Int, digits: Int) -> Bool {
+  value.numerator * power(10, places) >= value.denominator * power(10, digits - 1)
+}
+
+// Returns the fewest places that show this many significant digits, or 0 for a ratio of 0.
+pub fn Ratio.places_for(self, digits: Size) -> Size {
+  require @numerator.sign() >= 0, digits > 0
+  claim @exact().numerator == 0 or shows_digits(@exact(), result, digits)
+  claim result == 0 or not shows_digits(@exact(), result - 1, digits)
+
+  if @numerator.is_zero() { return 0 }
+
+  // The two lengths leave a choice of two.
+  excess = @numerator.magnitude.decimal().size - @denominator.magnitude.decimal().size
+  places = max(digits - 1 - excess, 0)
+  least = @denominator.mul(power_of_ten(digits - 1))
+  if @numerator.mul(power_of_ten(places)).compare(least) >= 0 { places } else { places + 1 }
+}
