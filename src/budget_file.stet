@@ -32,7 +32,7 @@ table Keyword | word: Str     | operands: Str                            | optio
   at          | "at"          | "POINT SOURCE FIELD..."                  | field_options
 }
 
-const source_options = ", which may add relative=P in a file with points"
+const source_options = ", which may add divisor=D, and relative=P in a file with points"
 const limit_options = ", which may add relative=P, or have lower=L upper=U as its limits"
 const field_options = ", with one or more of uncertainty=, relative=, sensitivity= and dof="
 
@@ -143,10 +143,9 @@ fn Draft.add_line(edit self, line: Int, words: [Str]) {
     (:tolerance, [lower, upper]) => set_once(edit @tolerance, read_tolerance(lower, upper), keyword)
     (:guard_band, [multiple]) =>
       set_once(edit @guard_band_multiple, read_non_negative(multiple, "the multiple"), keyword)
-    (:source, [name, _, _, _]) => @add_source(read_source(name, words[2..]), none)
-    (:source, [name, _, _, _, _]) => {
-      relative = read_relative(words[2..]) else fail keyword.expected()
-      @add_source(read_source(name, words[2..]), relative)
+    (:source, [name, ..]) => {
+      (source, relative) = read_source(name, words[2..])
+      @add_source(source, relative)
     }
     (:correlation, [first, second, value]) => @correlations.push(NamedCorrelation {
       line,
@@ -286,14 +285,32 @@ fn Draft.position_of(self, name: Str, line: Int) -> Size {
   @positions.get(name) else fail Mistake { line, message: "no source is named '{name}'" }
 }
 
-// The fields are labeled, since swapping two of them would still give a plausible result.
-fn read_source(name: Str, fields: [Str]) -> Source {
-  Source {
+// Returns the source and its `relative=`. The fields are labeled, since swapping two of them would
+// still give a plausible result.
+fn read_source(name: Str, fields: [Str]) -> (Source, NonNegative?) {
+  claim if succeeds {
+    result.0.name == name and layout.give_source(fields, result.0, result.1)
+  }
+
+  extras = ["relative=", "divisor="].count(label => optional_field(fields, label) is not none)
+  if fields.size != 3 + extras { fail Keyword.source.expected() }
+
+  relative = read_relative(fields)
+  source = Source {
     name,
     uncertainty: read_uncertainty(field(fields, "uncertainty=", :source)),
     sensitivity: read_number(field(fields, "sensitivity=", :source)),
     degrees_of_freedom: read_degrees(field(fields, "dof=", :source)),
   }
+
+  (source.divided_by(read_divisor(fields)), relative)
+}
+
+fn read_divisor(fields: [Str]) -> Positive? {
+  claim if succeeds { layout.give_field(fields, "divisor=", result) }
+
+  Positive.of(read_number(try optional_field(fields, "divisor=")))
+    else fail BadLine { message: "a divisor must be more than 0" }
 }
 
 fn field(fields: [Str], label: Str, keyword: Keyword) -> Text {

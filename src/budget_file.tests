@@ -79,6 +79,15 @@ const bad_lines = [
     "source b relative=0 uncertainty=1 sensitivity=1 dof=1",
     "5: relative= needs a file with 'point'",
   ),
+  ("source b uncertainty=1 sensitivity=1 dof=1 divisor=0.0", "5: a divisor must be more than 0"),
+  ("source b uncertainty=1 sensitivity=1 dof=1 divisor=-2", "5: a divisor must be more than 0"),
+  ("source b uncertainty=1 sensitivity=1 dof=1 divisor=inf", "5: 'inf' isn't a number"),
+  ("source b uncertainty=1 sensitivity=1 dof=1 divisor=", "5: '' isn't a number"),
+  ("source b uncertainty=1 sensitivity=1 dof=1 divisor=2 k=2", "5: expected 'source NAME"),
+  ("source b uncertainty=1 dof=1 divisor=2 divisor=2", "5: expected 'source NAME"),
+  ("source b sensitivity=1 dof=1 divisor=2", "5: expected 'source NAME"),
+  ("source b divisor=2 relative=0 uncertainty=1 sensitivity=1 dof=1", "5: relative= needs a file"),
+  ("source", "5: expected 'source NAME"),
   ("factor 2\r\r\n", "5: this line has a control character"),
 ]
 
@@ -120,6 +129,7 @@ const bad_point_lines = [
   ("point p nominal=1 reading=1 upper=2", "4: expected 'point NAME"),
   ("point p nominal=1 reading=1 tolerance=1 reading=1", "4: this line has reading= more than once"),
   ("point p nominal=1 reading=1 tolerance=1 dof=1", "4: 'dof=1' isn't one of this line's fields"),
+  ("point p nominal=1 reading=1 tolerance=1 divisor=2", "4: 'divisor=2' isn't one of this line's"),
   ("point p q nominal=1 reading=1 tolerance=1", "4: 'q' isn't one of this line's fields"),
   ("point p nominal=1 reading=1 tolerance=1 lower=0 upper=2", "4: lower= and upper= can't be"),
   ("point p nominal=1 reading=1 tolerance=1 upper=2", "4: lower= and upper= can't be"),
@@ -172,6 +182,6 @@ test "a file that has lost its points is refused at the first line that needs th
 }
 
 test "a source's name may look like a field or a keyword" {
-  name = each("relative=1", "point", "at")
+  name = each("relative=1", "divisor=2", "point", "at")
   expect mistake_after_required("source {name} uncertainty=1 sensitivity=1 dof=1") == "no mistake"
 }

@@ -54,13 +54,14 @@ pub spec fn Point.has_tolerance(self, limits: Tolerance) -> Bool {
 spec fn Calibration.has_source(self, point: Point, at: Int, source: Source) -> Bool {
   shared = @sources.list.get(at) else return false
   own = @overrides.get((point.name, shared.name))
-  uncertainty = own?.uncertainty else shared.uncertainty
+  uncertainty = own?.uncertainty else shared.undivided()
   source.name == shared.name
     and source.sensitivity == (own?.sensitivity else shared.sensitivity)
     and source.degrees_of_freedom == (own?.degrees_of_freedom else shared.degrees_of_freedom)
+    and source.has_divisor(shared.quotient?.divisor)
     and match own?.relative else @relatives[at] {
-      some(part) => source.uncertainty.exact().is_trimmed(point.exact_sum(uncertainty, part))
-      none => source.uncertainty == uncertainty
+      some(part) => source.undivided().exact().is_trimmed(point.exact_sum(uncertainty, part))
+      none => source.undivided() == uncertainty
     }
 }
 
@@ -118,14 +119,16 @@ fn Calibration.source_at(self, point: Point, at: Size) -> Source {
 
   shared = @sources.list[at]
   own = @overrides.get((point.name, shared.name)) else Override {}
-  fixed = own.uncertainty else shared.uncertainty
+  fixed = own.uncertainty else shared.undivided()
   relative = own.relative else @relatives[at]
-  Source {
+  source = Source {
     name: shared.name,
     uncertainty: relative.map(part => point.sum(fixed, part).trimmed()) else fixed,
     sensitivity: own.sensitivity else shared.sensitivity,
     degrees_of_freedom: own.degrees_of_freedom else shared.degrees_of_freedom,
   }
+
+  source.divided_by(shared.quotient?.divisor)
 }
 
 // Works out a figure such as "35 ppm plus 5 µV" at this point.

@@ -98,16 +98,20 @@ pub spec fn give_relative_sources(
     and every at, line in lines { line.gives_source(sources[at], relatives[at]) }
 }
 
-// With as many fields as labels, each label is there once and nothing else is.
 pub spec fn Line.gives_source(self, source: Source, relative: NonNegative?) -> Bool {
-  @words.size == (if relative is none { 5 } else { 6 })
-    and @words[1] == source.name
-    and (relative is none or give_field(@words[2..], "relative=", relative))
-    and labeled(@words[2..], "uncertainty=") is some(uncertainty)
-    and spells(uncertainty, source.uncertainty)
-    and labeled(@words[2..], "sensitivity=") is some(sensitivity)
-    and spells(sensitivity, source.sensitivity)
-    and labeled(@words[2..], "dof=") is some(degrees)
+  @words is [_, name, ..] and name == source.name and give_source(@words[2..], source, relative)
+}
+
+// With as many fields as labels, each label is there once and nothing else is.
+pub spec fn give_source(fields: [List<u8>], source: Source, relative: NonNegative?) -> Bool {
+  divisor = source.quotient?.divisor
+  fields.size == 3 + (if relative is none { 0 } else { 1 }) + (if divisor is none { 0 } else { 1 })
+    and give_field(fields, "uncertainty=", source.undivided())
+    and give_field(fields, "relative=", relative)
+    and give_field(fields, "divisor=", divisor)
+    and source.has_divisor(divisor)
+    and give_field(fields, "sensitivity=", source.sensitivity)
+    and labeled(fields, "dof=") is some(degrees)
     and spells_degrees(degrees, source.degrees_of_freedom)
 }
 

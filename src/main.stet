@@ -13,6 +13,7 @@ import ./report
 // tolerance LOWER UPPER
 // guard-band MULTIPLE                            of the expanded uncertainty
 // source NAME uncertainty=U sensitivity=C dof=N  one or more; N may be inf
+// source NAME ... divisor=D                      divides U by D, such as a certificate's k
 // correlation NAME NAME COEFFICIENT              for each correlated pair
 // coverage DOF FACTOR                            for each row of the lab's table
 // factor FACTOR                                  needed if sources are correlated

@@ -541,3 +541,139 @@ test "the help shows the lines for points" with scenarios {
     ])
   })
 }
+
+const certificate = """
+  reading 100.9
+  tolerance 98 102
+  guard-band 1
+  source certificate uncertainty=0.8 divisor=2.13 sensitivity=1 dof=20
+  source drift divisor=2 uncertainty=0.50 sensitivity=-0.4 dof=inf
+  source repeat uncertainty=0.120 sensitivity=1 dof=9
+  coverage 4 2.87
+  coverage 10 2.28
+  coverage 50 2.05
+  coverage inf 2
+
+  """
+
+test "a divisor divides its own source's uncertainty" with scenarios {
+  stdout = """
+    Source       Uncertainty  Sensitivity  DoF  Contribution  Share of variance
+    certificate       0.3756            1   20        0.3756              85.3%
+    drift               0.25         -0.4  inf          -0.1               6.0%
+    repeat             0.120            1    9          0.12               8.7%
+
+    Combined standard uncertainty  0.4068
+    Effective degrees of freedom   26.89
+    Coverage factor                2.28 (the table's row for 10)
+    Expanded uncertainty           0.9275
+    Guard band                     0.9275 (1 x the expanded uncertainty)
+    Acceptance limits              98.9275 to 101.0725
+    Tolerance                      98 to 102
+    Reading                        100.9
+
+    PASS: the reading is within the acceptance limits.
+
+    """
+
+  with_tool(() => {
+    expect run_command("-", input: certificate) == CommandResult { stdout }
+  })
+}
+
+test "a quotient is rounded up to four digits, and the report works on from it" with scenarios {
+  input = """
+    reading 0
+    tolerance -10 10
+    guard-band 1
+    factor 2
+    source third uncertainty=1 sensitivity=3 dof=inf divisor=3
+    source long uncertainty=0.12345 sensitivity=1 dof=inf divisor=2
+    source carry uncertainty=0.99991 sensitivity=1 dof=inf divisor=1
+    source large uncertainty=123457 sensitivity=1e-5 dof=inf divisor=2
+    source nothing uncertainty=0.00 sensitivity=1 dof=inf divisor=1.732
+    source doubled uncertainty=5e-2 sensitivity=1 dof=inf divisor=5e-1
+    source plain uncertainty=0.123450 sensitivity=1 dof=inf
+
+    """
+
+  stdout = """
+    Source   Uncertainty  Sensitivity  DoF  Contribution  Share of variance
+    third         0.3334            3  inf        1.0002              41.5%
+    long         0.06173            1  inf       0.06173               0.2%
+    carry              1            1  inf             1              41.5%
+    large          61729      0.00001  inf       0.61729              15.8%
+    nothing            0            1  inf             0               0.0%
+    doubled          0.1            1  inf           0.1               0.4%
+    plain       0.123450            1  inf       0.12345               0.6%
+
+    Combined standard uncertainty  1.553
+    Effective degrees of freedom   not used, as there's no coverage table
+    Coverage factor                2 (stated by the lab)
+    Expanded uncertainty           3.106
+    Guard band                     3.106 (1 x the expanded uncertainty)
+    Acceptance limits              -6.894 to 6.894
+    Tolerance                      -10 to 10
+    Reading                        0
+
+    PASS: the reading is within the acceptance limits.
+
+    """
+
+  with_tool(() => {
+    expect run_command("-", input: input) == CommandResult { stdout }
+  })
+}
+
+const probe_and_bath = """
+  reading 20.31
+  tolerance 19.5 20.5
+  guard-band 1
+  factor 2
+  source probe uncertainty=0.1 divisor=1.732 sensitivity=1 dof=inf
+  source bath uncertainty=0.12 divisor=2 sensitivity=1 dof=30
+  correlation probe bath 0.5
+
+  """
+
+test "correlated sources may have divisors" with scenarios {
+  stdout = """
+    Source  Uncertainty  Sensitivity  DoF  Contribution  Share of variance
+    probe       0.05774            1  inf       0.05774              32.1%
+    bath           0.06            1   30          0.06              34.6%
+
+    Correlation     Coefficient  Share of variance
+    probe and bath          0.5              33.3%
+
+    Combined standard uncertainty  0.1020
+    Effective degrees of freedom   not valid for correlated sources
+    Coverage factor                2 (stated by the lab)
+    Expanded uncertainty           0.2040
+    Guard band                     0.2040 (1 x the expanded uncertainty)
+    Acceptance limits              19.7040 to 20.2960
+    Tolerance                      19.5 to 20.5
+    Reading                        20.31
+
+    FAIL: the reading is in tolerance, but within the guard band of a limit.
+
+    """
+
+  with_tool(() => {
+    expect run_command("-", input: probe_and_bath) == CommandResult { exit_code: 1, stdout }
+  })
+}
+
+test "a divisor that's 0 or repeated prints no report" with scenarios {
+  with_tool(() => {
+    expect run_command("-", input: certificate.replace("drift divisor=2", "drift divisor=0"))
+      == refusal("line 5: a divisor must be more than 0")
+    expect run_command("-", input: probe_and_bath.replace("dof=30", "dof=30 divisor=2")) == refusal(
+      "line 6: expected 'source NAME uncertainty=U sensitivity=C dof=N', which may add divisor=D, "
+        + "and relative=P in a file with points"
+    )
+  })
+}
+
+test "the help shows the divisor" with scenarios {
+  with_tool(() => expect_outcome(run_command("--help"), 0, ["source NAME ... divisor=D"]))
+}

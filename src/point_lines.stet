@@ -7,8 +7,9 @@ fn Draft.note_kind_of_file(edit self, line: Int, keyword: Keyword, operands: [St
     @mistake_if_points = Mistake { line, message }
   }
 
-  // A source that has a fourth field is refused, unless that's relative=.
-  is_relative = keyword is :source and operands.size > 4
+  is_relative = keyword is :source
+    and operands is [_, ..]
+    and optional_field(operands[1..], "relative=") is not none
   if (keyword is :at or is_relative) and @mistake_if_no_points is none {
     what = if is_relative { "relative=" } else { "an 'at' line" }
     @mistake_if_no_points = Mistake { line, message: "{what} needs a file with 'point' lines" }

@@ -1,5 +1,8 @@
 // A calibration's sources of uncertainty, and the variance that they combine to.
+import ./fraction { Fraction, fraction }
 import ./number { Exact, Number, whole }
+import ./ratio { Ratio }
+import ./rounding { has_four_digits_of, to_four_digits }
 
 pub type Positive = Number where it.is_positive()
 pub type NonNegative = Number where not it.is_negative()
@@ -15,9 +18,39 @@ DegreesOfFreedom is Shown {
 
 pub data Source {
   name: Text,
-  uncertainty: NonNegative,
+  uncertainty: NonNegative,  // The standard uncertainty, as the report shows it.
   sensitivity: Number,
   degrees_of_freedom: DegreesOfFreedom,
+  quotient: Quotient? = none,  // What that was rounded up from, if the source has a divisor.
+}
+
+pub data Quotient { dividend: NonNegative, divisor: Positive }
+
+pub spec fn Quotient.exact(self) -> Fraction {
+  fraction(@dividend.exact()).over(fraction(@divisor.exact()))
+}
+
+pub fn Quotient.ratio(self) -> Ratio {
+  claim result.exact() == @exact()
+
+  Ratio.of(@dividend).over(Ratio.of(@divisor))
+}
+
+// Returns the uncertainty before any divisor.
+pub fn Source.undivided(self) -> NonNegative { @quotient?.dividend else @uncertainty }
+
+// Whether the source has just this divisor, and the standard uncertainty that follows from it.
+pub spec fn Source.has_divisor(self, divisor: Positive?) -> Bool {
+  quotient = @quotient else return divisor is none
+  divisor == quotient.divisor and has_four_digits_of(@uncertainty.exact(), quotient.exact())
+}
+
+pub fn Source.divided_by(take self, divisor: Positive?) -> Source {
+  require @quotient is none
+  claim result.undivided() == @uncertainty and result.has_divisor(divisor)
+
+  quotient = Quotient { dividend: @uncertainty, divisor: divisor else return self }
+  Source { ..self, uncertainty: to_four_digits(quotient.ratio()), quotient }
 }
 
 // `first` and `second` are positions in the list of sources.
