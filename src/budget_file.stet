@@ -34,7 +34,9 @@ table Keyword | word: Str     | operands: Str                            | optio
 
 const source_options = ", which may add divisor=D, and relative=P in a file with points"
 const limit_options = ", which may add relative=P, or have lower=L upper=U as its limits"
-const field_options = ", with one or more of uncertainty=, relative=, sensitivity= and dof="
+
+const field_options =
+  ", with one or more of uncertainty=, relative=, divisor=, sensitivity= and dof="
 
 // A correlation may come before its sources, so their names are looked up at the end.
 type NamedCorrelation { line: Int, first: Text, second: Text, coefficient: Coefficient }

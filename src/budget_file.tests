@@ -156,6 +156,9 @@ const bad_point_lines = [
   ("at a a dof=0", "4: degrees of freedom must be more than 0"),
   ("at a a uncertainty=-1", "4: an uncertainty can't be negative"),
   ("at a a relative=-1", "4: relative= can't be negative"),
+  ("at a a divisor=0", "4: a divisor must be more than 0"),
+  ("at a a divisor=inf", "4: 'inf' isn't a number"),
+  ("at a a divisor=2 divisor=2", "4: this line has divisor= more than once"),
   ("at a a sensitivity=inf", "4: 'inf' isn't a number"),
   ("at a a dof=1\nat a a sensitivity=2", "5: there's already a line 'at a a'"),
 ]

@@ -4,7 +4,7 @@ import ./consistency
 import ./coverage { Factor, Table }
 import ./decision { Tolerance }
 import ./number { Exact, Number }
-import ./sources { DegreesOfFreedom, NonNegative, Source, Sources }
+import ./sources { DegreesOfFreedom, NonNegative, Positive, Source, Sources }
 
 pub data Point { name: Text, nominal: Number, reading: Number, limits: Limits }
 
@@ -14,6 +14,7 @@ pub type Limits = given(Tolerance) | around_nominal(tolerance: NonNegative, rela
 pub data Override {
   uncertainty: NonNegative? = none,
   relative: NonNegative? = none,
+  divisor: Positive? = none,
   sensitivity: Number? = none,
   degrees_of_freedom: DegreesOfFreedom? = none,
 }
@@ -58,7 +59,7 @@ spec fn Calibration.has_source(self, point: Point, at: Int, source: Source) -> B
   source.name == shared.name
     and source.sensitivity == (own?.sensitivity else shared.sensitivity)
     and source.degrees_of_freedom == (own?.degrees_of_freedom else shared.degrees_of_freedom)
-    and source.has_divisor(shared.quotient?.divisor)
+    and source.has_divisor(own?.divisor else shared.quotient?.divisor)
     and match own?.relative else @relatives[at] {
       some(part) => source.undivided().exact().is_trimmed(point.exact_sum(uncertainty, part))
       none => source.undivided() == uncertainty
@@ -128,7 +129,7 @@ fn Calibration.source_at(self, point: Point, at: Size) -> Source {
     degrees_of_freedom: own.degrees_of_freedom else shared.degrees_of_freedom,
   }
 
-  source.divided_by(shared.quotient?.divisor)
+  source.divided_by(own.divisor else shared.quotient?.divisor)
 }
 
 // Works out a figure such as "35 ppm plus 5 µV" at this point.

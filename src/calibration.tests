@@ -52,6 +52,8 @@ test "an override replaces just its fields, at just its point" {
     ("a", Override { uncertainty: num("1") }, "a 1.1 1 inf, b 0.40 1 inf"),
     ("a", Override { relative: num("0") }, "a 0.3 1 inf, b 0.40 1 inf"),
     ("a", Override { sensitivity: num("-2.0") }, "a 0.4 -2.0 inf, b 0.40 1 inf"),
+    ("a", Override { divisor: num("3") }, "a 0.1334 1 inf, b 0.40 1 inf"),
+    ("b", Override { divisor: num("1") }, "a 0.4 1 inf, b 0.4 1 inf"),
     ("b", Override { uncertainty: num("1.0") }, "a 0.4 1 inf, b 1.0 1 inf"),
     ("b", Override { relative: num("0.1") }, "a 0.4 1 inf, b 1.4 1 inf"),
     ("b", Override { degrees_of_freedom: dof("4") }, "a 0.4 1 inf, b 0.40 1 4"),

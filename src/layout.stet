@@ -159,9 +159,10 @@ pub spec fn Line.gives_override(self, point: [u8], source: [u8], override: Overr
 }
 
 pub spec fn give_override(fields: [List<u8>], override: Override) -> Bool {
-  have_only(fields, ["uncertainty=", "relative=", "sensitivity=", "dof="])
+  have_only(fields, ["uncertainty=", "relative=", "divisor=", "sensitivity=", "dof="])
     and give_field(fields, "uncertainty=", override.uncertainty)
     and give_field(fields, "relative=", override.relative)
+    and give_field(fields, "divisor=", override.divisor)
     and give_field(fields, "sensitivity=", override.sensitivity)
     and match override.degrees_of_freedom {
       some(degrees) => labeled(fields, "dof=") is some(text) and spells_degrees(text, degrees)

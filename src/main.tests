@@ -677,3 +677,68 @@ test "a divisor that's 0 or repeated prints no report" with scenarios {
 test "the help shows the divisor" with scenarios {
   with_tool(() => expect_outcome(run_command("--help"), 0, ["source NAME ... divisor=D"]))
 }
+
+const divided_meter = """
+  guard-band 1
+  factor 2
+  source calibrator uncertainty=3e-6 relative=8e-6 divisor=2.13 sensitivity=1 dof=inf
+  source resolution uncertainty=0.5e-6 divisor=1.732 sensitivity=1 dof=inf
+  source repeat uncertainty=1.2e-6 sensitivity=1 dof=9
+  point 1V nominal=1 reading=1.000012 tolerance=5e-6 relative=35e-6
+  point 10V nominal=10 reading=10.00021 tolerance=50e-6 relative=35e-6
+  point -10V nominal=-10 reading=-10.00035 tolerance=50e-6 relative=35e-6
+  at 10V calibrator divisor=2
+  at 10V resolution uncertainty=5e-6
+  at 10V repeat uncertainty=90e-6 divisor=2.236 dof=4
+  at -10V resolution uncertainty=5e-6
+
+  """
+
+test "an at line may replace a divisor, keep it or give one" with scenarios {
+  stdout = """
+    Point    Reading            Tolerance  Factor  Expanded uncertainty            Acceptance limits  Verdict
+    1V      1.000012   0.99996 to 1.00004       2            0.00001063     0.99997063 to 1.00002937  PASS
+    10V     10.00021    9.9996 to 10.0004       2             0.0001158      9.9997158 to 10.0002842  PASS
+    -10V   -10.00035  -10.0004 to -9.9996       2            0.00007820  -10.00032180 to -9.99967820  FAIL: within the guard band
+
+    FAIL: 2 passed, 1 failed, 0 withheld.
+
+    """
+
+  with_tool(() => {
+    expect run_command("-", input: divided_meter) == CommandResult { exit_code: 1, stdout }
+  })
+}
+
+test "--point shows the quotients at that point" with scenarios {
+  stdout = """
+    Source      Uncertainty  Sensitivity  DoF  Contribution  Share of variance
+    calibrator    0.0000415            1  inf     0.0000415              51.4%
+    resolution  0.000002887            1  inf   0.000002887               0.2%
+    repeat       0.00004026            1    4    0.00004026              48.4%
+
+    Combined standard uncertainty  0.00005790
+    Effective degrees of freedom   not used, as there's no coverage table
+    Coverage factor                2 (stated by the lab)
+    Expanded uncertainty           0.0001158
+    Guard band                     0.0001158 (1 x the expanded uncertainty)
+    Acceptance limits              9.9997158 to 10.0002842
+    Tolerance                      9.9996 to 10.0004
+    Reading                        10.00021
+
+    PASS: the reading is within the acceptance limits.
+
+    """
+
+  with_tool(() => {
+    expect run_command("--point 10V -", input: divided_meter) == CommandResult { stdout }
+  })
+}
+
+test "a bad divisor at another point stops --point" with scenarios {
+  input = divided_meter.replace("calibrator divisor=2", "calibrator divisor=-2")
+  with_tool(() => {
+    expect run_command("--point 1V -", input: input)
+      == refusal("line 9: a divisor must be more than 0")
+  })
+}

@@ -79,10 +79,11 @@ fn read_limits(fields: [Str]) -> Limits {
 fn read_override(fields: [Str]) -> Override {
   claim if succeeds { layout.give_override(fields, result) }
 
-  check_labels(fields, ["uncertainty=", "relative=", "sensitivity=", "dof="])
+  check_labels(fields, ["uncertainty=", "relative=", "divisor=", "sensitivity=", "dof="])
   Override {
     uncertainty: optional_field(fields, "uncertainty=").map(text => read_uncertainty(text)),
     relative: read_relative(fields),
+    divisor: read_divisor(fields),
     sensitivity: optional_field(fields, "sensitivity=").map(text => read_number(text)),
     degrees_of_freedom: optional_field(fields, "dof=").map(text => read_degrees(text)),
   }

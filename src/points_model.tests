@@ -14,8 +14,24 @@ data Figure { digits: Digits, places: Places }
 data Signed { size: Figure, is_negative: Bool }
 type Degrees = finite(u8) | infinite
 
-data Shared { uncertainty: Figure, relative: Figure?, sensitivity: Signed, degrees: Degrees }
-data Own { uncertainty: Figure?, relative: Figure?, sensitivity: Signed?, degrees: Degrees? }
+// A divisor is one more in its last place than the figure, so that it isn't 0.
+data Divisor { figure: Figure }
+
+data Shared {
+  uncertainty: Figure,
+  relative: Figure?,
+  divisor: Divisor?,
+  sensitivity: Signed,
+  degrees: Degrees,
+}
+
+data Own {
+  uncertainty: Figure?,
+  relative: Figure?,
+  divisor: Divisor?,
+  sensitivity: Signed?,
+  degrees: Degrees?,
+}
 
 type Limits = around(Figure, Figure?) | given(below_zero: Figure, above_zero: Figure)
 
@@ -48,6 +64,8 @@ fn Signed.units(self) -> Integer {
 fn Figure.text(self) -> Text { "{@digits}e-{@places}" }
 
 fn Signed.text(self) -> Text { "{if @is_negative { "-" } else { "" }}{@size.text()}" }
+
+fn Divisor.text(self) -> Text { "{@figure.digits + 1}e-{@figure.places}" }
 
 fn Degrees.text(self) -> Text {
   if self is :finite(count) { "{Int(count) + 1}" } else { "inf" }
@@ -101,7 +119,9 @@ fn Case.file_for(self, spot: Spot) -> Text {
 
     sensitivity = (own?.sensitivity else shared.sensitivity).text()
     degrees = (own?.degrees else shared.degrees).text()
-    text.add("source s{at} uncertainty={uncertainty} sensitivity={sensitivity} dof={degrees}\n")
+    text.add("source s{at} uncertainty={uncertainty} sensitivity={sensitivity} dof={degrees}")
+    if (own?.divisor else shared.divisor) is some(divisor) { text.add(" divisor={divisor.text()}") }
+    text.add("\n")
   }
 
   text
@@ -119,8 +139,14 @@ fn shuffled_fields(labels: [Str], values: [Text?], edit rng: random.Rng) -> Text
 
 fn Own.fields(self, edit rng: random.Rng) -> Text {
   shuffled_fields(
-    ["uncertainty", "relative", "sensitivity", "dof"],
-    [@uncertainty?.text(), @relative?.text(), @sensitivity?.text(), @degrees?.text()],
+    ["uncertainty", "relative", "divisor", "sensitivity", "dof"],
+    [
+      @uncertainty?.text(),
+      @relative?.text(),
+      @divisor?.text(),
+      @sensitivity?.text(),
+      @degrees?.text(),
+    ],
     edit rng,
   )
 }
@@ -141,10 +167,9 @@ fn Case.file(self) -> Text {
   var queues = List.filled(3, List<Text>())  // Each kind of line stays in order.
   queues[0] = @common_lines().lines().map(line => "{line}")
   for at, shared in @sources {
-    Shared { uncertainty, relative, sensitivity, degrees } = shared
-    queues[1].push(
-      "source s{at} {Own { uncertainty, relative, sensitivity, degrees }.fields(edit rng)}"
-    )
+    Shared { uncertainty, relative, divisor, sensitivity, degrees } = shared
+    fields = Own { uncertainty, relative, divisor, sensitivity, degrees }.fields(edit rng)
+    queues[1].push("source s{at} {fields}")
   }
 
   for index, spot in @spots() {
