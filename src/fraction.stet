@@ -23,6 +23,8 @@ pub spec fn Fraction.times(self, other: Fraction) -> Fraction {
   }
 }
 
+pub spec fn Fraction.squared(self) -> Fraction { @times(self) }
+
 // The divisor has to be positive.
 pub spec fn Fraction.over(self, divisor: Fraction) -> Fraction {
   Fraction {
@@ -37,6 +39,11 @@ pub spec fn Fraction.is_at_most(self, other: Fraction) -> Bool {
 
 pub spec fn Fraction.has_value_of(self, other: Fraction) -> Bool {
   @numerator * other.denominator == other.numerator * @denominator
+}
+
+pub spec fn total(terms: [Fraction]) -> Fraction {
+  last = terms.last() else return Fraction { numerator: 0, denominator: 1 }
+  total(terms[..terms.size - 1]).plus(last)
 }
 
 // Decimals add and multiply as their fractions do.

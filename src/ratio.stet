@@ -1,6 +1,6 @@
 // Exact quotients, such as a third, which may have no decimal.
 import big { Integer, power }
-import ./fraction { Fraction, fraction }
+import ./fraction { Fraction, fraction, total }
 import ./number { Exact, Number, power_of_ten }
 
 // It needn't be in its lowest terms.
@@ -14,6 +14,44 @@ pub fn Ratio.of(number: Number) -> Ratio {
   claim result.exact() == fraction(number.exact())
 
   Ratio { numerator: number.units, denominator: power_of_ten(number.places) }
+}
+
+pub fn Ratio.plus(take self, other: Ratio) -> Ratio {
+  claim result.exact().has_value_of(@exact().plus(other.exact()))
+
+  // A long sum's terms have few different denominators, so this keeps its own from growing.
+  division = @denominator.div_rem_floor(other.denominator) else panic("a denominator isn't 0")
+  if division.remainder.is_zero() {
+    return Ratio { ..self, numerator: @numerator.add(other.numerator.mul(division.quotient)) }
+  }
+
+  Ratio {
+    numerator: @numerator.mul(other.denominator).add(other.numerator.mul(@denominator)),
+    denominator: @denominator.mul(other.denominator),
+  }
+}
+
+pub fn Ratio.sum(terms: [Ratio]) -> Ratio {
+  claim result.exact().has_value_of(total(terms.map(term => term.exact())))
+
+  var sum = Ratio.of(Number.of(0))
+  for term in terms { sum = sum.plus(term) }
+  sum
+}
+
+pub fn Ratio.times(self, other: Ratio) -> Ratio {
+  claim result.exact() == @exact().times(other.exact())
+
+  Ratio {
+    numerator: @numerator.mul(other.numerator),
+    denominator: @denominator.mul(other.denominator),
+  }
+}
+
+pub fn Ratio.squared(self) -> Ratio {
+  claim result.exact() == @exact().squared()
+
+  @times(self)
 }
 
 pub fn Ratio.over(self, divisor: Ratio) -> Ratio {

@@ -21,6 +21,15 @@ pub fn source(uncertainty: Str, sensitivity: Str = "1", degrees: Str = "inf") ->
   }
 }
 
+pub fn divided(
+  dividend: Str,
+  divisor: Str,
+  sensitivity: Str = "1",
+  degrees: Str = "inf",
+) -> Source {
+  source(dividend, sensitivity, degrees).divided_by(num(divisor))
+}
+
 pub fn correlation(first: Size, second: Size, coefficient: Str) -> Correlation {
   Correlation { first, second, coefficient: num(coefficient) }
 }
