@@ -1,6 +1,6 @@
 // One calibration's uncertainty budget, and what follows from it.
 import ./consistency
-import ./coverage { Coverage, Factor, Table, choose_coverage, supports }
+import ./coverage { Coverage, Factor, Table, choose_coverage, supports, supports_unrounded }
 import ./decision { Tolerance, Verdict }
 import ./number { Exact, Number, whole }
 import ./sources { NonNegative, Sources }
@@ -72,6 +72,14 @@ pub fn Budget.assess(self) -> Assessment {
   claim if succeeds and result.coverage.factor() is some(factor) and @sources.are_independent() {
     @lab_table.rows.is_empty() or any row in @lab_table.rows {
       supports(@sources, row.degrees_of_freedom) and row.factor.exact().is_at_most(factor.exact())
+    }
+  }
+
+  // Nor may rounding a quotient make the evidence look better than it is.
+  claim if succeeds and result.coverage.factor() is some(factor) and @sources.are_independent() {
+    @lab_table.rows.is_empty() or not @sources.have_divisor() or any row in @lab_table.rows {
+      supports_unrounded(@sources, row.degrees_of_freedom)
+        and row.factor.exact().is_at_most(factor.exact())
     }
   }
 

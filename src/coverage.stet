@@ -2,6 +2,7 @@
 import ./fraction { Fraction, compare_alike, decimals_are_fractions, fraction, substitute }
 import ./number { Exact, Number, whole }
 import ./sources { DegreesOfFreedom, Positive, Source, Sources }
+import ./unrounded
 
 part proofs/coverage
 
@@ -27,6 +28,16 @@ spec fn sum_of_fourth_powers_over_degrees(list: [Source]) -> Fraction {
   :finite(count) = last.degrees_of_freedom else return others
   fourth_power = last.exact_contribution().squared().squared()
   others.plus(fraction(fourth_power).over(fraction(count.exact())))
+}
+
+// The same, if no source's quotient is rounded.
+pub spec fn supports_unrounded(sources: Sources, degrees: DegreesOfFreedom) -> Bool {
+  sum = unrounded.exact_fourth_powers_over_degrees(sources.list)
+  match degrees {
+    :finite(count) =>
+      fraction(count.exact()).times(sum).is_at_most(unrounded.exact_variance(sources).squared())
+    :infinite => sum.numerator == 0
+  }
 }
 
 // A number below 1 is likely to be a probability, such as 0.95, and would shrink the guard band.
@@ -74,7 +85,7 @@ fn order_error(earlier: Row, later: Row) -> TableError? {
 
 // Effective degrees of freedom, kept as a fraction so that they're never rounded up to a row. A
 // denominator of 0 stands for infinity.
-pub data Effective { numerator: Number, denominator: Number }
+pub data Effective { numerator: Number, denominator: Number, is_unrounded: Bool = false }
 
 spec fn Effective.is_at_least(self, degrees: DegreesOfFreedom) -> Bool {
   match degrees {
@@ -123,6 +134,22 @@ fn effective_degrees_of_freedom(sources: Sources) -> Effective {
   effective
 }
 
+fn unrounded_degrees_of_freedom(sources: Sources) -> Effective {
+  proved require sources.are_independent()
+  claim result.is_unrounded
+  claim every degrees: DegreesOfFreedom {
+    result.is_at_least(degrees) == supports_unrounded(sources, degrees)
+  }
+
+  top = unrounded.variance(sources).squared()
+  bottom = unrounded.fourth_powers_over_degrees(sources.list)
+  Effective {
+    numerator: Number { units: top.numerator.mul(bottom.denominator), places: 0 },
+    denominator: Number { units: top.denominator.mul(bottom.numerator), places: 0 },
+    is_unrounded: true,
+  }
+}
+
 // Returns the last row whose degrees of freedom are reached. It never interpolates.
 fn Table.look_up(self, effective: Effective) -> Row? {
   claim (result is none) == every row in @rows { not effective.is_at_least(row.degrees_of_freedom) }
@@ -163,7 +190,7 @@ pub fn choose_coverage(sources: Sources, lab_table: Table, stated: Factor?) -> C
   // Independent sources get the factor of the last row that they support, unless the stated one is
   // larger. If they support no row they get no factor, whatever is stated.
   spec rows = lab_table.rows
-  claim if sources.are_independent() and not rows.is_empty() {
+  claim if sources.are_independent() and not rows.is_empty() and not sources.have_divisor() {
     match rows.find_last_where(row => supports(sources, row.degrees_of_freedom)) {
       some(at) => match stated {
         some(factor) if not factor.exact().is_at_most(rows[at].factor.exact()) =>
@@ -174,9 +201,27 @@ pub fn choose_coverage(sources: Sources, lab_table: Table, stated: Factor?) -> C
     }
   }
 
+  // With a divisor, the same goes for both the rounded and the unrounded quotients, and the larger
+  // of the two factors is used.
+  claim if sources.are_independent() and not rows.is_empty() and sources.have_divisor() {
+    match (
+      rows.find_last_where(row => supports(sources, row.degrees_of_freedom)),
+      rows.find_last_where(row => supports_unrounded(sources, row.degrees_of_freedom)),
+    ) {
+      (some(a), some(b)) =>
+        result.factor() == larger(larger(rows[a].factor, stated), larger(rows[b].factor, stated))
+      else => result is :unavailable(:below_table(_, _))
+    }
+  }
+
   // The harm: a factor that the table only gives for more evidence than there is.
-  claim if result is :from_table(_, row) | :stated_above_table(_, row, _) {
-    rows.has(row) and supports(sources, row.degrees_of_freedom)
+  claim if result is :from_table(effective, row) | :stated_above_table(effective, row, _) {
+    rows.has(row)
+      and if effective.is_unrounded {
+        sources.have_divisor() and supports_unrounded(sources, row.degrees_of_freedom)
+      } else {
+        supports(sources, row.degrees_of_freedom)
+      }
   }
 
   claim if rows.is_empty() { result.factor() == stated }
@@ -185,9 +230,25 @@ pub fn choose_coverage(sources: Sources, lab_table: Table, stated: Factor?) -> C
   }
 
   if not sources.are_independent() { return stated_or(stated, :correlated) }
-  first_row = lab_table.rows.first() else return stated_or(stated, :no_table)
-  effective = effective_degrees_of_freedom(sources)
-  row = lab_table.look_up(effective) else return :unavailable(:below_table(effective, first_row))
+  if lab_table.rows.is_empty() { return stated_or(stated, :no_table) }
+  coverage = lab_table.coverage_for(effective_degrees_of_freedom(sources), stated)
+  if not sources.have_divisor() { return coverage }
+
+  // Rounding a quotient up can lift the degrees of freedom to a row that they don't really reach.
+  factor = coverage.factor() else return coverage
+  checked = lab_table.coverage_for(unrounded_degrees_of_freedom(sources), stated)
+  if checked.factor() is some(needed) and needed.is_at_most(factor) { coverage } else { checked }
+}
+
+// This is the first if they're equal in value.
+spec fn larger(first: Number, second: Number?) -> Number {
+  if second is some(other) and not other.exact().is_at_most(first.exact()) { other } else { first }
+}
+
+fn Table.coverage_for(self, take effective: Effective, stated: Factor?) -> Coverage {
+  require not @rows.is_empty()
+
+  row = @look_up(effective) else return :unavailable(:below_table(effective, @rows[0]))
   if stated is some(factor) and not factor.is_at_most(row.factor) {
     return :stated_above_table(effective, row, factor)
   }

@@ -1,4 +1,4 @@
-import ./samples { correlation, dof, num, source }
+import ./samples { correlation, divided, dof, num, source }
 import ./sources { Source }
 
 fn row(degrees: Str, factor: Str) -> Row {
@@ -90,4 +90,23 @@ test "a table's degrees of freedom rise, and its factors don't" {
   expect lab_table.add(row("6", "2.58")) fails :factor_must_not_rise
   lab_table.add(row("inf", "2.57"))
   expect lab_table.add(row(each("7", "inf"), "2")) fails :degrees_must_rise
+}
+
+test "a quotient that's rounded up doesn't lift the degrees of freedom to a row" {
+  // Equal uncertainties would have exactly 4 times 3.75.
+  repeat = source("0.3334", "1", "3.75")
+  expect factor_for([source("0.3334"), repeat]) == num("2.13")
+  expect factor_for([divided("1.0002", "3"), repeat]) == num("2.13")
+  expect factor_for([divided("1.00019999999999999999", "3"), repeat]) == num("2.57")
+  expect factor_for([divided("1", "3"), source("0.3334", "1", "0.5")]) is none
+}
+
+test "a row that only the unrounded quotients reach isn't used" {
+  expect factor_for([divided("1", "3", "1", "3.75"), source("0.33335")]) == num("2.57")
+}
+
+test "quotients with no decimal still reach a row exactly" {
+  expect factor_for([divided("1", "3", "1", "15")]) == num("2.13")
+  expect factor_for(List.filled(3, divided("1", "1.732", "0.7", "5"))) == num("2.13")
+  expect factor_for([divided("1", "3"), divided("0", "7", "1", "2")]) == num("1.96")
 }

@@ -742,3 +742,49 @@ test "a bad divisor at another point stops --point" with scenarios {
       == refusal("line 9: a divisor must be more than 0")
   })
 }
+
+// Rounded, these have exactly 16 effective degrees of freedom.
+const lifted = """
+  tolerance -10 10
+  guard-band 1
+  source certificate uncertainty=1 divisor=3 sensitivity=1 dof=inf
+  source repeat uncertainty=0.3334 sensitivity=1 dof=4
+  reading 8.9
+
+  """
+
+test "rounding a quotient doesn't earn a smaller factor, and the report says why" with scenarios {
+  stdout = """
+    Source       Uncertainty  Sensitivity  DoF  Contribution  Share of variance
+    certificate       0.3334            1  inf        0.3334              50.0%
+    repeat            0.3334            1    4        0.3334              50.0%
+
+    Combined standard uncertainty  0.4715
+    Effective degrees of freedom   15.99 (from the unrounded quotients, since rounding must never create a pass)
+    Coverage factor                2.87 (the table's row for 4)
+    Expanded uncertainty           1.354
+    Guard band                     1.354 (1 x the expanded uncertainty)
+    Acceptance limits              -8.646 to 8.646
+    Tolerance                      -10 to 10
+    Reading                        8.9
+
+    FAIL: the reading is in tolerance, but within the guard band of a limit.
+
+    """
+
+  with_tool(() => {
+    expect run_command("-", input: "{lifted}coverage 4 2.87\ncoverage 16 2.17")
+      == CommandResult { exit_code: 1, stdout }
+    expect_outcome(run_command("-", input: "{lifted}coverage 16 2.17"), 3, [
+      "  15.99 (from the unrounded quotients",
+      "VERDICT WITHHELD: the effective degrees of freedom are below the coverage table.\n",
+    ])
+  })
+}
+
+test "the rounded degrees of freedom stand if the factor would be the same" with scenarios {
+  lines = each("coverage 4 2.170\ncoverage 16 2.17", "coverage 4 2.2\ncoverage 16 2.17\nfactor 2.2")
+  with_tool(() => {
+    expect_outcome(run_command("-", input: lifted + lines), 0, ["freedom   16.00\n", "for 16)"])
+  })
+}

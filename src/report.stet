@@ -63,6 +63,9 @@ fn share_text(part: Number, total: Number) -> Text {
   "{percent}%"
 }
 
+// Marks a figure that doesn't follow from the sources' rows.
+const unrounded_note = " (from the unrounded quotients, since rounding must never create a pass)"
+
 fn summary_rows(budget: Budget, assessment: Assessment) -> List<List<Text>> {
   // The limits are printed in full, so the claims on `acceptance` are about what's on the page.
   claim if assessment.decision is some(decision) {
@@ -289,5 +292,5 @@ fn range_text(range: Tolerance) -> Text { "{range.lower} to {range.upper}" }
 fn effective_text(effective: Effective, row: Row) -> Text {
   places = if row.degrees_of_freedom is :finite(count) { max(count.places, 2) } else { 2 }
   degrees = quotient(effective.numerator, effective.denominator, places, :floor) else return "inf"
-  degrees.text()
+  degrees.text() + if effective.is_unrounded { unrounded_note } else { "" }
 }

@@ -127,3 +127,9 @@ pub fn Sources.are_independent(self) -> Bool {
 
   @correlations.all(correlation => correlation.coefficient.is_zero())
 }
+
+pub fn Sources.have_divisor(self) -> Bool {
+  claim result == any source in @list { source.quotient is not none }
+
+  @list.any(source => source.quotient is not none)
+}
