@@ -2,8 +2,12 @@
 import ./consistency
 import ./coverage { Coverage, Factor, Table, choose_coverage, supports, supports_unrounded }
 import ./decision { Tolerance, Verdict }
+import ./fraction { Fraction, fraction }
 import ./number { Exact, Number, whole }
+import ./ratio { Ratio }
+import ./rounding { square_rounded_up }
 import ./sources { NonNegative, Sources }
+import ./unrounded
 
 pub data Budget {
   reading: Number,
@@ -16,8 +20,15 @@ pub data Budget {
 
 pub data Assessment { coverage: Coverage, decision: Decision? }
 
-// The expanded uncertainty and the guard band are kept as their squares, which are exact.
-pub data Decision { expanded_squared: Number, band_squared: Number, verdict: Verdict }
+// The expanded uncertainty and the guard band are kept as their squares, which are exact unless
+// they come from `unrounded_variance`. That's only there if the sources' own variance was too
+// small.
+pub data Decision {
+  expanded_squared: Number,
+  band_squared: Number,
+  verdict: Verdict,
+  unrounded_variance: Number? = none,
+}
 
 pub data ImpossibleCorrelations { source_names: List<Text> }
 
@@ -28,6 +39,16 @@ spec fn Budget.exact_band_squared(self, factor: Number) -> Exact {
   @guard_band_multiple.exact().squared().times(expanded_squared)
 }
 
+// Whether `reading` would pass on this factor if no quotient were rounded.
+spec fn Budget.accepts_unrounded(self, reading: Exact, factor: Number) -> Bool {
+  @tolerance.accepts_fraction(reading, @unrounded_band_squared(factor))
+}
+
+spec fn Budget.unrounded_band_squared(self, factor: Number) -> Fraction {
+  expanded_squared = fraction(factor.exact().squared()).times(unrounded.exact_variance(@sources))
+  fraction(@guard_band_multiple.exact().squared()).times(expanded_squared)
+}
+
 pub fn Assessment.passes(self) -> Bool { @decision is some(decision) and decision.verdict is :pass }
 
 pub fn Budget.assess(self) -> Assessment {
@@ -36,10 +57,29 @@ pub fn Budget.assess(self) -> Assessment {
     result.coverage == choose_coverage(@sources, @lab_table, @stated_factor)
       and match result.coverage.factor() {
         some(factor) => result.decision is some(decision)
-          and decision.band_squared.exact() == @exact_band_squared(factor)
-          and result.passes() == @tolerance.accepts(@reading.exact(), @exact_band_squared(factor))
+          and if decision.unrounded_variance is none {
+            decision.band_squared.exact() == @exact_band_squared(factor)
+          } else {
+            @sources.have_divisor()
+              and not @unrounded_band_squared(factor)
+                .is_at_most(fraction(@exact_band_squared(factor)))
+          }
+          and result.passes()
+            == (@tolerance.accepts(@reading.exact(), @exact_band_squared(factor))
+              and (not @sources.have_divisor() or @accepts_unrounded(@reading.exact(), factor)))
         none => result.decision is none
       }
+  }
+
+  // The harm of rounding a quotient: printing limits that let in a reading which should fail.
+  claim if succeeds
+      and @sources.have_divisor()
+      and result.coverage.factor() is some(factor)
+      and result.decision is some(decision)
+      and @tolerance.acceptance(@reading, decision.band_squared).limits is some(limits) {
+    every other: Number {
+      if limits.contains(other.exact()) { @accepts_unrounded(other.exact(), factor) }
+    }
   }
 
   claim if succeeds and result.decision is some(decision) {
@@ -112,5 +152,27 @@ pub fn Budget.assess_unchecked(self) -> Assessment {
 fn Budget.decide(self, factor: Number) -> Decision {
   expanded_squared = factor.squared().times(@sources.variance())
   band_squared = @guard_band_multiple.squared().times(expanded_squared)
+  if @sources.have_divisor() and @overrule(factor, band_squared) is some(decision) {
+    return decision
+  }
+
   Decision { expanded_squared, band_squared, verdict: @tolerance.judge(@reading, band_squared) }
+}
+
+// A quotient that's rounded up can cancel too much of a correlated source. Returns the decision on
+// the unrounded quotients, if the rounded ones' band would print limits that are too wide.
+fn Budget.overrule(self, factor: Number, rounded_band_squared: Number) -> Decision? {
+  variance = unrounded.variance(@sources)
+  expanded = Ratio.of(factor.squared()).times(variance)
+  band = Ratio.of(@guard_band_multiple.squared()).times(expanded)
+  shown = @tolerance.acceptance(@reading, rounded_band_squared)
+  if shown.limits is none or band.is_at_most(Ratio.of(shown.guard_band.squared())) { return none }
+
+  band_squared = square_rounded_up(band, shown.guard_band.places)
+  Decision {
+    expanded_squared: square_rounded_up(expanded, 0),
+    band_squared,
+    verdict: @tolerance.judge(@reading, band_squared),
+    unrounded_variance: square_rounded_up(variance, 0),
+  }
 }

@@ -1,4 +1,5 @@
-import ./samples { correlation, num, source }
+import ./samples { correlation, divided, num, source }
+import ./sources { Source }
 
 // The combined standard uncertainty is 0.5, so the guard band is 1.
 fn sample(reading: Str) -> Budget {
@@ -58,4 +59,27 @@ test "impossible correlations are rejected, even if the total is positive" {
   }
 
   expect Budget { ..sample("0"), sources }.assess() fails ImpossibleCorrelations { .. }
+}
+
+fn canceling(reading: Str, take first: Source, take second: Source) -> Budget {
+  sources = Sources { list: [first, second], correlations: [correlation(0, 1, "-1")] }
+  Budget { ..sample(reading), sources, stated_factor: num("3") }
+}
+
+test "a quotient that cancels more when it's rounded up creates no pass" {
+  // The band is exactly 3 (1 - 1/3), though 0.3334 would make it 1.9998.
+  third = divided("1", "3")
+  expect verdict(canceling(each("0", "1"), third, source("1"))) == :pass
+  past = each("1.0001", "1.000000000000000000000000000001", "-1e-30")
+  expect verdict(canceling(past, third, source("1"))) == :within_guard_band
+}
+
+test "a variance that only rounding makes 0 still has a guard band" {
+  expect verdict(canceling("3", divided("1", "3"), source("0.3334"))) == :within_guard_band
+  expect verdict(canceling("2.9998", divided("1", "3"), source("0.3334"))) == :pass
+  expect verdict(canceling("3", divided("1", "3"), divided("2", "6"))) == :pass
+}
+
+test "a reading that fails on the rounded quotients isn't saved by the unrounded ones" {
+  expect verdict(canceling("2", divided("1", "3"), source("0"))) == :within_guard_band
 }

@@ -1,5 +1,6 @@
 // Decides whether a reading passes. The guard band is a square root, which seldom has an exact
 // decimal, so it's passed and compared as its square.
+import ./fraction { Fraction, fraction }
 import ./number { Exact, Number, order_at, square_at, sum_at }
 import ./rounding { is_least_root, places_for_root, root_rounded_up }
 
@@ -17,6 +18,13 @@ pub spec fn are_apart(low: Exact, high: Exact, band_squared: Exact) -> Bool {
 pub spec fn Tolerance.accepts(self, reading: Exact, band_squared: Exact) -> Bool {
   are_apart(@lower.exact(), reading, band_squared)
     and are_apart(reading, @upper.exact(), band_squared)
+}
+
+// The same, for a band whose square may have no decimal.
+pub spec fn Tolerance.accepts_fraction(self, reading: Exact, band_squared: Fraction) -> Bool {
+  @contains(reading)
+    and band_squared.is_at_most(fraction(reading.minus(@lower.exact()).squared()))
+    and band_squared.is_at_most(fraction(@upper.exact().minus(reading).squared()))
 }
 
 pub fn Tolerance.judge(self, reading: Number, band_squared: Number) -> Verdict {

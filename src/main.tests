@@ -788,3 +788,62 @@ test "the rounded degrees of freedom stand if the factor would be the same" with
     expect_outcome(run_command("-", input: lifted + lines), 0, ["freedom   16.00\n", "for 16)"])
   })
 }
+
+const overcanceled = """
+  guard-band 1
+  factor 2
+  source probe uncertainty=1 divisor=3 sensitivity=1 dof=inf
+  source bath uncertainty=0.4834 sensitivity=-1 dof=inf
+  correlation probe bath 1
+
+  """
+
+test "rounding a quotient doesn't cancel more of a correlated source, and the report says why"
+    with scenarios {
+  stdout = """
+    Source  Uncertainty  Sensitivity  DoF  Contribution  Share of variance
+    probe        0.3334            1  inf        0.3334             494.0%
+    bath         0.4834           -1  inf       -0.4834            1038.6%
+
+    Correlation     Coefficient  Share of variance
+    probe and bath            1           -1432.6%
+
+    Combined standard uncertainty  0.1501 (from the unrounded quotients, since rounding must never create a pass)
+    Effective degrees of freedom   not valid for correlated sources
+    Coverage factor                2 (stated by the lab)
+    Expanded uncertainty           0.3002
+    Guard band                     0.3002 (1 x the expanded uncertainty)
+    Acceptance limits              -9.6998 to 9.6998
+    Tolerance                      -10 to 10
+    Reading                        9.7
+
+    FAIL: the reading is in tolerance, but within the guard band of a limit.
+
+    """
+
+  with_tool(() => {
+    expect run_command("-", input: "{overcanceled}tolerance -10 10\nreading 9.7")
+      == CommandResult { exit_code: 1, stdout }
+    expect_outcome(run_command("-", input: "{overcanceled}tolerance -10 10\nreading 0"), 0, [
+      "  -9.6998 to 9.6998\n",
+    ])
+    expect_outcome(
+      run_command("-", input: "{overcanceled}point p nominal=0 reading=9.7 tolerance=10"),
+      1,
+      ["  0.3002  -9.6998 to 9.6998  FAIL: within the guard band\n"],
+    )
+  })
+}
+
+test "the rounded variance stands if its printed limits are safe, or there are none"
+    with scenarios {
+  // The guard band is 1.33328 rounded, and 1.33341… unrounded. Both are printed as 1.334.
+  safe = overcanceled.replace("0.4834", "1.00004") + "tolerance -10 10\nreading 8.666"
+  with_tool(() => {
+    expect_outcome(run_command("-", input: safe), 0, ["  0.6667\n", "  -8.666 to 8.666\n"])
+    expect_outcome(run_command("-", input: "{overcanceled}tolerance 0 0.5\nreading 0.25"), 1, [
+      "  0.1500\n",
+      "no reading could pass",
+    ])
+  })
+}

@@ -64,6 +64,12 @@ pub fn Ratio.over(self, divisor: Ratio) -> Ratio {
   }
 }
 
+pub fn Ratio.is_at_most(self, other: Ratio) -> Bool {
+  claim result == @exact().is_at_most(other.exact())
+
+  @numerator.mul(other.denominator).compare(other.numerator.mul(@denominator)) <= 0
+}
+
 // Whether `rounded` is the least number with its places that's at least `value`.
 pub spec fn is_rounded_up(rounded: Exact, value: Fraction) -> Bool {
   value.is_at_most(fraction(rounded))

@@ -78,8 +78,12 @@ fn summary_rows(budget: Budget, assessment: Assessment) -> List<List<Text>> {
 
   claim result.last() is some(["Reading", cell]) and spells(cell, budget.reading)
 
-  variance = budget.sources.variance()
-  var rows: List<List<Text>> = [["Combined standard uncertainty", root_text(variance)]]
+  combined = match assessment.decision?.unrounded_variance {
+    some(variance) => root_text(variance) + unrounded_note
+    none => root_text(budget.sources.variance())
+  }
+
+  var rows: List<List<Text>> = [["Combined standard uncertainty", combined]]
   rows += coverage_rows(budget, assessment.coverage)
   if assessment.decision is some(decision) { rows += decision_rows(budget, decision) }
   rows.push(["Tolerance", range_text(budget.tolerance)])

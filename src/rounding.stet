@@ -39,6 +39,15 @@ pub fn places_for_root(square: Number) -> Size {
   max(significant_digits - 1 - exponent.floor_div(2), 0)
 }
 
+// Rounds a square up so finely that it makes no difference to its root, when that's rounded up to
+// this many places or to four significant digits.
+pub fn square_rounded_up(square: Ratio, root_places: Size) -> Number {
+  require square.numerator.sign() >= 0
+  claim is_rounded_up(result.exact(), square.exact()) and result.places >= 2 * root_places
+
+  square.rounded_up(max(2 * root_places, square.places_for(2 * significant_digits)))
+}
+
 // Returns none if the divisor is 0.
 pub fn quotient(dividend: Number, divisor: Number, places: Size, rounding: Round) -> Number? {
   top = dividend.units_at(dividend.places + divisor.places + places)
