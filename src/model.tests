@@ -15,11 +15,21 @@ type Thousandths = Int where -1000 <= it <= 1000
 // The number `digits * 10^exponent`.
 data Figure { digits: Digits, exponent: Exponent }
 
-data Input { uncertainty: Figure, sensitivity: Figure, is_negative: Bool, degrees: Figure? }
+data Input {
+  uncertainty: Figure,
+  divisor: Figure?,
+  sensitivity: Figure,
+  is_negative: Bool,
+  degrees: Figure?,
+}
+
 data Link { first: Position, second: Position, thousandths: Thousandths }
 
 // A stated factor is any number, or within a millionth of the table's.
 type Stated = figure(Figure) | near_table(Step)
+
+// A pass has to hold both ways.
+type Quotients = rounded | unrounded
 
 type Inputs = List<Input> where it.size <= 4
 type Links = List<Link> where it.size <= 10
@@ -28,9 +38,11 @@ type Figures = List<Figure> where it.size <= 5
 data Case {
   first_input: Input,
   other_inputs: Inputs,
+  has_divisors: Bool,
   links: Links,
   row_degrees: Figures,
   has_rows_at_edge: Bool,  // One just reached by the effective degrees of freedom, and one not.
+  edge: Quotients,
   has_infinite_row: Bool,
   stated_factor: Stated?,
   multiple: Figure,
@@ -54,11 +66,44 @@ fn Figure.millionths(self, is_negative: Bool = false) -> Integer {
 // For the numbers that can't be 0.
 fn Figure.positive(self) -> Integer { Figure { ..self, digits: max(@digits, 1) }.millionths() }
 
-fn Input.contribution(self) -> Integer {
-  @uncertainty.millionths().mul(@sensitivity.millionths(@is_negative))
+fn Case.inputs(self) -> List<Input> {
+  ([@first_input] + @other_inputs).map(input => Input {
+    ..input,
+    divisor: if @has_divisors { input.divisor } else { none },
+  })
 }
 
-fn Case.inputs(self) -> List<Input> { [@first_input] + @other_inputs }
+// Any quotient is a whole count of millionths once it's multiplied by this, rounded or not.
+fn Case.scale(self) -> Integer {
+  var scale = integer(10).pow(8)
+  for input in @inputs() { scale = scale.mul((input.divisor else continue).positive()) }
+  scale
+}
+
+// In millionths, times `scale`.
+fn Input.standard_uncertainty(self, scale: Integer, quotients: Quotients) -> Integer {
+  divisor = (@divisor else return @uncertainty.millionths().mul(scale)).positive()
+  one = scale.mul_int(1_000_000)
+  exact = @uncertainty.millionths().mul(one).div_rounded(divisor, :floor) else panic("it isn't 0")
+  if quotients is :unrounded or exact.is_zero() { return exact }
+
+  var last_place = one
+  while exact.compare(last_place.mul_int(1000)) < 0 {
+    last_place = last_place.div_rounded(integer(10), :floor) else panic("10 isn't 0")
+  }
+
+  (exact.div_rounded(last_place, :ceiling) else panic("the scale has enough places")).mul(
+    last_place
+  )
+}
+
+fn Case.contributions(self, quotients: Quotients) -> List<Integer> {
+  scale = @scale()
+  @inputs().map(input => {
+    input.standard_uncertainty(scale, quotients)
+      .mul(input.sensitivity.millionths(input.is_negative))
+  })
+}
 
 // Returns links that a file may have: each between two sources, and no pair twice.
 fn Case.valid_links(self) -> List<Link> {
@@ -85,31 +130,31 @@ fn Case.matrix(self) -> List<List<Int>> {
   matrix
 }
 
-// In units of 10^-27.
-fn Case.variance(self) -> Integer {
+// In units of 10^-27, times the square of the scale.
+fn Case.variance(self, quotients: Quotients) -> Integer {
   matrix = @matrix()
+  contributions = @contributions(quotients)
   var total = integer(0)
-  for i, a in @inputs() {
-    for j, b in @inputs() {
-      total = total.add(a.contribution().mul(b.contribution()).mul_int(matrix[i][j]))
-    }
+  for i, a in contributions {
+    for j, b in contributions { total = total.add(a.mul(b).mul_int(matrix[i][j])) }
   }
 
   total
 }
 
 // Rounds down to millionths, and returns none for infinity.
-fn Case.effective_degrees(self) -> Integer? {
+fn Case.effective_degrees(self, quotients: Quotients) -> Integer? {
   var common = integer(1), squares = integer(0), fourth_powers = integer(0)
   for input in @inputs() {
     if input.degrees is some(degrees) { common = common.mul(degrees.positive()) }
   }
 
-  for input in @inputs() {
-    squares = squares.add(input.contribution().pow(2))
+  contributions = @contributions(quotients)
+  for at, input in @inputs() {
+    squares = squares.add(contributions[at].pow(2))
     degrees = input.degrees else continue
     others = common.div_rounded(degrees.positive(), :floor) else panic("degrees aren't 0")
-    fourth_powers = fourth_powers.add(input.contribution().pow(4).mul(others))
+    fourth_powers = fourth_powers.add(contributions[at].pow(4).mul(others))
   }
 
   squares.pow(2).mul(common).div_rounded(fourth_powers, :floor)
@@ -118,7 +163,10 @@ fn Case.effective_degrees(self) -> Integer? {
 // Each row has a smaller factor than the one before, so a wrong row changes the guard band.
 fn Case.rows(self) -> List<Row> {
   var counts = @row_degrees.map(figure => figure.positive())
-  if @has_rows_at_edge and @effective_degrees() is some(edge) { counts += [edge, edge.add_int(1)] }
+  if @has_rows_at_edge and @effective_degrees(@edge) is some(edge) {
+    counts += [edge, edge.add_int(1)]
+  }
+
   counts.sort_with((a, b) => a.compare(b) < 0)
   counts.dedup()
 
@@ -131,8 +179,14 @@ fn Case.rows(self) -> List<Row> {
   rows
 }
 
-fn Case.table_factor(self) -> Integer? {
-  effective = @effective_degrees() else return @rows().last()?.factor
+fn larger(a: Integer, b: Integer) -> Integer {
+  if a.compare(b) > 0 { a } else { b }
+}
+
+fn Case.table_factor(self) -> Integer? { larger(try @look_up(:rounded), try @look_up(:unrounded)) }
+
+fn Case.look_up(self, quotients: Quotients) -> Integer? {
+  effective = @effective_degrees(quotients) else return @rows().last()?.factor
   @rows().last_where(row => row.degrees is some(count) and count.compare(effective) <= 0)?.factor
 }
 
@@ -155,9 +209,10 @@ fn Case.factor(self) -> Integer? {
 
 // Rounds up to millionths, which changes nothing for a margin that's in whole millionths.
 fn Case.guard_band(self) -> Integer? {
-  // This is in units of 10^-51.
-  square = @multiple.millionths().mul(try @factor()).pow(2).mul(@variance())
-  rounded = try square.div_rounded(integer(10).pow(39), :ceiling)
+  // This is in units of 10^-51, times the square of the scale.
+  variance = larger(@variance(:rounded), @variance(:unrounded))
+  square = @multiple.millionths().mul(try @factor()).pow(2).mul(variance)
+  rounded = try square.div_rounded(integer(10).pow(39).mul(@scale().pow(2)), :ceiling)
   root = rounded.magnitude.sqrt().to_integer()
   if root.pow(2) == rounded { root } else { root.add_int(1) }
 }
@@ -202,6 +257,10 @@ fn Input.line(self, position: Int, edit rng: random.Rng) -> Text {
     "sensitivity={spelled(@sensitivity.millionths(@is_negative), edit rng)}",
     "dof={spelled_degrees(@degrees.map(figure => figure.positive()), edit rng)}",
   ]
+
+  if @divisor is some(divisor) {
+    fields.push("divisor={spelled(divisor.positive(), edit rng)}")
+  }
 
   rng.shuffle(edit fields)
   "source s{position} {fields.join(" ")}"
@@ -261,7 +320,7 @@ fn printed_outcome(text: Str) -> Outcome {
   outcome
 }
 
-test "the printed verdict is the model's, on both sides of every edge" (case: Case) {
+fn compare_at_every_edge(case: Case) {
   (lower, upper) = case.limits()
   band = case.guard_band() else integer(0)
   for inside in [band, band.sub_int(1), integer(0), integer(-1)] {
@@ -269,6 +328,63 @@ test "the printed verdict is the model's, on both sides of every edge" (case: Ca
       expect printed_outcome(case.file(reading)) == case.expected(reading)
     }
   }
+}
+
+test "the printed verdict is the model's, on both sides of every edge" (case: Case) {
+  compare_at_every_edge(case)
+}
+
+type Excess = Int where 0 <= it <= 9
+type Whole = Int where 1 <= it <= 99
+
+fn quotient(uncertainty: Whole, divisor: Whole) -> Input {
+  Input {
+    uncertainty: Figure { digits: uncertainty, exponent: 0 },
+    divisor: Figure { digits: divisor, exponent: 0 },
+    sensitivity: Figure { digits: 1, exponent: 0 },
+    is_negative: false,
+    degrees: none,
+  }
+}
+
+// Few random budgets cancel enough for the rounding to matter, so these are made to.
+test "the verdict is the model's when a quotient cancels part of another source" (
+  case: Case,
+  uncertainty: Whole,
+  divisor: Whole,
+  excess: Excess,
+) {
+  first = quotient(uncertainty, divisor)
+  size = Figure { digits: uncertainty / divisor + excess, exponent: 0 }
+  compare_at_every_edge(Case {
+    ..case,
+    first_input: first,
+    other_inputs: [Input { ..first, uncertainty: size, divisor: none }],
+    has_divisors: true,
+    links: [Link { first: 0, second: 1, thousandths: -1000 }],
+    stated_factor: :figure(Figure { digits: 213, exponent: -2 }),
+    leaves_room: true,
+  })
+}
+
+// Nor do many have a quotient that moves their degrees of freedom across a row.
+test "the verdict is the model's when a row is between the two degrees of freedom" (
+  case: Case,
+  uncertainty: Whole,
+  divisor: Whole,
+  other: Whole,
+) {
+  repeat = Input { ..quotient(other, 1), divisor: none, degrees: Figure { digits: 4, exponent: 0 } }
+
+  compare_at_every_edge(Case {
+    ..case,
+    first_input: quotient(uncertainty, divisor),
+    other_inputs: [repeat],
+    has_divisors: true,
+    links: [],
+    has_rows_at_edge: true,
+    leaves_room: true,
+  })
 }
 
 const damage: [u8] = "0-.e# \n=x"
