@@ -60,3 +60,7 @@ correlations() {
 { points 500 30; correlations 17; } | expect 0 'PASS: the reading' --point p499
 points 500 30 | expect 1 'FAIL: 400 passed, 100 failed, 0 withheld.'
 points 20000 3 | expect 1 'FAIL: 16000 passed, 4000 failed, 0 withheld.'
+
+# Each source has a different divisor at each point.
+{ points 500 30; correlations 17; } | awk '$1 == "at" { $0 = $0 " divisor=" 1 + NR / 10000 } { print }' |
+  expect 1 'FAIL: 400 passed, 100 failed, 0 withheld.'

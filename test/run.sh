@@ -79,3 +79,11 @@ spectrum 10 | expect 2 'are impossible'
 
 # Sources that are all fully correlated are exactly on the edge.
 equal_sources 600 1 | expect 1 'Combined standard uncertainty  6.000'
+
+# Gives each source on standard input a divisor of its own, which makes the exact sums long.
+divided() {
+  awk '$1 == "source" { $0 = $0 " divisor=" 1 + 0.001 * count++ } { print }'
+}
+
+equal_sources 10000 | divided | expect 0 'Combined standard uncertainty  0.3017'
+equal_sources 201 0.3 | divided | expect 0 'PASS: the reading'
