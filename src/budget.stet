@@ -1,13 +1,15 @@
 // One calibration's uncertainty budget, and what follows from it.
 import ./consistency
 import ./coverage { Coverage, Factor, Table, choose_coverage, supports, supports_unrounded }
-import ./decision { Tolerance, Verdict }
-import ./fraction { Fraction, fraction }
+import ./decision { Tolerance, Verdict, fine_rounding_is_exact, narrower_band_is_cleared }
+import ./fraction { Fraction, compare_alike, fraction, order_is_transitive, substitute }
 import ./number { Exact, Number, whole }
 import ./ratio { Ratio }
 import ./rounding { square_rounded_up }
 import ./sources { NonNegative, Sources }
 import ./unrounded
+
+part proofs/budget
 
 pub data Budget {
   reading: Number,
@@ -49,6 +51,28 @@ spec fn Budget.unrounded_band_squared(self, factor: Number) -> Fraction {
   fraction(@guard_band_multiple.exact().squared()).times(expanded_squared)
 }
 
+// A pass has to clear the band of the sources as they're shown, and of the unrounded quotients too.
+// The first is the one that's used, unless the second is wider.
+spec fn Budget.is_decision_for(self, factor: Number, decision: Decision) -> Bool {
+  rounded = @exact_band_squared(factor)
+  passes = decision.verdict is :pass
+  (if decision.unrounded_variance is none {
+    decision.band_squared.exact() == rounded
+  } else {
+    @sources.have_divisor() and not @unrounded_band_squared(factor).is_at_most(fraction(rounded))
+  })
+    and passes
+      == (@tolerance.accepts(@reading.exact(), rounded)
+        and (not @sources.have_divisor() or @accepts_unrounded(@reading.exact(), factor)))
+}
+
+// Whether every reading within these limits would pass if no quotient were rounded.
+spec fn Budget.has_safe_limits(self, factor: Number, limits: Tolerance) -> Bool {
+  every other: Number {
+    if limits.contains(other.exact()) { @accepts_unrounded(other.exact(), factor) }
+  }
+}
+
 pub fn Assessment.passes(self) -> Bool { @decision is some(decision) and decision.verdict is :pass }
 
 pub fn Budget.assess(self) -> Assessment {
@@ -56,17 +80,7 @@ pub fn Budget.assess(self) -> Assessment {
   claim if succeeds {
     result.coverage == choose_coverage(@sources, @lab_table, @stated_factor)
       and match result.coverage.factor() {
-        some(factor) => result.decision is some(decision)
-          and if decision.unrounded_variance is none {
-            decision.band_squared.exact() == @exact_band_squared(factor)
-          } else {
-            @sources.have_divisor()
-              and not @unrounded_band_squared(factor)
-                .is_at_most(fraction(@exact_band_squared(factor)))
-          }
-          and result.passes()
-            == (@tolerance.accepts(@reading.exact(), @exact_band_squared(factor))
-              and (not @sources.have_divisor() or @accepts_unrounded(@reading.exact(), factor)))
+        some(factor) => result.decision is some(decision) and @is_decision_for(factor, decision)
         none => result.decision is none
       }
   }
@@ -76,10 +90,9 @@ pub fn Budget.assess(self) -> Assessment {
       and @sources.have_divisor()
       and result.coverage.factor() is some(factor)
       and result.decision is some(decision)
-      and @tolerance.acceptance(@reading, decision.band_squared).limits is some(limits) {
-    every other: Number {
-      if limits.contains(other.exact()) { @accepts_unrounded(other.exact(), factor) }
-    }
+      and @tolerance.acceptance(@reading, decision.band_squared) returns page
+      and page.limits is some(limits) {
+    @has_safe_limits(factor, limits)
   }
 
   claim if succeeds and result.decision is some(decision) {
@@ -150,6 +163,13 @@ pub fn Budget.assess_unchecked(self) -> Assessment {
 }
 
 fn Budget.decide(self, factor: Number) -> Decision {
+  claim @is_decision_for(factor, result)
+  claim if @sources.have_divisor()
+      and @tolerance.acceptance(@reading, result.band_squared) returns page
+      and page.limits is some(limits) {
+    @has_safe_limits(factor, limits)
+  }
+
   expanded_squared = factor.squared().times(@sources.variance())
   band_squared = @guard_band_multiple.squared().times(expanded_squared)
   if @sources.have_divisor() and @overrule(factor, band_squared) is some(decision) {
@@ -162,13 +182,52 @@ fn Budget.decide(self, factor: Number) -> Decision {
 // A quotient that's rounded up can cancel too much of a correlated source. Returns the decision on
 // the unrounded quotients, if the rounded ones' band would print limits that are too wide.
 fn Budget.overrule(self, factor: Number, rounded_band_squared: Number) -> Decision? {
+  proved require @sources.have_divisor(),
+    rounded_band_squared.exact() == @exact_band_squared(factor)
+  claim if result is some(decision) { @is_decision_for(factor, decision) }
+  claim if result is none and @tolerance.accepts(@reading.exact(), rounded_band_squared.exact()) {
+    @accepts_unrounded(@reading.exact(), factor)
+  }
+
+  claim if @tolerance.acceptance(
+    @reading,
+    result?.band_squared else rounded_band_squared,
+  ) returns page and page.limits is some(limits) {
+    @has_safe_limits(factor, limits)
+  }
+
   variance = unrounded.variance(@sources)
   expanded = Ratio.of(factor.squared()).times(variance)
   band = Ratio.of(@guard_band_multiple.squared()).times(expanded)
   shown = @tolerance.acceptance(@reading, rounded_band_squared)
-  if shown.limits is none or band.is_at_most(Ratio.of(shown.guard_band.squared())) { return none }
+  if shown.limits is none { return none }
+
+  spec needed = @unrounded_band_squared(factor)
+  spec printed = shown.guard_band.exact().squared()
+  proof substitute(
+    variance.exact(),
+    unrounded.exact_variance(@sources),
+    fraction(factor.exact().squared()),
+  )
+  proof substitute(
+    expanded.exact(),
+    fraction(factor.exact().squared()).times(unrounded.exact_variance(@sources)),
+    fraction(@guard_band_multiple.exact().squared()),
+  )
+  prove band.exact().has_value_of(needed), needed.denominator > 0
+  proof compare_alike(band.exact(), needed, fraction(printed))
+  if band.is_at_most(Ratio.of(shown.guard_band.squared())) {
+    proof band_is_safe(self, factor, printed)
+    return none
+  }
 
   band_squared = square_rounded_up(band, shown.guard_band.places)
+  spec used = band_squared.exact()
+  proof compare_alike(band.exact(), needed, fraction(used))
+  proof compare_alike(band.exact(), needed, fraction(Exact { ..used, units: used.units - 1 }))
+  proof fine_rounding_is_exact(@tolerance, @reading, used, needed)
+  proof overruling_is_stricter(self, rounded_band_squared.exact(), printed, needed, used)
+  proof band_is_safe(self, factor, used)
   Decision {
     expanded_squared: square_rounded_up(expanded, 0),
     band_squared,

@@ -1,5 +1,7 @@
 // Chooses the coverage factor, from the lab's table or as the lab states it.
-import ./fraction { Fraction, compare_alike, decimals_are_fractions, fraction, substitute }
+import ./fraction {
+  Fraction, compare_alike, decimals_are_fractions, fraction, order_is_transitive, substitute,
+}
 import ./number { Exact, Number, whole }
 import ./sources { DegreesOfFreedom, Positive, Source, Sources }
 import ./unrounded
@@ -105,6 +107,7 @@ pub fn Effective.reaches(self, degrees: DegreesOfFreedom) -> Bool {
 
 fn effective_degrees_of_freedom(sources: Sources) -> Effective {
   proved require sources.are_independent()
+  claim not result.is_unrounded
   claim every degrees: DegreesOfFreedom {
     result.is_at_least(degrees) == supports(sources, degrees)
   }
@@ -141,13 +144,28 @@ fn unrounded_degrees_of_freedom(sources: Sources) -> Effective {
     result.is_at_least(degrees) == supports_unrounded(sources, degrees)
   }
 
-  top = unrounded.variance(sources).squared()
+  variance = unrounded.variance(sources)
+  top = variance.squared()
   bottom = unrounded.fourth_powers_over_degrees(sources.list)
-  Effective {
+  effective = Effective {
     numerator: Number { units: top.numerator.mul(bottom.denominator), places: 0 },
     denominator: Number { units: top.denominator.mul(bottom.numerator), places: 0 },
     is_unrounded: true,
   }
+
+  prove every degrees: DegreesOfFreedom {
+    effective.is_at_least(degrees) == supports_unrounded(sources, degrees)
+  } by {
+    reaches_what_is_supported_unrounded(
+      sources,
+      variance.exact(),
+      bottom.exact(),
+      effective,
+      degrees,
+    )
+  }
+
+  effective
 }
 
 // Returns the last row whose degrees of freedom are reached. It never interpolates.
@@ -175,6 +193,8 @@ pub type Coverage =
 pub type Obstacle = correlated | no_table | below_table(Effective, Row)
 
 pub fn Coverage.factor(self) -> Number? {
+  claim if result is some(factor) { whole(1).is_at_most(factor.exact()) }
+
   match self {
     :from_table(_, row) => row.factor
     :stated_above_table(_, _, factor) | :stated(factor) => factor
@@ -224,6 +244,17 @@ pub fn choose_coverage(sources: Sources, lab_table: Table, stated: Factor?) -> C
       }
   }
 
+  // Whichever of the two it comes from, the factor is large enough for the other.
+  claim if sources.are_independent() and not rows.is_empty() and result.factor() is some(factor) {
+    any row in rows {
+      supports(sources, row.degrees_of_freedom) and row.factor.exact().is_at_most(factor.exact())
+    }
+      and (not sources.have_divisor() or any row in rows {
+        supports_unrounded(sources, row.degrees_of_freedom)
+          and row.factor.exact().is_at_most(factor.exact())
+      })
+  }
+
   claim if rows.is_empty() { result.factor() == stated }
   claim if rows.is_empty() and sources.are_independent() and stated is none {
     result is :unavailable(:no_table)
@@ -237,7 +268,13 @@ pub fn choose_coverage(sources: Sources, lab_table: Table, stated: Factor?) -> C
   // Rounding a quotient up can lift the degrees of freedom to a row that they don't really reach.
   factor = coverage.factor() else return coverage
   checked = lab_table.coverage_for(unrounded_degrees_of_freedom(sources), stated)
-  if checked.factor() is some(needed) and needed.is_at_most(factor) { coverage } else { checked }
+  needed = checked.factor() else return checked
+  prove rows.find_last_where(row => supports(sources, row.degrees_of_freedom)) is some(a)
+    and factor == larger(rows[a].factor, stated)
+  prove rows.find_last_where(row => supports_unrounded(sources, row.degrees_of_freedom)) is some(b)
+    and needed == larger(rows[b].factor, stated)
+  proof larger_covers_both(rows, factor, needed)
+  if needed.is_at_most(factor) { coverage } else { checked }
 }
 
 // This is the first if they're equal in value.
@@ -247,6 +284,17 @@ spec fn larger(first: Number, second: Number?) -> Number {
 
 fn Table.coverage_for(self, take effective: Effective, stated: Factor?) -> Coverage {
   require not @rows.is_empty()
+  claim match @rows.find_last_where(row => effective.is_at_least(row.degrees_of_freedom)) {
+    some(at) => result.factor() == larger(@rows[at].factor, stated)
+    none => result is :unavailable(:below_table(_, _))
+  }
+
+  claim if result.factor() is some(factor) {
+    any row in @rows {
+      effective.is_at_least(row.degrees_of_freedom)
+        and row.factor.exact().is_at_most(factor.exact())
+    }
+  }
 
   row = @look_up(effective) else return :unavailable(:below_table(effective, @rows[0]))
   if stated is some(factor) and not factor.is_at_most(row.factor) {

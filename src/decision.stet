@@ -1,7 +1,8 @@
 // Decides whether a reading passes. The guard band is a square root, which seldom has an exact
 // decimal, so it's passed and compared as its square.
-import ./fraction { Fraction, fraction }
+import ./fraction { Fraction, fraction, order_is_transitive }
 import ./number { Exact, Number, order_at, square_at, sum_at }
+import ./ratio { is_rounded_up }
 import ./rounding { is_least_root, places_for_root, root_rounded_up }
 
 part proofs/decision
@@ -56,6 +57,17 @@ pub fn Tolerance.acceptance(self, reading: Number, band_squared: Number) -> Acce
     result.limits is some(limits) and limits.contains(reading.exact())
   }
 
+  // They're inside the tolerance by the printed band, which is no narrower than the real one.
+  claim band_squared.exact().is_at_most(result.guard_band.exact().squared())
+  claim result.guard_band.places >= max(reading.places, max(@lower.places, @upper.places))
+  claim if result.limits is some(limits) {
+    every other: Number {
+      if limits.contains(other.exact()) {
+        @accepts(other.exact(), result.guard_band.exact().squared())
+      }
+    }
+  }
+
   // With one place more than the tolerance, its middle can be written, so rounding can't close it.
   input_places = max(reading.places, max(@lower.places, @upper.places) + 1)
   guard_band = root_rounded_up(band_squared, max(input_places, places_for_root(band_squared)))
@@ -70,9 +82,11 @@ pub fn Tolerance.acceptance(self, reading: Number, band_squared: Number) -> Acce
   prove every other: Number {
     if lower.exact().is_at_most(other.exact()) and other.exact().is_at_most(upper.exact()) {
       @accepts(other.exact(), band_squared.exact())
+        and @accepts(other.exact(), guard_band.exact().squared())
     }
   } by {
-    wider_band_is_safe(self, other, band_squared, guard_band)
+    wider_band_is_safe(self, other, band_squared.exact(), guard_band)
+    wider_band_is_safe(self, other, guard_band.exact().squared(), guard_band)
   }
 
   Acceptance { guard_band, limits: Tolerance { lower, upper } }

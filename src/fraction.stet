@@ -75,3 +75,8 @@ pub proof fn same_sign(a: Int, a_scale: Int, b: Int, b_scale: Int) {
   require a * a_scale == b * b_scale, a_scale > 0, b_scale > 0
   claim (a < 0) == (b < 0), (a > 0) == (b > 0)
 }
+
+pub proof fn order_is_transitive(a: Fraction, b: Fraction, c: Fraction) {
+  require a.denominator > 0, b.denominator > 0, c.denominator > 0
+  claim if a.is_at_most(b) and b.is_at_most(c) { a.is_at_most(c) }
+}

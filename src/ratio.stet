@@ -1,7 +1,9 @@
 // Exact quotients, such as a third, which may have no decimal.
 import big { Integer, power }
-import ./fraction { Fraction, fraction, total }
+import ./fraction { Fraction, compare_alike, fraction, substitute, total }
 import ./number { Exact, Number, power_of_ten }
+
+part proofs/ratio
 
 // It needn't be in its lowest terms.
 pub data Ratio { numerator: Integer, denominator: Integer } where denominator.sign() > 0
@@ -32,10 +34,21 @@ pub fn Ratio.plus(take self, other: Ratio) -> Ratio {
 }
 
 pub fn Ratio.sum(terms: [Ratio]) -> Ratio {
-  claim result.exact().has_value_of(total(terms.map(term => term.exact())))
+  spec fractions = terms.map(term => term.exact())
+  claim result.exact().has_value_of(total(fractions)) and total(fractions).denominator > 0
 
   var sum = Ratio.of(Number.of(0))
-  for term in terms { sum = sum.plus(term) }
+  for at, term in terms {
+    invariant sum.exact().has_value_of(total(fractions[..at]))
+      and total(fractions[..at]).denominator > 0
+
+    spec before = sum.exact()
+    sum = sum.plus(term)
+    prove total(fractions[..at + 1]) == total(fractions[..at]).plus(term.exact())
+    proof substitute(before, total(fractions[..at]), term.exact())
+    proof compare_alike(sum.exact(), before.plus(term.exact()), total(fractions[..at + 1]))
+  }
+
   sum
 }
 
@@ -100,6 +113,11 @@ pub fn Ratio.places_for(self, digits: Size) -> Size {
   // The two lengths leave a choice of two.
   excess = @numerator.magnitude.decimal().size - @denominator.magnitude.decimal().size
   places = max(digits - 1 - excess, 0)
+  proof shorter_is_less(@denominator.value(), digits - 1, @numerator.value(), places + 1)
+  proof if places > 0 {
+    shorter_is_less(@numerator.value(), places - 1, @denominator.value(), digits - 1)
+  }
+
   least = @denominator.mul(power_of_ten(digits - 1))
   if @numerator.mul(power_of_ten(places)).compare(least) >= 0 { places } else { places + 1 }
 }

@@ -20,11 +20,11 @@ spec fn exact_covariance(list: [Source], correlation: Correlation) -> Fraction {
 }
 
 // The sum of (c u)² over the sources, and of 2 r (c₁ u₁) (c₂ u₂) over the correlated pairs.
-pub spec fn exact_variance(sources: Sources) -> Fraction {
-  total(
-    sources.list.map(source => exact_contribution(source).squared())
-      + sources.correlations.map(correlation => exact_covariance(sources.list, correlation))
-  )
+pub spec fn exact_variance(sources: Sources) -> Fraction { total(exact_terms(sources)) }
+
+spec fn exact_terms(sources: Sources) -> [Fraction] {
+  sources.list.map(source => exact_contribution(source).squared())
+    + sources.correlations.map(correlation => exact_covariance(sources.list, correlation))
 }
 
 spec fn exact_fourth_power_over_degrees(source: Source) -> Fraction {
@@ -45,6 +45,7 @@ fn contribution(source: Source) -> Ratio {
 
 pub fn variance(sources: Sources) -> Ratio {
   claim result.exact().has_value_of(exact_variance(sources))
+  claim exact_variance(sources).denominator > 0
 
   contributions = sources.list.map(source => contribution(source))
   covariances = sources.correlations.map(correlation => {
@@ -52,7 +53,10 @@ pub fn variance(sources: Sources) -> Ratio {
       .times(contributions[correlation.first].times(contributions[correlation.second]))
   })
 
-  Ratio.sum(contributions.map(each => each.squared()) + covariances)
+  terms = contributions.map(each => each.squared()) + covariances
+  prove every at, term in terms { term.exact() == exact_terms(sources)[at] }
+  prove terms.map(term => term.exact()) == exact_terms(sources)
+  Ratio.sum(terms)
 }
 
 fn fourth_power_over_degrees(source: Source) -> Ratio {
@@ -64,6 +68,7 @@ fn fourth_power_over_degrees(source: Source) -> Ratio {
 
 pub fn fourth_powers_over_degrees(list: [Source]) -> Ratio {
   claim result.exact().has_value_of(exact_fourth_powers_over_degrees(list))
+  claim exact_fourth_powers_over_degrees(list).denominator > 0
 
   Ratio.sum(list.map(source => fourth_power_over_degrees(source)))
 }

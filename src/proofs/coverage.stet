@@ -84,3 +84,46 @@ proof fn reaches_what_is_supported(
     sum_is_zero(sources.list)
   }
 }
+
+proof fn reaches_what_is_supported_unrounded(
+  sources: Sources,
+  variance: Fraction,
+  sum: Fraction,
+  effective: Effective,
+  degrees: DegreesOfFreedom,
+) {
+  spec true_variance = unrounded.exact_variance(sources)
+  spec true_sum = unrounded.exact_fourth_powers_over_degrees(sources.list)
+  spec limit = variance.squared()
+
+  require variance.has_value_of(true_variance),
+    variance.denominator > 0,
+    true_variance.denominator > 0
+  require sum.has_value_of(true_sum), sum.denominator > 0, true_sum.denominator > 0
+  require effective.numerator.exact() == whole(limit.numerator * sum.denominator)
+  require effective.denominator.exact() == whole(limit.denominator * sum.numerator)
+
+  claim effective.is_at_least(degrees) == supports_unrounded(sources, degrees)
+
+  if degrees is :finite(count) {
+    spec wanted = fraction(count.exact())
+    prove effective.is_at_least(degrees) == wanted.times(sum).is_at_most(limit)
+    substitute(sum, true_sum, wanted)
+    prove limit.has_value_of(true_variance.squared())
+    compare_alike(wanted.times(sum), wanted.times(true_sum), limit)
+    compare_alike(limit, true_variance.squared(), wanted.times(true_sum))
+  } else {
+    prove (sum.numerator == 0) == (true_sum.numerator == 0)
+  }
+}
+
+proof fn larger_covers_both(rows: [Row], a: Number, b: Number) {
+  claim every row in rows {
+    if row.factor.exact().is_at_most(a.exact()) or row.factor.exact().is_at_most(b.exact()) {
+      row.factor.exact().is_at_most(larger(a, b).exact())
+    }
+  } by {
+    order_is_transitive(fraction(row.factor.exact()), fraction(a.exact()), fraction(b.exact()))
+    order_is_transitive(fraction(row.factor.exact()), fraction(b.exact()), fraction(a.exact()))
+  }
+}

@@ -24,7 +24,7 @@ proof fn apart_by_more(low: Exact, high: Exact, band_squared: Exact, band: Exact
 proof fn wider_band_is_safe(
   tolerance: Tolerance,
   reading: Number,
-  band_squared: Number,
+  band_squared: Exact,
   band: Number,
 ) {
   spec lower = tolerance.lower.exact()
@@ -32,10 +32,10 @@ proof fn wider_band_is_safe(
   spec value = reading.exact()
   spec width = band.exact()
 
-  require width.units >= 0, band_squared.exact().is_at_most(width.squared())
+  require width.units >= 0, band_squared.places >= 0, band_squared.is_at_most(width.squared())
 
   claim if lower.plus(width).is_at_most(value) and value.is_at_most(upper.minus(width)) {
-    tolerance.accepts(value, band_squared.exact())
+    tolerance.accepts(value, band_squared)
   }
 
   spec places = lower.places + upper.places + value.places + width.places + band_squared.places
@@ -44,8 +44,8 @@ proof fn wider_band_is_safe(
     order_at(value, upper.minus(width), places)  // The upper limit mirrors the lower one.
     sum_at(lower, width, places)
     sum_at(upper, width, places)
-    apart_by_more(lower, value, band_squared.exact(), width, places)
-    apart_by_more(value, upper, band_squared.exact(), width, places)
+    apart_by_more(lower, value, band_squared, width, places)
+    apart_by_more(value, upper, band_squared, width, places)
   }
 }
 
@@ -91,4 +91,58 @@ proof fn least_band_is_cleared(
   gap_holds_band(value, tolerance.upper.exact(), band_squared.exact(), band.exact())
   order_at(lower, value, places)
   order_at(value, upper, places)
+}
+
+// A reading that clears a band also clears any that's no wider.
+pub proof fn narrower_band_is_cleared(
+  tolerance: Tolerance,
+  reading: Number,
+  wide: Exact,
+  narrow: Fraction,
+) {
+  require wide.places >= 0, narrow.denominator > 0, narrow.is_at_most(fraction(wide))
+  claim if tolerance.accepts(reading.exact(), wide) {
+    tolerance.accepts_fraction(reading.exact(), narrow)
+  }
+
+  spec value = reading.exact()
+  order_is_transitive(
+    narrow,
+    fraction(wide),
+    fraction(value.minus(tolerance.lower.exact()).squared()),
+  )
+  order_is_transitive(
+    narrow,
+    fraction(wide),
+    fraction(tolerance.upper.exact().minus(value).squared()),
+  )
+}
+
+proof fn rounding_stays_below(value: Fraction, rounded: Exact, limit: Exact) {
+  require value.denominator > 0, is_rounded_up(rounded, value), 0 <= limit.places <= rounded.places
+  claim if value.is_at_most(fraction(limit)) { rounded.is_at_most(limit) }
+
+  spec smaller = Exact { ..rounded, units: rounded.units - 1 }
+  order_at(rounded, limit, rounded.places)
+  order_at(limit, smaller, rounded.places)
+  order_is_transitive(value, fraction(limit), fraction(smaller))
+}
+
+// Rounding a band's square up changes no verdict, if it keeps twice the places of the gaps.
+pub proof fn fine_rounding_is_exact(
+  tolerance: Tolerance,
+  reading: Number,
+  rounded: Exact,
+  band: Fraction,
+) {
+  require band.denominator > 0, is_rounded_up(rounded, band)
+  require rounded.places
+    >= 2 * max(reading.places, max(tolerance.lower.places, tolerance.upper.places))
+
+  spec value = reading.exact()
+  claim tolerance.accepts(value, rounded) == tolerance.accepts_fraction(value, band)
+
+  narrower_band_is_cleared(tolerance, reading, rounded, band)
+  rounding_stays_below(band, rounded, value.minus(tolerance.lower.exact()).squared())
+  rounding_stays_below(band, rounded, tolerance.upper.exact().minus(value).squared())
 }
