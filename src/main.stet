@@ -22,9 +22,8 @@ import ./report
 // point NAME nominal=N reading=R tolerance=T      limits of N - T and N + T
 // point NAME ... tolerance=T relative=P           adds P x |N| to T
 // point NAME nominal=N reading=R lower=L upper=U  the limits themselves
-// source NAME ... relative=P                      adds P x |N| to U at each point, before any
-// divisor at POINT SOURCE FIELD...                        replaces those fields, such as divisor=,
-// at that point
+// source NAME ... relative=P                      adds P x |N| to U at each point, before dividing
+// at POINT SOURCE FIELD...                        replaces fields, such as divisor=, at that point
 //
 // Exits with 0 for a pass, 1 for a failure, 2 for an error and 3 if the verdict is withheld.
 data Options {

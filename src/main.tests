@@ -675,7 +675,11 @@ test "a divisor that's 0 or repeated prints no report" with scenarios {
 }
 
 test "the help shows the divisor" with scenarios {
-  with_tool(() => expect_outcome(run_command("--help"), 0, ["source NAME ... divisor=D"]))
+  with_tool(() => expect_outcome(run_command("--help"), 0, [
+    "\nsource NAME ... divisor=D",
+    "\nat POINT SOURCE",
+    "such as divisor=, at that point\n",
+  ]))
 }
 
 const divided_meter = """
