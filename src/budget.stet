@@ -23,8 +23,7 @@ pub data Budget {
 pub data Assessment { coverage: Coverage, decision: Decision? }
 
 // The expanded uncertainty and the guard band are kept as their squares, which are exact unless
-// they come from `unrounded_variance`. That's only there if the sources' own variance was too
-// small.
+// they come from `unrounded_variance`. That's only there if `overrule` gave the decision.
 pub data Decision {
   expanded_squared: Number,
   band_squared: Number,
@@ -164,6 +163,9 @@ pub fn Budget.assess_unchecked(self) -> Assessment {
 
 fn Budget.decide(self, factor: Number) -> Decision {
   claim @is_decision_for(factor, result)
+  claim (result.verdict is :pass)
+    == @tolerance.accepts(@reading.exact(), result.band_squared.exact())
+  claim (result.verdict is :out_of_tolerance) == not @tolerance.contains(@reading.exact())
   claim if @sources.have_divisor()
       and @tolerance.acceptance(@reading, result.band_squared) returns page
       and page.limits is some(limits) {
@@ -204,17 +206,7 @@ fn Budget.overrule(self, factor: Number, rounded_band_squared: Number) -> Decisi
 
   spec needed = @unrounded_band_squared(factor)
   spec printed = shown.guard_band.exact().squared()
-  proof substitute(
-    variance.exact(),
-    unrounded.exact_variance(@sources),
-    fraction(factor.exact().squared()),
-  )
-  proof substitute(
-    expanded.exact(),
-    fraction(factor.exact().squared()).times(unrounded.exact_variance(@sources)),
-    fraction(@guard_band_multiple.exact().squared()),
-  )
-  prove band.exact().has_value_of(needed), needed.denominator > 0
+  proof band_follows_variance(self, factor, variance.exact())
   proof compare_alike(band.exact(), needed, fraction(printed))
   if band.is_at_most(Ratio.of(shown.guard_band.squared())) {
     proof band_is_safe(self, factor, printed)

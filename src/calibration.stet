@@ -147,7 +147,14 @@ pub fn Calibration.assess(self) -> List<Assessment> {
   }
 
   check_correlations(@sources)
-  @points.map(point => @budget_at(point).assess_unchecked())
+  var assessments = List<Assessment>()
+  for done, point in @points {
+    invariant assessments.size == done
+
+    assessments.push(@budget_at(point).assess_unchecked())
+  }
+
+  assessments
 }
 
 // The verdict on one point, or on the instrument.

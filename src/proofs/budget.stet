@@ -1,6 +1,21 @@
 // Compares the guard bands of the rounded and the unrounded quotients.
 part of budget
 
+proof fn band_follows_variance(budget: Budget, factor: Number, variance: Fraction) {
+  spec exact = unrounded.exact_variance(budget.sources)
+  spec factor_squared = fraction(factor.exact().squared())
+  spec multiple_squared = fraction(budget.guard_band_multiple.exact().squared())
+  spec needed = budget.unrounded_band_squared(factor)
+
+  require variance.has_value_of(exact), exact.denominator > 0
+
+  claim multiple_squared.times(factor_squared.times(variance)).has_value_of(needed)
+  claim needed.denominator > 0
+
+  substitute(variance, exact, factor_squared)
+  substitute(factor_squared.times(variance), factor_squared.times(exact), multiple_squared)
+}
+
 proof fn band_is_safe(budget: Budget, factor: Number, band_squared: Exact) {
   spec needed = budget.unrounded_band_squared(factor)
 
