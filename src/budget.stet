@@ -215,8 +215,6 @@ fn Budget.overrule(self, factor: Number, rounded_band_squared: Number) -> Decisi
 
   band_squared = square_rounded_up(band, shown.guard_band.places)
   spec used = band_squared.exact()
-  proof compare_alike(band.exact(), needed, fraction(used))
-  proof compare_alike(band.exact(), needed, fraction(Exact { ..used, units: used.units - 1 }))
   proof fine_rounding_is_exact(@tolerance, @reading, used, needed)
   proof overruling_is_stricter(self, rounded_band_squared.exact(), printed, needed, used)
   proof band_is_safe(self, factor, used)

@@ -85,6 +85,7 @@ pub fn Tolerance.acceptance(self, reading: Number, band_squared: Number) -> Acce
         and @accepts(other.exact(), guard_band.exact().squared())
     }
   } by {
+    // Once for the real band, and once for the printed one.
     wider_band_is_safe(self, other, band_squared.exact(), guard_band)
     wider_band_is_safe(self, other, guard_band.exact().squared(), guard_band)
   }

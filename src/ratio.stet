@@ -39,12 +39,12 @@ pub fn Ratio.sum(terms: [Ratio]) -> Ratio {
 
   var sum = Ratio.of(Number.of(0))
   for at, term in terms {
+    // The sum has the value of the terms so far, though not their denominator.
     invariant sum.exact().has_value_of(total(fractions[..at]))
       and total(fractions[..at]).denominator > 0
 
     spec before = sum.exact()
     sum = sum.plus(term)
-    prove total(fractions[..at + 1]) == total(fractions[..at]).plus(term.exact())
     proof substitute(before, total(fractions[..at]), term.exact())
     proof compare_alike(sum.exact(), before.plus(term.exact()), total(fractions[..at + 1]))
   }

@@ -12,7 +12,6 @@ proof fn band_follows_variance(budget: Budget, factor: Number, variance: Fractio
   claim multiple_squared.times(factor_squared.times(variance)).has_value_of(needed)
   claim needed.denominator > 0
 
-  substitute(variance, exact, factor_squared)
   substitute(factor_squared.times(variance), factor_squared.times(exact), multiple_squared)
 }
 
@@ -51,6 +50,5 @@ proof fn overruling_is_stricter(
   claim if budget.tolerance.accepts(reading, used) { budget.tolerance.accepts(reading, rounded) }
 
   order_is_transitive(needed, fraction(rounded), fraction(printed))
-  order_is_transitive(fraction(rounded), needed, fraction(used))
   narrower_band_is_cleared(budget.tolerance, budget.reading, used, fraction(rounded))
 }

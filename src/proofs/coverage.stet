@@ -111,9 +111,6 @@ proof fn reaches_what_is_supported_unrounded(
     substitute(sum, true_sum, wanted)
     prove limit.has_value_of(true_variance.squared())
     compare_alike(wanted.times(sum), wanted.times(true_sum), limit)
-    compare_alike(limit, true_variance.squared(), wanted.times(true_sum))
-  } else {
-    prove (sum.numerator == 0) == (true_sum.numerator == 0)
   }
 }
 
@@ -122,8 +119,5 @@ proof fn larger_covers_both(rows: [Row], a: Number, b: Number) {
     if row.factor.exact().is_at_most(a.exact()) or row.factor.exact().is_at_most(b.exact()) {
       row.factor.exact().is_at_most(larger(a, b).exact())
     }
-  } by {
-    order_is_transitive(fraction(row.factor.exact()), fraction(a.exact()), fraction(b.exact()))
-    order_is_transitive(fraction(row.factor.exact()), fraction(b.exact()), fraction(a.exact()))
   }
 }

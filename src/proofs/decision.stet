@@ -125,7 +125,6 @@ proof fn rounding_stays_below(value: Fraction, rounded: Exact, limit: Exact) {
   spec smaller = Exact { ..rounded, units: rounded.units - 1 }
   order_at(rounded, limit, rounded.places)
   order_at(limit, smaller, rounded.places)
-  order_is_transitive(value, fraction(limit), fraction(smaller))
 }
 
 // Rounding a band's square up changes no verdict, if it keeps twice the places of the gaps.
@@ -143,6 +142,8 @@ pub proof fn fine_rounding_is_exact(
   claim tolerance.accepts(value, rounded) == tolerance.accepts_fraction(value, band)
 
   narrower_band_is_cleared(tolerance, reading, rounded, band)
+
+  // Each limit has its own gap.
   rounding_stays_below(band, rounded, value.minus(tolerance.lower.exact()).squared())
   rounding_stays_below(band, rounded, tolerance.upper.exact().minus(value).squared())
 }

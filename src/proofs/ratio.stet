@@ -23,8 +23,5 @@ proof fn shorter_is_less(a: Int, a_zeros: Int, b: Int, b_zeros: Int) {
     big.exponents_add(10, decimal(a).size, a_zeros)
     big.exponents_add(10, decimal(b).size - 1, b_zeros)
     big.exponents_add(10, a_size, b_size - 1 - a_size)
-    prove a * power(10, a_zeros) < power(10, a_size)
-    prove power(10, a_size) <= power(10, b_size - 1)
-    prove power(10, b_size - 1) <= b * power(10, b_zeros)
   }
 }
