@@ -46,6 +46,7 @@ comment. Lines may come in any order, apart from the table's rows.
 | `tolerance LOWER UPPER` | one, unless there are points | The limits themselves, in the reading's unit. |
 | `guard-band MULTIPLE` | one | The guard band, as a multiple of the expanded uncertainty. 0 or more. |
 | `source NAME uncertainty=U sensitivity=C dof=N` | one or more | A standard uncertainty (0 or more), the signed sensitivity that turns it into the reading's unit, and its degrees of freedom (more than 0, or `inf`). NAME is one word. |
+| `source NAME … divisor=D` | | Divides U by D, which is more than 0. See [Divisors](#divisors). |
 | `correlation NAME NAME COEFFICIENT` | one for a pair, at most | From -1 to 1. A pair that isn't listed has 0. |
 | `coverage DOF FACTOR` | any | A row of the lab's table. Down the table, DOF has to rise, and FACTOR mustn't. The last DOF may be `inf`. |
 | `factor FACTOR` | one, at most | The coverage factor that the lab states. |
@@ -59,6 +60,28 @@ No line marks the end, so a file that's cut short is judged on what's left. Losi
 correlation, a point, an `at` line or the last digits of a factor that way can turn a failure into a
 pass.
 
+## Divisors
+
+With `divisor=D`, a source can be typed as it's quoted. D may be a certificate's k, or 1.732 for the
+half-width of a rectangular distribution:
+
+```
+source certificate  uncertainty=0.8  divisor=2.13   sensitivity=1  dof=20
+source probe        uncertainty=0.1  divisor=1.732  sensitivity=1  dof=inf
+```
+
+The standard uncertainty is `uncertainty=`, plus any P × |N| from `relative=`, all divided by D. It's
+rounded up to four significant digits, or to a whole number from 1000 up, with no trailing zeros after
+the point. So these two are 0.3756 and 0.05774, and a divisor of 1 rounds too. The report shows that
+figure under Uncertainty, and works on from it. The sensitivity and degrees of freedom aren't divided.
+
+Rounding up isn't always safe, so there are two exceptions, in which a figure in the full report is
+marked "from the unrounded quotients":
+- A larger uncertainty can raise the effective degrees of freedom to a row that they don't really
+  reach. If the unrounded quotients get a larger factor, or none, their degrees of freedom are used.
+- It can also cancel more of a correlated source. If the printed acceptance limits would be wider than
+  the unrounded quotients allow, their combined uncertainty is used.
+
 ## Several test points
 
 One file can hold a whole calibration. It has these lines, and no `reading` or `tolerance` line.
@@ -69,8 +92,8 @@ Labeled fields may come in any order.
 | `point NAME nominal=N reading=R tolerance=T` | A test point, with limits of N − T and N + T. NAME is one word, which no other point has. |
 | `point NAME … tolerance=T relative=P` | Adds P × \|N\| to T. T and P are 0 or more. |
 | `point NAME nominal=N reading=R lower=L upper=U` | A test point that gives the limits themselves. |
-| `source NAME … relative=P` | Adds P × \|N\| to the source's standard uncertainty at each point, before the sensitivity. |
-| `at POINT SOURCE FIELD…` | Replaces one or more of the source's `uncertainty=`, `relative=`, `sensitivity=` and `dof=`, at just that point. One line for a point and a source, at most. |
+| `source NAME … relative=P` | Adds P × \|N\| to the source's uncertainty at each point, before any divisor and the sensitivity. |
+| `at POINT SOURCE FIELD…` | Replaces one or more of the source's `uncertainty=`, `relative=`, `divisor=`, `sensitivity=` and `dof=`, at just that point. It may give a divisor to a source that has none. One line for a point and a source, at most. |
 
 A file without points can't have `relative=` or an `at` line. In [this meter's file](examples/meter.txt),
 the tolerance at 1 V is 35 ppm plus 5 µV, and the readings scatter more at 10 V:
@@ -97,7 +120,8 @@ PASS: 4 passed, 0 failed, 0 withheld.
 
 Every source and correlation, the table, the stated factor and the guard band's multiple apply at
 every point. Each point has its own effective degrees of freedom, and so its own factor. Limits and
-uncertainties that are worked out are exact, and are written with no trailing zeros.
+uncertainties that are worked out are exact, apart from a divisor's rounding, and are written with no
+trailing zeros.
 
 A point's verdict is `PASS`, or else `FAIL` or `WITHHELD` with the reason. If any point fails, the
 last line begins with `FAIL` and the exit code is 1. Otherwise, if any is withheld, it's
@@ -120,15 +144,17 @@ as a file of its own would. A mistake anywhere in the file still stops it.
 4. The instrument passes if the reading is inside both limits by at least the guard band: the
    multiple, times the factor, times the square root of the variance.
 
-The verdict compares exact squares. Only the report rounds: uncertainties up, degrees of freedom down
-and acceptance limits inward, to at least as many places as the reading has.
+The verdict compares exact squares. Apart from a divisor's quotient, only the report rounds:
+uncertainties up, degrees of freedom down and acceptance limits inward, to at least as many places as
+the reading has.
 
 Ten thousand independent sources take under a second, and 400 that are all correlated take a second
 or two. Correlations that are exactly on the edge of what's possible can take far longer, if they
 link many sources and have many digits. With 17 digits, 200 linked sources take 20 seconds if two of
 them have a correlation of 1. Memory grows with the square of the number that are linked, to about
 800 MB for 5,000. The correlations are checked once for all points, so 500 points with 30 sources that
-are all correlated take under a second.
+are all correlated take under a second. Divisors that all differ make the unrounded sums long: 10,000
+sources take under a second if their divisors have five digits, but half a minute if they have 17.
 
 ## What's proved, and what's tested
 
@@ -143,6 +169,8 @@ Proved, about reading the file (src/layout.stet says what a file means):
 - No accepted file has both points and a `reading` or `tolerance` line, or has `relative=` or an `at`
   line without points. Each `at` line names a point and a source that exist, and no two name the same.
 - A file with a coverage factor below 1 is never accepted, on a `factor` line or in any row.
+- A source has just the divisor on its own line, if any. Its standard uncertainty is then the quotient,
+  rounded up as described above.
 
 About a budget, whether it's a whole file's or one point's:
 - It's rejected exactly when its correlations are impossible, which is when some weighted sum of
@@ -152,16 +180,19 @@ About a budget, whether it's a whole file's or one point's:
 - Correlated sources get the stated factor, or else no verdict. Effective degrees of freedom are never
   worked out for them.
 - For independent sources, a table gives the factor of the last row that the exact Welch-Satterthwaite
-  value reaches, unless a larger one is stated. If it reaches no row, there's no verdict. Down a table,
-  degrees of freedom rise and factors don't.
+  value reaches, unless a larger one is stated. If it reaches no row, there's no verdict. With a divisor,
+  that goes for both the rounded and the unrounded quotients, and the larger factor is used. Down a
+  table, degrees of freedom rise and factors don't.
 - The factor behind a verdict is never below 1, and never smaller than one that the lab states. For
   independent sources, it's never smaller than the table's either.
-- Given a factor, the verdict is a pass exactly when step 4 says so, with no rounding. A failure is
-  called out of tolerance exactly when the reading is.
+- Given a factor, the verdict is a pass exactly when step 4 says so, with no rounding. With a divisor,
+  step 4 has to say so for both the rounded and the unrounded quotients. A failure is called out of
+  tolerance exactly when the reading is.
 
 About test points:
 - A point's budget has exactly the limits and uncertainties given above, with no trailing zeros in
-  those that are worked out. Changing other points, or their `at` lines, can't change it.
+  those that are worked out. A source's divisor there is that of its `at` line, or else its own.
+  Changing other points, or their `at` lines, can't change it.
 - Each point gets the verdict that its budget gets alone. A calibration is rejected exactly when its
   correlations are impossible.
 - The instrument passes exactly when every point does, and fails exactly when some point does.
@@ -174,9 +205,9 @@ About what comes out:
   and its PASS, FAIL or WITHHELD. It ends with a paragraph that begins with the instrument's verdict.
 - The exit code is 0, 1 or 3 for that same verdict. It's 2 if the file can't be read, has a mistake or
   is rejected, or if the report can't be written.
-- Any reading within the rounded acceptance limits would pass the exact test, and the file's reading
-  is within them if it passes. Their row of the report has those limits, and the reading's row has
-  the reading, with no further rounding.
+- Any reading within the rounded acceptance limits would pass the exact test, with unrounded
+  quotients too, and the file's reading is within them if it passes. Their row of the report has those
+  limits, and the reading's row has the reading, with no further rounding.
 
 Checked on every call: for correlations at the edge of what's possible, the check divides whole
 numbers, and Bareiss's theorem says that there's never a remainder. That theorem isn't proved here.
@@ -188,12 +219,15 @@ Only tested:
 - That correlations which are clear of the edge are checked quickly.
 - Laying out the report's rows as tables, the rest of its words, and its other figures, such as the
   shares, the printed factor and where it came from, and the printed degrees of freedom.
+- That the report shows a source's rounded quotient, and marks a figure from the unrounded ones in just
+  the two cases above.
 - In a table of points, the other columns, the reason after FAIL or WITHHELD, and the last line's counts.
 - The command line, and that the file which it names is the one that's read.
 
 The whole path from a file's text to its printed verdict is also compared with a separate model, on
-both sides of each limit. Its generated budgets have one to five sources, their own tables and
-tolerances, shuffled lines and numbers spelled in many ways. Generated files with points are compared
-with a file written out for each point, both row by row and by their full reports. The check on
-correlations is compared with determinants too, and the scripts in test/ run the built program on very
-large budgets and calibrations.
+both sides of each limit. Its generated budgets have one to five sources, with or without divisors,
+their own tables and tolerances, shuffled lines and numbers spelled in many ways. Some are aimed at
+the two exceptions for divisors. Generated files with points are compared with a file written out for
+each point, both row by row and by their full reports. The check on correlations is compared with
+determinants too, and the scripts in test/ run the built program on very large budgets and
+calibrations.
