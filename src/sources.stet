@@ -50,6 +50,8 @@ pub fn Source.divided_by(take self, divisor: Positive?) -> Source {
   claim result.undivided() == @uncertainty and result.has_divisor(divisor)
 
   quotient = Quotient { dividend: @uncertainty, divisor: divisor else return self }
+
+  // allow(slow-guard): it only tests the sign of a number that was just worked out.
   Source { ..self, uncertainty: to_four_digits(quotient.ratio()), quotient }
 }
 
