@@ -164,8 +164,8 @@ long, and they rely on the claims of Stet's own libraries, such as those on big 
 
 Proved, about reading the file (src/layout.stet says what a file means):
 - A number has exactly the value that was written, and any number in the form above can be read.
-- If a file is accepted, each of its lines is blank, a comment or one of the nine kinds. What's read
-  has every such line's names and numbers, and nothing else. No source, pair or point is in it twice.
+- If a file is accepted, each of its lines is blank, a comment or one of the nine kinds above. Every
+  name and number is read as written, and nothing is added. No source, pair or point is listed twice.
 - No accepted file has both points and a `reading` or `tolerance` line, or has `relative=` or an `at`
   line without points. Each `at` line names a point and a source that exist, and no two name the same.
 - A file with a coverage factor below 1 is never accepted, on a `factor` line or in any row.
@@ -175,14 +175,15 @@ Proved, about reading the file (src/layout.stet says what a file means):
 About a budget, whether it's a whole file's or one point's:
 - It's rejected exactly when its correlations are impossible, which is when some weighted sum of
   quantities with those correlations would have a negative variance.
-- The variance is exactly the sum in step 2, over every source and every correlation. An accepted
-  budget's is never negative.
+- The variance is exactly the sum in step 2, over every source and every correlation. If the budget is
+  accepted, that's never negative.
 - Correlated sources get the stated factor, or else no verdict. Effective degrees of freedom are never
   worked out for them.
-- For independent sources, a table gives the factor of the last row that the exact Welch-Satterthwaite
-  value reaches, unless a larger one is stated. If it reaches no row, there's no verdict. With a divisor,
-  that goes for both the rounded and the unrounded quotients, and the larger factor is used. Down a
-  table, degrees of freedom rise and factors don't.
+- Down the lab's table, degrees of freedom rise and factors don't.
+- With a table, independent sources get the factor of the last row that their exact effective degrees
+  of freedom reach, unless a larger one is stated. If they reach no row, there's no verdict.
+- With a divisor, that lookup is done for both the rounded and the unrounded quotients. The larger
+  factor is used, and if either gets none, there's no verdict.
 - The factor behind a verdict is never below 1, and never smaller than one that the lab states. For
   independent sources, it's never smaller than the table's either.
 - Given a factor, the verdict is a pass exactly when step 4 says so, with no rounding. With a divisor,
@@ -199,15 +200,16 @@ About test points:
 - `--point` gives the full report and exit code of that point's budget.
 
 About what comes out:
-- A full report ends with a paragraph that begins with that verdict: PASS, one of the two kinds of FAIL,
-  or VERDICT WITHHELD and the reason that applies.
-- A table of points has a row for each, in order, with its name, its reading, its acceptance limits
-  and its PASS, FAIL or WITHHELD. It ends with a paragraph that begins with the instrument's verdict.
+- A full report's last paragraph gives the budget's verdict: PASS, one of the two kinds of FAIL, or
+  VERDICT WITHHELD and the reason that applies.
+- The last line under a table of points gives the instrument's verdict.
 - The exit code is 0, 1 or 3 for that same verdict. It's 2 if the file can't be read, has a mistake or
   is rejected, or if the report can't be written.
-- Any reading within the rounded acceptance limits would pass the exact test, with unrounded
-  quotients too, and the file's reading is within them if it passes. Their row of the report has those
-  limits, and the reading's row has the reading, with no further rounding.
+- Rounding the acceptance limits never lets in a reading that should fail, even by the unrounded
+  quotients. If the file's reading passes, it's within them.
+- The report's rows are given those limits and the reading, with no further rounding.
+- A row is made for each point, with its name and its PASS, FAIL or WITHHELD. That the printed table
+  holds those rows, all of them and in order, is only tested.
 
 Checked on every call: for correlations at the edge of what's possible, the check divides whole
 numbers, and Bareiss's theorem says that there's never a remainder. That theorem isn't proved here.
@@ -216,12 +218,15 @@ A remainder would stop the program with no verdict.
 Only tested:
 - That a well-formed file is accepted, that a control character is refused, and each error's words.
 - That the sources named in a rejection are impossible by themselves.
-- That correlations which are clear of the edge are checked quickly.
-- Laying out the report's rows as tables, the rest of its words, and its other figures, such as the
-  shares, the printed factor and where it came from, and the printed degrees of freedom.
-- That the report shows a source's rounded quotient, and marks a figure from the unrounded ones in just
-  the two cases above.
-- In a table of points, the other columns, the reason after FAIL or WITHHELD, and the last line's counts.
+- Speed. [REVIEWS.md](REVIEWS.md) has two kinds of large budget that are slow.
+- The report's other figures: the combined and expanded uncertainties, the guard band, the factor and
+  where it came from, the degrees of freedom, the tolerance, and the sources' and correlations' rows.
+  The verdict doesn't depend on how these are printed.
+- That the printed acceptance limits are no narrower than rounding needs.
+- Laying out the report's rows as tables, and the rest of its words.
+- That the full report shows a source's rounded quotient, and marks a figure from the unrounded ones in
+  just the two cases under [Divisors](#divisors).
+- In a table of points, the reason after FAIL or WITHHELD, and the last line's counts.
 - The command line, and that the file which it names is the one that's read.
 
 The whole path from a file's text to its printed verdict is also compared with a separate model, on
