@@ -88,3 +88,57 @@ rows are proved (`point_rows`), but `render_points` claims only its last line, s
 reorder them with every claim still true. README.md now says so. It also now says outright that the
 printed uncertainties and guard band are only tested, and that the proofs don't stop the printed
 acceptance limits from being narrower than they need be.
+
+## 2027-01-06, at 58a86f8
+A second look, where the review above didn't go. There's one new bug, and it can turn a failure into a
+pass. The code hasn't changed since that review, so its two bugs and seven questions are still open.
+
+### What was tried
+- Text as it's pasted from a document: Unicode spaces, invisible characters, wide and accented names,
+  negative zeros, and numbers such as `.5`, `1,5` or one with an exponent of 20 digits.
+- 12,000 damaged copies of the examples, many with extreme numbers, of which 3,400 got a report. None
+  panicked. The build from `stet release` gave the same output, files with no divisor kept the report
+  and exit code that they had at 479db2e, and each point's row matched its `--point` report.
+- 5,000 sets of correlations among up to 12 sources, against exact elimination. Each was accepted or
+  rejected rightly, and the sources named in a rejection were impossible by themselves.
+- Odd command lines and file names, a terminal that hangs up, pipes that are non-blocking or stall for
+  70 s, and signals while it reads, works and writes. No run that was cut off gave a verdict's code.
+- Speed with 500 points and 30 sources, mixing long numbers, divisors, correlations and a table of 200
+  rows: 2 s at most. With 400 sources that are all correlated, in a dozen ways: 5 s at most.
+
+### The bug
+**A no-break space after a name drops the next field without warning, and a failing instrument passes.**
+
+```sh
+meter() {
+  printf 'guard-band 1\nfactor 2\n'
+  printf "source cal$1relative=4e-6 uncertainty=1.5e-6 sensitivity=1 dof=inf\n"
+  printf 'point 10V nominal=10 reading=10.00035 tolerance=400e-6\n'
+}
+meter ' ' | tmp/main -          # FAIL, exit 1, expanded uncertainty 0.00008300
+meter '\302\240' | tmp/main -   # PASS, exit 0, expanded uncertainty 0.000003000
+```
+
+The two files look the same, and the second's space (U+00A0) is common in text that's pasted from a
+data sheet or a web page. It should fail as the first does, or be refused with exit code 2 and its
+line: README.md says that NAME is one word, and rule 7 in NOTES.md says that a line is never guessed at.
+The program passes it, on an uncertainty that's 28 times too small. The table of points gives no sign
+of that. Only `--point 10V` shows a source named `cal relative=4e-6`.
+
+It happens when the first field is an optional one, and no `at` or `correlation` line uses the name.
+U+2009, U+202F and U+3000 do the same. A source's `divisor=2` or a point's `relative=` is lost in that
+way too, which failed instruments that should pass.
+
+### For the owner to decide
+These go on from the seven above. Each was seen.
+
+8. **Should a name that looks like a field be refused?** If the name is left out, as in
+   `source relative=4e-6 uncertainty=1.5e-6 sensitivity=1 dof=inf`, the source is named
+   `relative=4e-6` and has no relative part. The meter above then passes, again with no sign in the
+   table. It is one word, so README.md allows it.
+9. **Should README.md suggest adding a line with `cat`?** If the file ends with a comment and no line
+   break, the added line joins the comment. End the gauge block's file with `# checked by AB` in that
+   way, and README.md's command passes it without the correlation, where it should get no verdict.
+10. **Should a rejection name only the sources that conflict?** Link 30 sources in a chain by
+    correlations of 0.1, and make the last two 0.9. The last three sources are impossible by
+    themselves, but the error names all 30 and no line, so the technician has to hunt for the slip.
