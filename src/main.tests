@@ -851,3 +851,59 @@ test "the rounded variance stands if its printed limits are safe, or there are n
     ])
   })
 }
+
+const field_in_name =
+  "a name can't contain '=', so the name, or an ordinary space after it, may be missing"
+
+test "a field that has become part of a name stops the report" with scenarios {
+  top = "guard-band 1\nfactor 2\n"
+  fields = "uncertainty=1.5e-6 sensitivity=1 dof=inf\n"
+  point = "point 10V nominal=10 reading=10.00035 tolerance=400e-6\n"
+  joined = "point 1Vrelative=35e-6 nominal=1 reading=1.000012 tolerance=5e-6\n"
+  with_tool(() => {
+    expect run_command("-", input: "{top}source cal\u{a0}relative=4e-6 {fields}{point}")
+      == refusal("line 3: {field_in_name}: 'cal\u{a0}relative=4e-6'")
+    expect run_command("-", input: "{top}{point}source relative=4e-6 {fields}")
+      == refusal("line 4: {field_in_name}: 'relative=4e-6'")
+    expect run_command("--point 10V -", input: "{top}source cal {fields}{point}{joined}")
+      == refusal("line 5: {field_in_name}: '1Vrelative=35e-6'")
+  })
+}
+
+test "a name may be accented, and a comment may contain =" with scenarios {
+  input = """
+    reading 0.25
+    tolerance -1 1
+    guard-band 1
+    factor 2
+    source étalon uncertainty=0.3 sensitivity=1 dof=inf # k=2 on the certificate
+    source dérive_µV uncertainty=0.1 divisor=1.732 sensitivity=-1 dof=inf
+    correlation étalon dérive_µV 0.5
+
+    """
+
+  stdout = """
+    Source     Uncertainty  Sensitivity  DoF  Contribution  Share of variance
+    étalon             0.3            1  inf           0.3             118.4%
+    dérive_µV      0.05774           -1  inf      -0.05774               4.4%
+
+    Correlation           Coefficient  Share of variance
+    étalon and dérive_µV          0.5             -22.8%
+
+    Combined standard uncertainty  0.2758
+    Effective degrees of freedom   not valid for correlated sources
+    Coverage factor                2 (stated by the lab)
+    Expanded uncertainty           0.5515
+    Guard band                     0.5515 (1 x the expanded uncertainty)
+    Acceptance limits              -0.4485 to 0.4485
+    Tolerance                      -1 to 1
+    Reading                        0.25
+
+    PASS: the reading is within the acceptance limits.
+
+    """
+
+  with_tool(() => {
+    expect run_command("-", input: input) == CommandResult { stdout }
+  })
+}
