@@ -99,7 +99,12 @@ pub spec fn give_relative_sources(
 }
 
 pub spec fn Line.gives_source(self, source: Source, relative: NonNegative?) -> Bool {
-  @words is [_, name, ..] and name == source.name and give_source(@words[2..], source, relative)
+  @has_name(source.name) and give_source(@words[2..], source, relative)
+}
+
+// A name is the only word that's taken as it comes, so it's where a field could go unread.
+pub spec fn Line.has_name(self, name: [u8]) -> Bool {
+  @words.size > 1 and @words[1] == name and not name.has('=')
 }
 
 // With as many fields as labels, each label is there once and nothing else is.
@@ -120,7 +125,7 @@ pub spec fn give_points(lines: [Line], points: [Point]) -> Bool {
 }
 
 pub spec fn Line.gives_point(self, point: Point) -> Bool {
-  @words is [_, name, ..] and name == point.name and give_point(@words[2..], point)
+  @has_name(point.name) and give_point(@words[2..], point)
 }
 
 pub spec fn give_point(fields: [List<u8>], point: Point) -> Bool {

@@ -248,6 +248,26 @@ test "each point's report and row are those of a file of its own" (case: Case) {
   expect lines[verdicts.size + 1..] == ["", last_line(verdicts)]
 }
 
+const false_spaces = ["", "\u{a0}", "\u{2009}", "\u{202f}", "\u{3000}", "\u{200b}", ",", "#"]
+
+test "a field that isn't a word of its own, or stands in a name's place, is refused" (case: Case) {
+  false_space = false_spaces[case.layout_seed % false_spaces.size]
+  lines = case.file().lines().map(line => "{line}")
+  for index, line in lines {
+    words = line.words().map(word => "{word}")
+    for at, word in words {
+      if not word.contains("=") { continue }
+      rest = words[at..].join(" ")
+      var slips: List<Text> = ["{words[..at].join(" ")}{false_space}{rest}"]
+      if not words[at - 1].contains("=") { slips.push("{words[..at - 1].join(" ")} {rest}") }
+      for slip in slips {
+        text = (lines[..index] + [slip] + lines[index + 1..]).join("\n")
+        expect budget_file.parse(text) fails budget_file.Mistake { .. }
+      }
+    }
+  }
+}
+
 const damage: [u8] = "0-.e# \n=x"
 
 test "a damaged file with points is refused or reported, and never crashes" (
