@@ -24,6 +24,7 @@
 12. Each point gets exactly the verdict that it would get in a file of its own, whatever the other
     points hold.
 13. A divisor applies to its own source alone, and one on an `at` line to its own point alone.
+14. A field is read as a field, or else the file is refused.
 
 ## Other rules
 - A coverage factor below 1 is a mistake in the file, on a `factor` line or in a `coverage` row, even

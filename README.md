@@ -45,7 +45,7 @@ comment. Lines may come in any order, apart from the table's rows.
 | `reading VALUE` | one, unless there are points | The result to judge. |
 | `tolerance LOWER UPPER` | one, unless there are points | The limits themselves, in the reading's unit. |
 | `guard-band MULTIPLE` | one | The guard band, as a multiple of the expanded uncertainty. 0 or more. |
-| `source NAME uncertainty=U sensitivity=C dof=N` | one or more | A standard uncertainty (0 or more), the signed sensitivity that turns it into the reading's unit, and its degrees of freedom (more than 0, or `inf`). NAME is one word. |
+| `source NAME uncertainty=U sensitivity=C dof=N` | one or more | A standard uncertainty (0 or more), the signed sensitivity that turns it into the reading's unit, and its degrees of freedom (more than 0, or `inf`). NAME is one word, with no `=`. |
 | `source NAME … divisor=D` | | Divides U by D, which is more than 0. See [Divisors](#divisors). |
 | `correlation NAME NAME COEFFICIENT` | one for a pair, at most | From -1 to 1. A pair that isn't listed has 0. |
 | `coverage DOF FACTOR` | any | A row of the lab's table. Down the table, DOF has to rise, and FACTOR mustn't. The last DOF may be `inf`. |
@@ -89,7 +89,7 @@ Labeled fields may come in any order.
 
 | Line | Meaning |
 |-|-|
-| `point NAME nominal=N reading=R tolerance=T` | A test point, with limits of N − T and N + T. NAME is one word, which no other point has. |
+| `point NAME nominal=N reading=R tolerance=T` | A test point, with limits of N − T and N + T. NAME is one word with no `=`, which no other point has. |
 | `point NAME … tolerance=T relative=P` | Adds P × \|N\| to T. T and P are 0 or more. |
 | `point NAME nominal=N reading=R lower=L upper=U` | A test point that gives the limits themselves. |
 | `source NAME … relative=P` | Adds P × \|N\| to the source's uncertainty at each point, before any divisor and the sensitivity. |
@@ -166,6 +166,7 @@ Proved, about reading the file (src/layout.stet says what a file means):
 - A number has exactly the value that was written, and any number in the form above can be read.
 - If a file is accepted, each of its lines is blank, a comment or one of the nine kinds above. Every
   name and number is read as written, and nothing is added. No source, pair or point is listed twice.
+- No accepted file has a source or a point whose name contains `=`, so a field can't hide in a name.
 - No accepted file has both points and a `reading` or `tolerance` line, or has `relative=` or an `at`
   line without points. Each `at` line names a point and a source that exist, and no two name the same.
 - A file with a coverage factor below 1 is never accepted, on a `factor` line or in any row.

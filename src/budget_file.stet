@@ -146,7 +146,7 @@ fn Draft.add_line(edit self, line: Int, words: [Str]) {
     (:guard_band, [multiple]) =>
       set_once(edit @guard_band_multiple, read_non_negative(multiple, "the multiple"), keyword)
     (:source, [name, ..]) => {
-      (source, relative) = read_source(name, words[2..])
+      (source, relative) = read_source(read_name(name), words[2..])
       @add_source(source, relative)
     }
     (:correlation, [first, second, value]) => @correlations.push(NamedCorrelation {
@@ -157,7 +157,7 @@ fn Draft.add_line(edit self, line: Int, words: [Str]) {
     })
     (:coverage, [degrees, factor]) => @add_row(degrees, factor)
     (:factor, [factor]) => set_once(edit @stated_factor, read_factor(factor), keyword)
-    (:point, [name, ..]) => @add_point(read_point(name, words[2..]))
+    (:point, [name, ..]) => @add_point(read_point(read_name(name), words[2..]))
     (:at, [point, source, _, ..]) =>
       @overrides.push(NamedOverride { line, point, source, override: read_override(words[3..]) })
     else => fail keyword.expected()
@@ -284,7 +284,25 @@ fn Draft.resolve_correlations(self) -> List<Correlation> {
 }
 
 fn Draft.position_of(self, name: Str, line: Int) -> Size {
-  @positions.get(name) else fail Mistake { line, message: "no source is named '{name}'" }
+  @positions.get(name) else fail Mistake { line, message: unknown_name("source", name) }
+}
+
+fn unknown_name(kind: Str, name: Str) -> Text {
+  name_mistake(name) else "no {kind} is named '{name}'"
+}
+
+fn read_name(word: Str) -> Str {
+  claim succeeds == not word.bytes.has('=')
+  claim if succeeds { result == word }
+
+  if name_mistake(word) is some(message) { fail BadLine { message } }
+  word
+}
+
+// An optional field that's taken for a name, or for part of one, would be lost without a sign.
+fn name_mistake(word: Str) -> Text? {
+  if not word.has('=') { return none }
+  "a name can't contain '=', so the name, or an ordinary space after it, may be missing: '{word}'"
 }
 
 // Returns the source and its `relative=`. The fields are labeled, since swapping two of them would

@@ -120,7 +120,12 @@ const with_a_point = """
 const bad_point_lines = [
   ("point", "4: expected 'point NAME nominal=N reading=R tolerance=T', which may add"),
   ("point p", "4: expected 'point NAME"),
-  ("point nominal=1 reading=1 tolerance=1", "4: expected 'point NAME"),
+  ("point nominal=1 reading=1 tolerance=1", "4: a name can't contain '='"),
+  ("point f=1kHz nominal=1 reading=1 tolerance=1", "4: a name can't contain '='"),
+  ("source uncertainty=1 sensitivity=1 dof=1", "4: a name can't contain '='"),
+  ("at a uncertainty=1 dof=1", "4: a name can't contain '='"),
+  ("at f=1kHz a dof=1", "4: a name can't contain '='"),
+  ("correlation a r=1 1", "4: a name can't contain '='"),
   ("point p reading=1 lower=0 upper=2", "4: expected 'point NAME"),
   ("point p nominal=1 tolerance=1", "4: expected 'point NAME"),
   ("point p nominal=1 reading=1", "4: expected 'point NAME"),
@@ -184,7 +189,13 @@ test "a file that has lost its points is refused at the first line that needs th
     .starts_with("4: an 'at' line")
 }
 
-test "a source's name may look like a field or a keyword" {
-  name = each("relative=1", "divisor=2", "point", "at")
+test "a source's name may look like a label or a keyword" {
+  name = each("relative", "divisor", "point", "at", "no\u{a0}break")
   expect mistake_after_required("source {name} uncertainty=1 sensitivity=1 dof=1") == "no mistake"
+}
+
+test "a source's name can't contain =, whether or not it looks like a field" {
+  name = each("relative=1", "divisor=2", "f=1kHz", "=", "b=")
+  expect mistake_after_required("source {name} uncertainty=1 sensitivity=1 dof=1")
+    .starts_with("5: a name can't contain '='")
 }

@@ -34,7 +34,7 @@ fn Draft.resolve_overrides(self) -> Map<(Text, Text), Override> {
   for named in @overrides {
     line = named.line
     if not @point_names.has(named.point) {
-      fail Mistake { line, message: "no point is named '{named.point}'" }
+      fail Mistake { line, message: unknown_name("point", named.point) }
     }
 
     _ = @position_of(named.source, line)
