@@ -907,3 +907,19 @@ test "a name may be accented, and a comment may contain =" with scenarios {
     expect run_command("-", input: input) == CommandResult { stdout }
   })
 }
+
+const bad_and_good = """
+  guard-band 1
+  factor 2
+  source a uncertainty=0.1 sensitivity=1 dof=inf
+  point bad nominal=1 reading=100 tolerance=2
+  point good nominal=1 reading=1 tolerance=2
+
+  """
+
+test "a second --point can't hide a failure" with scenarios {
+  with_tool(() => {
+    outcome = run_command("--point bad --point good -", input: bad_and_good)
+    expect outcome.exit_code == 2 and outcome.stdout == "" and outcome.stderr.contains("--point")
+  })
+}
