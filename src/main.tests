@@ -923,3 +923,23 @@ test "a second --point can't hide a failure" with scenarios {
     expect outcome.exit_code == 2 and outcome.stdout == "" and outcome.stderr.contains("--point")
   })
 }
+
+test "one --point is obeyed and more are refused, in any spelling and place" with scenarios {
+  names: List<Text> = [each("bad", "good"), "good", "bad"]
+  joiners: List<Text> = [each(" ", "="), each(" ", "="), " "]
+  with_tool(() => {
+    for count in 1..=3 {
+      for file_at in 0..=count {
+        var args = List.filled_by(count, at => "--point{joiners[at]}{names[at]}")
+        args.insert(file_at, "-")
+        outcome = run_command(args.join(" "), input: bad_and_good)
+        if count == 1 {
+          expect_outcome(outcome, if names[0] == "bad" { 1 } else { 0 }, ["\nReading  "])
+        } else {
+          expect outcome.exit_code == 2 and outcome.stdout == ""
+          expect outcome.stderr.contains("--point")
+        }
+      }
+    }
+  })
+}
