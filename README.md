@@ -128,7 +128,8 @@ last line begins with `FAIL` and the exit code is 1. Otherwise, if any is withhe
 `VERDICT WITHHELD` and 3. Otherwise it's `PASS` and 0.
 
 `tmp/main --point 10V examples/meter.txt` gives that point's full report and exit code instead, just
-as a file of its own would. A mistake anywhere in the file still stops it.
+as a file of its own would. A mistake anywhere in the file still stops it, and so does a second
+`--point`, even with the same name.
 
 ## How it decides
 

@@ -137,7 +137,7 @@ fn main() -> u8 {
   claim if run failed _ { result == 2 }
   claim run called or cli.report called
 
-  options = cli.read<Options>("calbudget") catch e { return cli.report(e) }
+  options = cli.read<Options>("calbudget", reject_repeats: true) catch e { return cli.report(e) }
   run(options.file, options.point?.text()) catch e {
     message = match e {
       io.Error(error) => "{error}"
