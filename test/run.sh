@@ -4,11 +4,11 @@ set -eu
 
 example="$(dirname "$0")/../examples/gauge-block.txt"
 
-# Takes an exit code and some text that has to be printed. The budget is on standard input. No run
-# needs more than a second or two, and one that's stopped for taking too long exits with 124.
+# Takes an exit code, some text that has to be printed, and perhaps a limit in seconds. The budget is
+# on standard input. No run needs more than a second or two, and one that's stopped exits with 124.
 expect() {
   code=0
-  timeout 30 "$PROGRAM" - > out 2>&1 || code=$?
+  timeout "${3-30}" "$PROGRAM" - > out 2>&1 || code=$?
   if [ "$code" != "$1" ] || ! grep -qF -- "$2" out; then
     echo "expected exit code $1 and '$2', but got $code:"
     tail -n 15 out
@@ -87,3 +87,19 @@ divided() {
 
 equal_sources 10000 | divided | expect 0 'Combined standard uncertainty  0.3017'
 equal_sources 201 0.3 | divided | expect 0 'PASS: the reading'
+
+# Prints a budget of 10,000 sources whose numbers all differ, and are as long as a spreadsheet's.
+# They take turns at the divisors in $1.
+spreadsheet() {
+  printf 'reading 0\ntolerance -9 9\nguard-band 1\ncoverage 1 12.7\ncoverage 30 2.04\n'
+  awk -v list="$1" 'BEGIN {
+    count = split(list, divisors, " ")
+    for (i = 1; i <= 10000; i++) {
+      printf "source s%d uncertainty=%.16e sensitivity=%.15f dof=%.15f divisor=%s\n",
+        i, sqrt(i) / 10 ^ (3 + i % 10), sin(i), 2 + sqrt(i), divisors[1 + i % count]
+    }
+  }'
+}
+
+spreadsheet 2 | expect 0 'PASS: the reading' 12
+spreadsheet '2 1.732 2.13 2.449 3 1.96 1.4142' | expect 0 'PASS: the reading' 12
