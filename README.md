@@ -154,8 +154,9 @@ or two. Correlations that are exactly on the edge of what's possible can take fa
 link many sources and have many digits. With 17 digits, 200 linked sources take 20 seconds if two of
 them have a correlation of 1. Memory grows with the square of the number that are linked, to about
 800 MB for 5,000. The correlations are checked once for all points, so 500 points with 30 sources that
-are all correlated take under a second. Divisors that all differ make the unrounded sums long: 10,000
-sources take under a second if their divisors have five digits, but half a minute if they have 17.
+are all correlated take under a second. With a handful of short divisors, 10,000 sources whose other
+numbers have 17 digits take under two seconds. Divisors that all differ make the unrounded sums long:
+the same sources take two or three seconds if those have five digits, and about 12 if they have 17.
 
 ## What's proved, and what's tested
 
@@ -215,7 +216,8 @@ About what comes out:
 
 Checked on every call: for correlations at the edge of what's possible, the check divides whole
 numbers, and Bareiss's theorem says that there's never a remainder. That theorem isn't proved here.
-A remainder would stop the program with no verdict.
+Nor is it proved that the library's greatest common divisor, which keeps the unrounded sums short,
+divides both of its numbers. Either remainder would stop the program with no verdict.
 
 Only tested:
 - That a well-formed file is accepted, that a control character is refused, and each error's words.

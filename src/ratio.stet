@@ -18,19 +18,38 @@ pub fn Ratio.of(number: Number) -> Ratio {
   Ratio { numerator: number.units, denominator: power_of_ten(number.places) }
 }
 
+// The result has the least common denominator, so that a long sum doesn't pile up the factors that
+// its terms share, such as powers of ten.
 pub fn Ratio.plus(take self, other: Ratio) -> Ratio {
   claim result.exact().has_value_of(@exact().plus(other.exact()))
 
-  // A long sum's terms have few different denominators, so this keeps its own from growing.
+  // A sum's denominator is long, and a term's is short. So only the remainder is reduced.
   division = @denominator.div_rem_floor(other.denominator) else panic("a denominator isn't 0")
   if division.remainder.is_zero() {
     return Ratio { ..self, numerator: @numerator.add(other.numerator.mul(division.quotient)) }
   }
 
+  rest = Ratio { numerator: division.remainder, denominator: other.denominator }.in_lowest_terms()
+  own_scale = rest.denominator
+  other_scale = division.quotient.mul(own_scale).add(rest.numerator)
   Ratio {
-    numerator: @numerator.mul(other.denominator).add(other.numerator.mul(@denominator)),
-    denominator: @denominator.mul(other.denominator),
+    numerator: @numerator.mul(own_scale).add(other.numerator.mul(other_scale)),
+    denominator: @denominator.mul(own_scale),
   }
+}
+
+// The library's greatest common divisor isn't proved, so this checks that it divides both.
+fn Ratio.in_lowest_terms(self) -> Ratio {
+  claim result.exact().has_value_of(@exact())
+
+  common = @numerator.magnitude.gcd(@denominator.magnitude).to_integer()
+  top = @numerator.div_rem_floor(common) else panic("a denominator isn't 0")
+  bottom = @denominator.div_rem_floor(common) else panic("a denominator isn't 0")
+  if not (top.remainder.is_zero() and bottom.remainder.is_zero()) {
+    panic("a common divisor leaves no remainder")
+  }
+
+  Ratio { numerator: top.quotient, denominator: bottom.quotient }
 }
 
 pub fn Ratio.sum(terms: [Ratio]) -> Ratio {
