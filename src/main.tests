@@ -943,3 +943,84 @@ test "one --point is obeyed and more are refused, in any spelling and place" wit
     }
   })
 }
+
+// Rounded, these leave 0.009 between them. Unrounded, they leave 0.00995.
+const nearly_equal = """
+  source a uncertainty=2.0001 divisor=2 sensitivity=1 dof=inf
+  source b uncertainty=2.02 divisor=2 sensitivity=-1 dof=inf
+  correlation a b 1
+
+  """
+
+const nearly_equal_report = """
+  Source  Uncertainty  Sensitivity  DoF  Contribution  Share of variance
+  a             1.001            1  inf         1.001         1237038.3%
+  b              1.01           -1  inf         -1.01         1259382.7%
+
+  Correlation  Coefficient  Share of variance
+  a and b                1        -2496321.0%
+
+  Combined standard uncertainty  0.009950 (from the unrounded quotients, since rounding must never create a pass)
+  Effective degrees of freedom   not valid for correlated sources
+
+  """
+
+test "the uncertainties aren't printed too low when there's no guard band" with scenarios {
+  rest = """
+    Coverage factor                2 (stated by the lab)
+    Expanded uncertainty           0.01990
+    Guard band                     0.0 (0 x the expanded uncertainty)
+    Acceptance limits              -5.0 to 5.0
+    Tolerance                      -5 to 5
+    Reading                        3
+
+    PASS: the reading is within the acceptance limits.
+
+    """
+
+  input = "reading 3\ntolerance -5 5\nguard-band 0\nfactor 2\n{nearly_equal}"
+  with_tool(() => {
+    expect run_command("-", input: input) == CommandResult { stdout: nearly_equal_report + rest }
+  })
+}
+
+test "the combined uncertainty isn't printed too low when the verdict is withheld" with scenarios {
+  rest = """
+    Coverage factor                none
+    Tolerance                      -5 to 5
+    Reading                        3
+
+    VERDICT WITHHELD: some sources are correlated, and the lab states no coverage factor.
+    The table is looked up by effective degrees of freedom, which are only valid for
+    independent sources. To get a verdict, add a 'factor' line with the lab's factor.
+
+    """
+
+  with_tool(() => {
+    expect run_command("-", input: "reading 3\ntolerance -5 5\nguard-band 1\n{nearly_equal}")
+      == CommandResult { exit_code: 3, stdout: nearly_equal_report + rest }
+  })
+}
+
+test "a point's uncertainty isn't printed too low when it has no acceptance limits" with scenarios {
+  points = """
+    point tight nominal=0 reading=0 tolerance=0.01
+    point above nominal=0 reading=3 tolerance=5
+    at above a uncertainty=2.0401
+
+    """
+
+  stdout = """
+    Point  Reading      Tolerance  Factor  Expanded uncertainty    Acceptance limits  Verdict
+    tight        0  -0.01 to 0.01       2               0.01990                 none  FAIL: within the guard band
+    above        3        -5 to 5       2               0.02200  -4.97800 to 4.97800  PASS
+
+    FAIL: 1 passed, 1 failed, 0 withheld.
+
+    """
+
+  with_tool(() => {
+    expect run_command("-", input: "guard-band 1\nfactor 2\n{nearly_equal}{points}")
+      == CommandResult { exit_code: 1, stdout }
+  })
+}
