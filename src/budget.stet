@@ -5,7 +5,7 @@ import ./decision { Tolerance, Verdict, fine_rounding_is_exact, narrower_band_is
 import ./fraction { Fraction, compare_alike, fraction, order_is_transitive, substitute }
 import ./number { Exact, Number, whole }
 import ./ratio { Ratio }
-import ./rounding { square_rounded_up }
+import ./rounding { printed_root, square_rounded_up }
 import ./sources { NonNegative, Sources }
 import ./unrounded
 
@@ -31,6 +31,9 @@ pub data Decision {
   unrounded_variance: Number? = none,
 }
 
+// The combined standard uncertainty, as it's printed.
+pub data Combined { value: Number, is_unrounded: Bool }
+
 pub data ImpossibleCorrelations { source_names: List<Text> }
 
 // The square of the guard band, which is the multiple times the factor times the combined standard
@@ -45,9 +48,17 @@ spec fn Budget.accepts_unrounded(self, reading: Exact, factor: Number) -> Bool {
   @tolerance.accepts_fraction(reading, @unrounded_band_squared(factor))
 }
 
+spec fn Budget.unrounded_expanded_squared(self, factor: Number) -> Fraction {
+  fraction(factor.exact().squared()).times(unrounded.exact_variance(@sources))
+}
+
 spec fn Budget.unrounded_band_squared(self, factor: Number) -> Fraction {
-  expanded_squared = fraction(factor.exact().squared()).times(unrounded.exact_variance(@sources))
-  fraction(@guard_band_multiple.exact().squared()).times(expanded_squared)
+  fraction(@guard_band_multiple.exact().squared()).times(@unrounded_expanded_squared(factor))
+}
+
+// Whether `figure` is at least the square root of `square`.
+spec fn covers(figure: Number, square: Fraction) -> Bool {
+  figure.exact().units >= 0 and square.is_at_most(fraction(figure.exact().squared()))
 }
 
 // A pass has to clear the band of the sources as they're shown, and of the unrounded quotients too.
@@ -92,6 +103,23 @@ pub fn Budget.assess(self) -> Assessment {
       and @tolerance.acceptance(@reading, decision.band_squared) returns page
       and page.limits is some(limits) {
     @has_safe_limits(factor, limits)
+  }
+
+  // Or printing a figure that's too low, whatever the verdict and the limits.
+  claim if succeeds
+      and @sources.have_divisor()
+      and @combined_uncertainty(result.decision) returns combined {
+    covers(combined.value, unrounded.exact_variance(@sources))
+  }
+
+  claim if succeeds
+      and @sources.have_divisor()
+      and result.coverage.factor() is some(factor)
+      and result.decision is some(decision)
+      and printed_root(decision.expanded_squared) returns expanded
+      and @tolerance.acceptance(@reading, decision.band_squared) returns page {
+    covers(expanded, @unrounded_expanded_squared(factor))
+      and covers(page.guard_band, @unrounded_band_squared(factor))
   }
 
   claim if succeeds and result.decision is some(decision) {
@@ -159,6 +187,14 @@ pub fn Budget.assess_unchecked(self) -> Assessment {
 
   coverage = choose_coverage(@sources, @lab_table, @stated_factor)
   Assessment { coverage, decision: coverage.factor().map(factor => @decide(factor)) }
+}
+
+pub fn Budget.combined_uncertainty(self, decision: Decision?) -> Combined {
+  unrounded_variance = decision?.unrounded_variance
+  Combined {
+    value: printed_root(unrounded_variance else @sources.variance()),
+    is_unrounded: unrounded_variance is not none,
+  }
 }
 
 fn Budget.decide(self, factor: Number) -> Decision {

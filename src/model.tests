@@ -212,9 +212,12 @@ fn Case.guard_band(self) -> Integer? {
   // This is in units of 10^-51, times the square of the scale.
   variance = larger(@variance(:rounded), @variance(:unrounded))
   square = @multiple.millionths().mul(try @factor()).pow(2).mul(variance)
-  rounded = try square.div_rounded(integer(10).pow(39).mul(@scale().pow(2)), :ceiling)
-  root = rounded.magnitude.sqrt().to_integer()
-  if root.pow(2) == rounded { root } else { root.add_int(1) }
+  root_rounded_up(try square.div_rounded(integer(10).pow(39).mul(@scale().pow(2)), :ceiling))
+}
+
+fn root_rounded_up(square: Integer) -> Integer {
+  root = square.magnitude.sqrt().to_integer()
+  if root.pow(2) == square { root } else { root.add_int(1) }
 }
 
 fn Case.limits(self) -> (Integer, Integer) {
@@ -348,23 +351,27 @@ fn quotient(uncertainty: Whole, divisor: Whole) -> Input {
 }
 
 // Few random budgets cancel enough for the rounding to matter, so these are made to.
-test "the verdict is the model's when a quotient cancels part of another source" (
-  case: Case,
-  uncertainty: Whole,
-  divisor: Whole,
-  excess: Excess,
-) {
+fn Case.canceling(self, uncertainty: Whole, divisor: Whole, excess: Excess) -> Case {
   first = quotient(uncertainty, divisor)
   size = Figure { digits: uncertainty / divisor + excess, exponent: 0 }
-  compare_at_every_edge(Case {
-    ..case,
+  Case {
+    ..self,
     first_input: first,
     other_inputs: [Input { ..first, uncertainty: size, divisor: none }],
     has_divisors: true,
     links: [Link { first: 0, second: 1, thousandths: -1000 }],
     stated_factor: :figure(Figure { digits: 213, exponent: -2 }),
     leaves_room: true,
-  })
+  }
+}
+
+test "the verdict is the model's when a quotient cancels part of another source" (
+  case: Case,
+  uncertainty: Whole,
+  divisor: Whole,
+  excess: Excess,
+) {
+  compare_at_every_edge(case.canceling(uncertainty, divisor, excess))
 }
 
 // Nor do many have a quotient that moves their degrees of freedom across a row.
@@ -385,6 +392,92 @@ test "the verdict is the model's when a row is between the two degrees of freedo
     has_rows_at_edge: true,
     leaves_room: true,
   })
+}
+
+// The number `top / bottom`.
+data Rational { top: Integer, bottom: Integer }
+
+fn Rational.compare(self, other: Rational) -> Int {
+  @top.mul(other.bottom).compare(other.top.mul(@bottom))
+}
+
+fn Rational.times_square_of(self, millionths: Integer) -> Rational {
+  Rational { top: @top.mul(millionths.pow(2)), bottom: @bottom.mul(integer(10).pow(12)) }
+}
+
+// Rounds the square root up to four digits, or to `places` if that's finer, and squares it again.
+fn Rational.as_printed(self, places: Size) -> Rational {
+  var bottom = integer(100).pow(places)
+  while not @top.is_zero() and @top.mul(bottom).compare(@bottom.mul_int(1_000_000)) < 0 {
+    bottom = bottom.mul_int(100)
+  }
+
+  square = @top.mul(bottom).div_rounded(@bottom, :ceiling) else panic("a bottom isn't 0")
+  Rational { top: root_rounded_up(square).pow(2), bottom }
+}
+
+const figure_labels = ["Combined standard uncertainty", "Expanded uncertainty", "Guard band"]
+
+// Returns the squares of those figures, as far as there are any.
+fn Case.squares(self, quotients: Quotients) -> List<Rational> {
+  bottom = integer(10).pow(27).mul(@scale().pow(2))
+  variance = Rational { top: @variance(quotients), bottom }
+  expanded = variance.times_square_of(@factor() else return [variance])
+  [variance, expanded, expanded.times_square_of(@multiple.millionths())]
+}
+
+fn cell_in(printed: Str, label: Str) -> Text {
+  rest = printed.cut_text("\n{label}  ").1 else panic("the report has this row")
+  rest.cut('\n').0.trim()
+}
+
+fn places_in(number: Str) -> Size { number.cut('.').1?.size else 0 }
+
+fn square_in(cell: Str) -> Rational {
+  number = cell.cut(' ').0
+  digits = Integer.parse_decimal(number.replace(".", "")) else panic("a figure is a number")
+  Rational { top: digits.pow(2), bottom: integer(100).pow(places_in(number)) }
+}
+
+fn compare_figures(case: Case) {
+  reading = case.limits().0
+  if case.expected(reading) is :weak_factor | :rejected { return }
+  :without_points(budget) = budget_file.parse(case.file(reading)) else panic("it has no points")
+  printed = report.render(budget, budget.assess())
+
+  // The guard band has the reading's places, and one more than the tolerance.
+  limit_places = cell_in(printed, "Tolerance").words().map(word => places_in(word)).max() else 0
+  places: [Size; 3] = [0, 0, max(places_in(cell_in(printed, "Reading")), limit_places + 1)]
+
+  (rounded, unrounded) = (case.squares(:rounded), case.squares(:unrounded))
+  var would_be_low = false
+  for at, square in rounded {
+    if square.as_printed(places[at]).compare(unrounded[at]) < 0 { would_be_low = true }
+  }
+
+  expect cell_in(printed, figure_labels[0]).contains("from the unrounded") == would_be_low
+  for at, square in if would_be_low { unrounded } else { rounded } {
+    figure = square_in(cell_in(printed, figure_labels[at]))
+    expect figure.compare(unrounded[at]) >= 0
+    expect figure.compare(square.as_printed(places[at])) == 0
+  }
+}
+
+test "the printed uncertainties and guard band are the model's" (case: Case) {
+  compare_figures(case)
+}
+
+test "the printed figures are the model's when a quotient cancels part of another source" (
+  case: Case,
+  uncertainty: Whole,
+  divisor: Whole,
+  excess: Excess,
+) {
+  canceling = case.canceling(uncertainty, divisor, excess)
+  for multiple in [case.multiple, Figure { digits: 0, exponent: 0 }] {
+    compare_figures(Case { ..canceling, multiple, leaves_room: case.leaves_room })
+    compare_figures(Case { ..canceling, multiple, stated_factor: none })
+  }
 }
 
 const damage: [u8] = "0-.e# \n=x"

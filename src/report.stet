@@ -5,7 +5,7 @@ import ./calibration { Point, outcome_of, overall_outcome }
 import ./coverage { Coverage, Effective, Obstacle, Row }
 import ./decision { Acceptance, Tolerance, Verdict }
 import ./number { Number, spells }
-import ./rounding { places_for_root, quotient, root_rounded_up }
+import ./rounding { printed_root, quotient }
 import ./sources { Sources }
 
 pub fn render(budget: Budget, assessment: Assessment) -> Text {
@@ -67,7 +67,20 @@ fn share_text(part: Number, total: Number) -> Text {
 const unrounded_note = " (from the unrounded quotients, since rounding must never create a pass)"
 
 fn summary_rows(budget: Budget, assessment: Assessment) -> List<List<Text>> {
-  // The limits are printed in full, so the claims on `acceptance` are about what's on the page.
+  // The figures are printed in full, so the claims on `assess` are about what's on the page.
+  claim if budget.combined_uncertainty(assessment.decision) returns shown {
+    result[0] is ["Combined standard uncertainty", cell]
+      and cell == shown.value.text() + if shown.is_unrounded { unrounded_note } else { "" }
+  }
+
+  claim if assessment.decision is some(decision) {
+    band = budget.tolerance.acceptance(budget.reading, decision.band_squared).guard_band
+    result[3] is ["Expanded uncertainty", expanded_cell]
+      and expanded_cell == printed_root(decision.expanded_squared).text()
+      and result[4] is ["Guard band", band_cell]
+      and band_cell.starts_with(band.text() + " (")
+  }
+
   claim if assessment.decision is some(decision) {
     shown = budget.tolerance.acceptance(budget.reading, decision.band_squared).limits
     result[5] is ["Acceptance limits", cell] and match shown {
@@ -78,12 +91,9 @@ fn summary_rows(budget: Budget, assessment: Assessment) -> List<List<Text>> {
 
   claim result.last() is some(["Reading", cell]) and spells(cell, budget.reading)
 
-  combined = match assessment.decision?.unrounded_variance {
-    some(variance) => root_text(variance) + unrounded_note
-    none => root_text(budget.sources.variance())
-  }
-
-  var rows: List<List<Text>> = [["Combined standard uncertainty", combined]]
+  combined = budget.combined_uncertainty(assessment.decision)
+  note = if combined.is_unrounded { unrounded_note } else { "" }
+  var rows: List<List<Text>> = [["Combined standard uncertainty", combined.value.text() + note]]
   rows += coverage_rows(budget, assessment.coverage)
   if assessment.decision is some(decision) { rows += decision_rows(budget, decision) }
   rows.push(["Tolerance", range_text(budget.tolerance)])
@@ -146,7 +156,7 @@ fn decision_rows(budget: Budget, decision: Decision) -> List<List<Text>> {
   acceptance = budget.tolerance.acceptance(budget.reading, decision.band_squared)
   rule = "{budget.guard_band_multiple} x the expanded uncertainty"
   [
-    ["Expanded uncertainty", root_text(decision.expanded_squared)],
+    ["Expanded uncertainty", printed_root(decision.expanded_squared).text()],
     ["Guard band", "{acceptance.guard_band} ({rule})"],
     ["Acceptance limits", limits_text(acceptance)],
   ]
@@ -225,7 +235,11 @@ fn point_row(point: Point, assessment: Assessment) -> List<Text> {
     and spells(reading, point.reading)
     and verdict == short_verdict(assessment)
 
-  // As in the full report, the limits are printed with no further rounding.
+  // As in the full report, the figures are printed with no further rounding.
+  claim if assessment.decision is some(decision) {
+    result[4] == printed_root(decision.expanded_squared).text()
+  }
+
   claim if assessment.decision is some(decision) {
     match point.tolerance().acceptance(point.reading, decision.band_squared).limits {
       some(limits) => result[5] == limits.lower.text() + " to " + limits.upper.text()
@@ -237,7 +251,7 @@ fn point_row(point: Point, assessment: Assessment) -> List<Text> {
   (factor, expanded, limits): (Text, Text, Text) = match assessment.decision {
     some(decision) => (
       (assessment.coverage.factor() else panic("a decision has a factor")).text(),
-      root_text(decision.expanded_squared),
+      printed_root(decision.expanded_squared).text(),
       limits_text(tolerance.acceptance(point.reading, decision.band_squared)),
     )
     none => ("-", "-", "-")
@@ -287,8 +301,6 @@ fn tally(assessments: [Assessment]) -> Text {
 fn limits_text(acceptance: Acceptance) -> Text {
   acceptance.limits.map(limits => range_text(limits)) else "none"
 }
-
-fn root_text(square: Number) -> Text { root_rounded_up(square, places_for_root(square)).text() }
 
 fn range_text(range: Tolerance) -> Text { "{range.lower} to {range.upper}" }
 

@@ -39,6 +39,13 @@ pub fn places_for_root(square: Number) -> Size {
   max(significant_digits - 1 - exponent.floor_div(2), 0)
 }
 
+// Returns a number's square root as the report prints it.
+pub fn printed_root(square: Number) -> Number {
+  claim result.exact().units >= 0 and square.exact().is_at_most(result.exact().squared())
+
+  root_rounded_up(square, places_for_root(square))
+}
+
 // Rounds a square up so finely that it makes no difference to its root, when that's rounded up to
 // this many places or to four significant digits.
 pub fn square_rounded_up(square: Ratio, root_places: Size) -> Number {

@@ -1,9 +1,7 @@
 import big { Integer }
 import ./samples { num }
 
-fn shown_root(square: Str) -> Text {
-  root_rounded_up(num(square), places_for_root(num(square))).text()
-}
+fn shown_root(square: Str) -> Text { printed_root(num(square)).text() }
 
 test "a root has four significant digits, and is rounded up unless it's exact" {
   expect shown_root("2") == "1.415"
