@@ -25,6 +25,8 @@
     points hold.
 13. A divisor applies to its own source alone, and one on an `at` line to its own point alone.
 14. A field is read as a field, or else the file is refused.
+15. No printed combined uncertainty, expanded uncertainty or guard band is below what the unrounded
+    quotients give.
 
 ## Other rules
 - A coverage factor below 1 is a mistake in the file, on a `factor` line or in a `coverage` row, even
@@ -63,7 +65,6 @@
   its own, which replaces it. Nothing drops a divisor, since `divisor=1` still rounds.
 - If the unrounded quotients would get a larger factor, or none, the table is looked up by their
   effective degrees of freedom, whatever the reading. The combined uncertainty is still the page's.
-- If the printed acceptance limits would be wider than the unrounded quotients allow, the combined
-  uncertainty and all that follows come from those, whatever the reading. The sources' rows and the
-  shares don't change.
+- The guard band is printed to at least the reading's places, so a reading with more places can be what
+  brings in the unrounded quotients' figures.
 - Unrounded quotients never help an instrument: one that fails on the rounded figures doesn't pass.

@@ -79,8 +79,11 @@ Rounding up isn't always safe, so there are two exceptions, in which a figure in
 marked "from the unrounded quotients":
 - A larger uncertainty can raise the effective degrees of freedom to a row that they don't really
   reach. If the unrounded quotients get a larger factor, or none, their degrees of freedom are used.
-- It can also cancel more of a correlated source. If the printed acceptance limits would be wider than
-  the unrounded quotients allow, their combined uncertainty is used.
+- It can also cancel more of a correlated source. If the combined uncertainty, the expanded uncertainty
+  or the guard band would be printed below its value from the unrounded quotients, then the combined
+  uncertainty and all that follows come from those. The sources' rows and the shares don't change.
+
+A table of points shows the same figures, unmarked.
 
 ## Several test points
 
@@ -210,7 +213,9 @@ About what comes out:
   is rejected, or if the report can't be written.
 - Rounding the acceptance limits never lets in a reading that should fail, even by the unrounded
   quotients. If the file's reading passes, it's within them.
-- The report's rows are given those limits and the reading, with no further rounding.
+- With a divisor, the combined uncertainty, the expanded uncertainty and the guard band are never below
+  their values from the unrounded quotients, whatever the verdict.
+- The report's rows are given those figures, those limits and the reading, with no further rounding.
 - A row is made for each point, with its name and its PASS, FAIL or WITHHELD. That the printed table
   holds those rows, all of them and in order, is only tested.
 
@@ -223,10 +228,11 @@ Only tested:
 - That a well-formed file is accepted, that a control character is refused, and each error's words.
 - That the sources named in a rejection are impossible by themselves.
 - Speed. [REVIEWS.md](REVIEWS.md) has two kinds of large budget that are slow.
-- The report's other figures: the combined and expanded uncertainties, the guard band, the factor and
-  where it came from, the degrees of freedom, the tolerance, and the sources' and correlations' rows.
-  The verdict doesn't depend on how these are printed.
-- That the printed acceptance limits are no narrower than rounding needs.
+- The report's other figures: the factor and where it came from, the degrees of freedom, the
+  tolerance, the sources' and correlations' rows, and the combined and expanded uncertainties of a
+  budget with no divisor. The verdict doesn't depend on how these are printed.
+- That the printed uncertainties and guard band are no larger, and the acceptance limits no narrower,
+  than rounding needs.
 - Laying out the report's rows as tables, and the rest of its words.
 - That the full report shows a source's rounded quotient, and marks a figure from the unrounded ones in
   just the two cases under [Divisors](#divisors).
@@ -234,7 +240,7 @@ Only tested:
 - The command line, and that the file which it names is the one that's read.
 
 The whole path from a file's text to its printed verdict is also compared with a separate model, on
-both sides of each limit. Its generated budgets have one to five sources, with or without divisors,
+both sides of each limit, and so are the printed uncertainties and guard band. Its generated budgets have one to five sources, with or without divisors,
 their own tables and tolerances, shuffled lines and numbers spelled in many ways. Some are aimed at
 the two exceptions for divisors. Generated files with points are compared with a file written out for
 each point, both row by row and by their full reports. The check on correlations is compared with

@@ -2,7 +2,9 @@
 import ./consistency
 import ./coverage { Coverage, Factor, Table, choose_coverage, supports, supports_unrounded }
 import ./decision { Tolerance, Verdict, fine_rounding_is_exact, narrower_band_is_cleared }
-import ./fraction { Fraction, compare_alike, fraction, order_is_transitive, substitute }
+import ./fraction {
+  Fraction, compare_alike, decimals_are_fractions, fraction, order_is_transitive, substitute,
+}
 import ./number { Exact, Number, whole }
 import ./ratio { Ratio }
 import ./rounding { printed_root, square_rounded_up }
@@ -61,15 +63,19 @@ spec fn covers(figure: Number, square: Fraction) -> Bool {
   figure.exact().units >= 0 and square.is_at_most(fraction(figure.exact().squared()))
 }
 
+spec fn Budget.understates_variance(self) -> Bool {
+  not unrounded.exact_variance(@sources).is_at_most(fraction(@sources.exact_variance()))
+}
+
 // A pass has to clear the band of the sources as they're shown, and of the unrounded quotients too.
-// The first is the one that's used, unless the second is wider.
+// The second is only used if its variance is the larger.
 spec fn Budget.is_decision_for(self, factor: Number, decision: Decision) -> Bool {
   rounded = @exact_band_squared(factor)
   passes = decision.verdict is :pass
   (if decision.unrounded_variance is none {
     decision.band_squared.exact() == rounded
   } else {
-    @sources.have_divisor() and not @unrounded_band_squared(factor).is_at_most(fraction(rounded))
+    @sources.have_divisor() and @understates_variance()
   })
     and passes
       == (@tolerance.accepts(@reading.exact(), rounded)
@@ -190,11 +196,35 @@ pub fn Budget.assess_unchecked(self) -> Assessment {
 }
 
 pub fn Budget.combined_uncertainty(self, decision: Decision?) -> Combined {
-  unrounded_variance = decision?.unrounded_variance
-  Combined {
-    value: printed_root(unrounded_variance else @sources.variance()),
-    is_unrounded: unrounded_variance is not none,
+  claim if decision is none and @sources.have_divisor() {
+    covers(result.value, unrounded.exact_variance(@sources))
   }
+
+  claim if decision is some(decided) {
+    result.value == printed_root(decided.unrounded_variance else @sources.variance())
+  }
+
+  if decision?.unrounded_variance is some(variance) {
+    return Combined { value: printed_root(variance), is_unrounded: true }
+  }
+
+  // With no decision, `overrule` hasn't checked this figure.
+  rounded = Combined { value: printed_root(@sources.variance()), is_unrounded: false }
+  if decision is not none or not @sources.have_divisor() { return rounded }
+  variance = unrounded.variance(@sources)
+  proof covers_alike(variance.exact(), unrounded.exact_variance(@sources))
+  if not is_too_low(rounded.value, variance) { return rounded }
+
+  square = square_rounded_up(variance, 0)
+  proof covers_less(square, variance.exact())
+  Combined { value: printed_root(square), is_unrounded: true }
+}
+
+fn is_too_low(figure: Number, square: Ratio) -> Bool {
+  proved require figure.exact().units >= 0
+  claim result == not covers(figure, square.exact())
+
+  not square.is_at_most(Ratio.of(figure.squared()))
 }
 
 fn Budget.decide(self, factor: Number) -> Decision {
@@ -208,56 +238,88 @@ fn Budget.decide(self, factor: Number) -> Decision {
     @has_safe_limits(factor, limits)
   }
 
-  expanded_squared = factor.squared().times(@sources.variance())
-  band_squared = @guard_band_multiple.squared().times(expanded_squared)
-  if @sources.have_divisor() and @overrule(factor, band_squared) is some(decision) {
-    return decision
+  claim if @sources.have_divisor() and @combined_uncertainty(result) returns combined {
+    covers(combined.value, unrounded.exact_variance(@sources))
   }
 
-  Decision { expanded_squared, band_squared, verdict: @tolerance.judge(@reading, band_squared) }
+  claim if @sources.have_divisor()
+      and printed_root(result.expanded_squared) returns expanded
+      and @tolerance.acceptance(@reading, result.band_squared) returns page {
+    covers(expanded, @unrounded_expanded_squared(factor))
+      and covers(page.guard_band, @unrounded_band_squared(factor))
+  }
+
+  expanded_squared = factor.squared().times(@sources.variance())
+  band_squared = @guard_band_multiple.squared().times(expanded_squared)
+  rounded = Decision {
+    expanded_squared,
+    band_squared,
+    verdict: @tolerance.judge(@reading, band_squared),
+  }
+
+  if @sources.have_divisor() { @overrule(factor, rounded) else rounded } else { rounded }
 }
 
 // A quotient that's rounded up can cancel too much of a correlated source. Returns the decision on
-// the unrounded quotients, if the rounded ones' band would print limits that are too wide.
-fn Budget.overrule(self, factor: Number, rounded_band_squared: Number) -> Decision? {
+// the unrounded quotients, if the rounded ones would print any figure that's too low.
+fn Budget.overrule(self, factor: Number, rounded: Decision) -> Decision? {
   proved require @sources.have_divisor(),
-    rounded_band_squared.exact() == @exact_band_squared(factor)
+    rounded.unrounded_variance is none,
+    rounded.expanded_squared.exact() == factor.exact().squared().times(@sources.exact_variance()),
+    rounded.band_squared.exact() == @exact_band_squared(factor)
   claim if result is some(decision) { @is_decision_for(factor, decision) }
-  claim if result is none and @tolerance.accepts(@reading.exact(), rounded_band_squared.exact()) {
+  claim if result is none and @tolerance.accepts(@reading.exact(), rounded.band_squared.exact()) {
     @accepts_unrounded(@reading.exact(), factor)
   }
 
-  claim if @tolerance.acceptance(
-    @reading,
-    result?.band_squared else rounded_band_squared,
-  ) returns page and page.limits is some(limits) {
+  claim if @tolerance.acceptance(@reading, (result else rounded).band_squared) returns page
+      and page.limits is some(limits) {
     @has_safe_limits(factor, limits)
+  }
+
+  claim if @combined_uncertainty(result else rounded) returns combined {
+    covers(combined.value, unrounded.exact_variance(@sources))
+  }
+
+  claim if printed_root((result else rounded).expanded_squared) returns figure
+      and @tolerance.acceptance(@reading, (result else rounded).band_squared) returns page {
+    covers(figure, @unrounded_expanded_squared(factor))
+      and covers(page.guard_band, @unrounded_band_squared(factor))
   }
 
   variance = unrounded.variance(@sources)
   expanded = Ratio.of(factor.squared()).times(variance)
   band = Ratio.of(@guard_band_multiple.squared()).times(expanded)
-  shown = @tolerance.acceptance(@reading, rounded_band_squared)
-  if shown.limits is none { return none }
+  shown_combined = @combined_uncertainty(rounded).value
+  shown_expanded = printed_root(rounded.expanded_squared)
+  shown_band = @tolerance.acceptance(@reading, rounded.band_squared).guard_band
 
   spec needed = @unrounded_band_squared(factor)
-  spec printed = shown.guard_band.exact().squared()
-  proof band_follows_variance(self, factor, variance.exact())
-  proof compare_alike(band.exact(), needed, fraction(printed))
-  if band.is_at_most(Ratio.of(shown.guard_band.squared())) {
-    proof band_is_safe(self, factor, printed)
+  proof figures_follow_variance(self, factor, variance.exact())
+  proof covers_alike(variance.exact(), unrounded.exact_variance(@sources))
+  proof covers_alike(expanded.exact(), @unrounded_expanded_squared(factor))
+  proof covers_alike(band.exact(), needed)
+  if not is_too_low(shown_combined, variance)
+      and not is_too_low(shown_expanded, expanded)
+      and not is_too_low(shown_band, band) {
+    proof band_is_safe(self, factor, shown_band.exact().squared())
     return none
   }
 
-  band_squared = square_rounded_up(band, shown.guard_band.places)
+  expanded_squared = square_rounded_up(expanded, 0)
+  band_squared = square_rounded_up(band, shown_band.places)
+  unrounded_variance = square_rounded_up(variance, 0)
   spec used = band_squared.exact()
+  proof covers_less(unrounded_variance, variance.exact())
+  proof covers_less(expanded_squared, expanded.exact())
+  proof covers_less(band_squared, band.exact())
   proof fine_rounding_is_exact(@tolerance, @reading, used, needed)
-  proof overruling_is_stricter(self, rounded_band_squared.exact(), printed, needed, used)
+  proof overruling_is_stricter(self, factor, shown_combined, shown_expanded, shown_band, used)
   proof band_is_safe(self, factor, used)
   Decision {
-    expanded_squared: square_rounded_up(expanded, 0),
+    expanded_squared,
     band_squared,
     verdict: @tolerance.judge(@reading, band_squared),
-    unrounded_variance: square_rounded_up(variance, 0),
+    unrounded_variance,
   }
 }

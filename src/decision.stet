@@ -58,6 +58,7 @@ pub fn Tolerance.acceptance(self, reading: Number, band_squared: Number) -> Acce
   }
 
   // They're inside the tolerance by the printed band, which is no narrower than the real one.
+  claim result.guard_band.exact().units >= 0
   claim band_squared.exact().is_at_most(result.guard_band.exact().squared())
   claim result.guard_band.places >= max(reading.places, max(@lower.places, @upper.places))
   claim if result.limits is some(limits) {

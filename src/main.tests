@@ -839,14 +839,32 @@ test "rounding a quotient doesn't cancel more of a correlated source, and the re
   })
 }
 
-test "the rounded variance stands if its printed limits are safe, or there are none"
-    with scenarios {
-  // The guard band is 1.33328 rounded, and 1.33341… unrounded. Both are printed as 1.334.
-  safe = overcanceled.replace("0.4834", "1.00004") + "tolerance -10 10\nreading 8.666"
+// The combined uncertainty is 0.66663 rounded, and 0.666696… unrounded. Both are printed as 0.6667.
+const high_enough = overcanceled.replace("0.4834", "1.00003") + "tolerance -10 10\nreading 8.666"
+
+test "the rounded variance stands if every printed figure is high enough" with scenarios {
   with_tool(() => {
-    expect_outcome(run_command("-", input: safe), 0, ["  0.6667\n", "  -8.666 to 8.666\n"])
+    expect_outcome(run_command("-", input: high_enough), 0, ["  0.6667\n", "  -8.666 to 8.666\n"])
+    expect_outcome(run_command("-", input: high_enough.replace("factor 2", "")), 3, ["  0.6667\n"])
+  })
+}
+
+test "any one figure that's too low brings in the unrounded variance" with scenarios {
+  (input, combined, other) = each(
+    (high_enough.replace("1.00003", "1.00004"), "0.6668", "  -8.666 to 8.666\n"),
+    (high_enough.replace("band 1\nfactor 2", "band 0\nfactor 3"), "0.6667", "  2.001\n"),
+    (high_enough.replace("8.666", "8.66600"), "0.6667", "  1.33340 (1 x"),
+  )
+
+  with_tool(() => {
+    expect_outcome(run_command("-", input: input), 0, ["  {combined} (from the unrounded", other])
+  })
+}
+
+test "the unrounded variance is used even if no reading could pass" with scenarios {
+  with_tool(() => {
     expect_outcome(run_command("-", input: "{overcanceled}tolerance 0 0.5\nreading 0.25"), 1, [
-      "  0.1500\n",
+      "  0.1501 (from the unrounded",
       "no reading could pass",
     ])
   })
