@@ -1,6 +1,7 @@
 #!/bin/sh
 # Checks that the built program, $PROGRAM, decides 300 linked sources in seconds, however they're
-# linked, however many digits their coefficients have, and whichever the answer is.
+# linked, however many digits their coefficients have, and whichever the answer is. So it should
+# 3,000 that have few links each, in whatever order they're listed.
 set -eu
 
 # Prints a budget whose links have the shape $1, and whose coefficients have the format $2. No
@@ -36,18 +37,39 @@ expect() {
   code=0
   timeout 30 "$PROGRAM" budget > out 2>&1 || code=$?
   if [ "$code" != "$1" ] || ! grep -qF -- "$2" out; then
-    echo "$shape, $format: expected exit code $1 and '$2', but got $code"
+    echo "$case: expected exit code $1 and '$2', but got $code"
     failures=$((failures + 1))
   fi
 }
 
 for shape in chain star dense fading; do
   for format in %.4f %.3g %.17g; do
+    case="$shape, $format"
     linked "$shape" "$format" > budget
     expect 0 PASS
     conflict >> budget
     expect 2 'x, y are impossible'
   done
+done
+
+# Prints a budget of 3,000 sources that each have a correlation of $2 with one reference, which is
+# listed after $1 of them.
+shared_reference() {
+  printf 'reading 0\ntolerance -1000 1000\nguard-band 1\nfactor 2\n'
+  awk -v place="$1" -v coefficient="$2" 'BEGIN {
+    for (i = 0; i <= 3000; i++) {
+      print "source " (i == place ? "ref" : "s" i) " uncertainty=1 sensitivity=1 dof=inf"
+      if (i != place) print "correlation ref s" i " " coefficient
+    }
+  }'
+}
+
+for place in 0 1500 3000; do
+  case="a reference after $place sources"
+  shared_reference "$place" 0.01 > budget
+  expect 0 'Combined standard uncertainty  55.33'
+  shared_reference "$place" 0.02 > budget
+  expect 2 'are impossible'
 done
 
 [ "$failures" = 0 ]
