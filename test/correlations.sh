@@ -72,4 +72,26 @@ for place in 0 1500 3000; do
   expect 2 'are impossible'
 done
 
+# Prints a budget of 3,000 sources in a hierarchy. Each is linked to the $2 above it, and $1 share
+# those. The sources are listed by the keys that the awk expression $3 gives.
+hierarchy() {
+  printf 'reading 0\ntolerance -1000 1000\nguard-band 1\nfactor 2\n'
+  awk "BEGIN { srand(1); for (i = 0; i < 3000; i++) printf \"%d %d\n\", $3, i }" | sort -n |
+    awk -v width="$1" -v parents="$2" '{
+      print "source s" $2 " uncertainty=1 sensitivity=1 dof=inf"
+      if ($2 >= parents) for (j = 0; j < parents; j++) {
+        print "correlation s" $2 " s" (int(($2 - parents) / width) + j) " 0.005"
+      }
+    }'
+}
+
+# These are a chain, a deep tree, a wide one, and three references that all the others share.
+for shape in '1 1' '2 1' '50 1' '3000 3'; do
+  for order in i -i 'rand() * 1e6'; do
+    case="hierarchy $shape, by $order"
+    hierarchy $shape "$order" > budget
+    expect 0 PASS
+  done
+done
+
 [ "$failures" = 0 ]
