@@ -33,6 +33,8 @@
   if it wouldn't have been used. Exactly 1 is allowed, and the guard band's multiple may be below 1.
 - Independent sources that reach a row of the table get the larger of its factor and a stated one. The
   report gives both, and credits the table if they're equal in value.
+- A rejection names sources that are impossible by themselves, in the file's order. They needn't be the
+  fewest that are.
 - A correlation of 0 leaves its sources independent. Any other makes them correlated, even if one of
   them contributes nothing.
 - If no source with finite degrees of freedom contributes anything, the effective degrees of freedom

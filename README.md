@@ -152,14 +152,25 @@ The verdict compares exact squares. Apart from a divisor's quotient, only the re
 uncertainties up, degrees of freedom down and acceptance limits inward, to at least as many places as
 the reading has.
 
-Ten thousand independent sources take under a second, and 400 that are all correlated take a second
-or two. Correlations that are exactly on the edge of what's possible can take far longer, if they
-link many sources and have many digits. With 17 digits, 200 linked sources take 20 seconds if two of
-them have a correlation of 1. Memory grows with the square of the number that are linked, to about
-800 MB for 5,000. The correlations are checked once for all points, so 500 points with 30 sources that
-are all correlated take under a second. With a handful of short divisors, 10,000 sources whose other
-numbers have 17 digits take under two seconds. Divisors that all differ make the unrounded sums long:
-the same sources take two or three seconds if those have five digits, and about 12 if they have 17.
+## Speed
+
+Ten thousand independent sources take under a second. With a handful of short divisors they take under
+two, even if their other numbers have 17 digits. Four hundred that are all correlated take a second or
+two, and 3,000 that share a reference take under one, wherever it's listed. The correlations are
+checked once for all points, so 500 points with 30 sources that are all correlated take under a second.
+
+These limits remain:
+- Correlations that are exactly on the edge of what's possible can take far longer, if they link many
+  sources or have many digits, and then the order of the sources matters. With 17 digits, 200 linked
+  sources take 20 seconds if two of them have a correlation of 1. Four hundred that each have 0.05 with
+  one reference take 8 seconds if it's listed first, and one if it's last. Thousands take many minutes
+  or more.
+- Time grows with the cube of the number of sources that are densely linked, or linked in a tangle.
+  Three thousand with 9,000 correlations at random take about 12 seconds.
+- Memory grows with the square of the number that are linked, to about 800 MB for 5,000.
+- Divisors that all differ make the unrounded sums long. Ten thousand sources with long numbers take two
+  or three seconds if their divisors have five digits. With 17 digits they take about 12 with a table,
+  and two without one, even if the verdict is withheld.
 
 ## What's proved, and what's tested
 
@@ -227,7 +238,7 @@ divides both of its numbers. Either remainder would stop the program with no ver
 Only tested:
 - That a well-formed file is accepted, that a control character is refused, and each error's words.
 - That the sources named in a rejection are impossible by themselves.
-- Speed. [REVIEWS.md](REVIEWS.md) has two kinds of large budget that are slow.
+- Speed.
 - The report's other figures: the factor and where it came from, the degrees of freedom, the
   tolerance, the sources' and correlations' rows, and the combined and expanded uncertainties of a
   budget with no divisor. The verdict doesn't depend on how these are printed.

@@ -4,6 +4,7 @@ import big { Integer, power }
 import graph
 import ./bounds
 import ./number { Exact, Number, product_at, square_at, sum_at, whole }
+import ./ordering { least_linked_first, rows_of }
 import ./sources { Correlation, Source, Sources, sum_of_covariances, sum_of_squares }
 import ./triangle {
   Triangle, Weights, dot, find_indefinite_rows, form, form_is_not_negative, is_semidefinite,
@@ -82,28 +83,34 @@ fn label_groups(source_count: Size, links: [Correlation]) -> List<Size> {
 fn find_conflict_in_group(links: [Correlation]) -> List<Int>? {
   claim (result is none) == are_possible(links)
 
-  members = members_of(links)
+  listed = members_of(links)
   places = most_places(links)
+
+  // The quick test gives up at the first sources that are on the edge. In the order that they're
+  // listed in, it may meet a clear conflict before those, which saves the slow test.
+  var orders: List<List<Size>> = [least_linked_first(listed, links)]
+  orders.push_unique(listed)
 
   // This many let the quick test see 20 places past the end of the longest coefficient.
   fine_places = 2 * (places + 20)
-  fine = matrix_of(members, links, fine_places)
-  proof matrix_decides(fine, members, links, fine_places)
-  rows = match bounds.decide(fine) {
-    :semidefinite => return none
-    :indefinite(count) => List.filled_by(count, row => row)
-    :too_close => {
-      matrix = matrix_of(members, links, places)
-      try find_indefinite_rows(matrix)
+  for members in orders {
+    fine = matrix_of(members, links, fine_places)
+    proof matrix_decides(fine, members, links, fine_places)
+    match bounds.decide(fine) {
+      :semidefinite => return none
+      :indefinite(count) => return members[..count].sorted().map(member => Int(member))
+      :too_close => {}
     }
   }
 
-  rows.map(row => Int(members[row]))
+  matrix = matrix_of(listed, links, places)
+  proof matrix_decides(matrix, listed, links, places)
+  (try find_indefinite_rows(matrix)).map(row => Int(listed[row]))
 }
 
 // Returns the positions of the sources that these link.
 fn members_of(links: [Correlation]) -> List<Size> {
-  claim is_ascending(result), are_among(links, result)
+  claim are_distinct(result), are_among(links, result)
 
   var members = Set<Size>()
   for at, link in links {
@@ -126,9 +133,10 @@ fn most_places(links: [Correlation]) -> Size {
 
 // Returns the correlation matrix of `members`, times 10^places.
 fn matrix_of(members: [Size], links: [Correlation], places: Size) -> Triangle {
-  proved require is_ascending(members), are_among(links, members), fit_in(links, places)
+  proved require are_distinct(members), are_among(links, members), fit_in(links, places)
   claim is_triangle(result), is_matrix_of(result, members, links, places)
 
+  rows = rows_of(members)
   var matrix = diagonal(members.size, Number.of(1).units_at(places))
   proof matrix_of_no_links(matrix, members, links[..0], places)
   for at, link in links {
@@ -136,8 +144,9 @@ fn matrix_of(members: [Size], links: [Correlation], places: Size) -> Triangle {
     invariant is_matrix_of(matrix, members, links[..at], places)
 
     spec before = matrix
-    row = index_of(members, link.first)
-    offset = index_of(members, link.second) - row
+    (first, second) = (rows[link.first], rows[link.second])
+    row = min(first, second)
+    offset = max(first, second) - row
     matrix[row][offset] = matrix[row][offset].add(link.coefficient.units_at(places))
     proof matrix_of_one_more(before, matrix, members, links[..at + 1], places, row, offset)
   }
@@ -150,11 +159,4 @@ fn diagonal(size: Size, entry: Integer) -> Triangle {
 
   zero = Integer.from_int(0)
   List.filled_by(size, row => List.filled_by(size - row, at => if at == 0 { entry } else { zero }))
-}
-
-fn index_of(members: [Size], member: Size) -> Size {
-  proved require is_ascending(members), members.has(member)
-  claim result < members.size and members[result] == member
-
-  members.partition_point(other => other < member)
 }

@@ -27,6 +27,11 @@ test "a conflict leaves out sources that have nothing to do with it" {
   expect conflict(6, links) == [1, 3, 5]
 }
 
+test "a conflict's sources are named in the order that they're listed in" {
+  links = [correlation(0, 1, "0.6"), correlation(0, 2, "0.6"), correlation(0, 3, "0.6")]
+  expect conflict(4, links) == [0, 1, 2, 3]
+}
+
 // Takes the coefficients in hundredths, for the pairs (0, 1), (0, 2), (1, 2), (0, 3) and so on.
 fn expect_as_model(size: Size, hundredths: [Int]) {
   var matrix = List.filled(size, List.filled(size, 100)), links = List<Correlation>()
@@ -55,6 +60,16 @@ type Hundredths = Int where -60 <= it <= 60
 
 test "sets among six sources are judged as their minors say" (hundredths: [Hundredths; 15]) {
   expect_as_model(6, hundredths.map(coefficient => Int(coefficient)))
+}
+
+type Pair = Int where 0 <= it < 15
+type Strong = Int where -100 <= it <= 100
+
+// With few links, the sources are eliminated in another order than they're listed in.
+test "sparse sets among six sources are judged as their minors say" (links: [(Pair, Strong); 6]) {
+  var hundredths = List.filled(15, 0)
+  for (pair, coefficient) in links { hundredths[pair] = coefficient }
+  expect_as_model(6, hundredths)
 }
 
 const unit_vectors = [(10, 0), (0, 10), (6, 8), (8, 6), (-6, 8), (8, -6), (-10, 0), (-8, -6)]

@@ -53,11 +53,7 @@ proof fn possible_if_never_negative(links: [Correlation], places: Int) {
   }
 }
 
-spec fn is_ascending(members: [Size]) -> Bool {
-  every j in 0..members.size {
-    every i in 0..j { members[i] < members[j] }
-  }
-}
+spec fn are_distinct(members: [Size]) -> Bool { members.all_distinct(member => member) }
 
 spec fn are_among(links: [Correlation], members: [Size]) -> Bool {
   every link in links { members.has(link.first) and members.has(link.second) }
@@ -193,7 +189,8 @@ proof fn matrix_of_one_more(
   spec link = links[links.size - 1]
   spec amount = link.coefficient.exact().units_at(places)
 
-  require members[row] == link.first, members[row + offset] == link.second
+  require (members[row] == link.first and members[row + offset] == link.second)
+    or (members[row] == link.second and members[row + offset] == link.first)
   require after.size == before.size,
     after == before.with_item_at(row, after[row]),
     is_raised(before[row], after[row], offset, amount)
@@ -215,51 +212,39 @@ proof fn matrix_of_one_more(
   }
 }
 
-proof fn members_weigh_less(members: [Size], weights: [Int], end: Int) {
-  require is_ascending(members), end >= 0, every member in members { member < end }
-  decreases end
-  claim member_squares(members, weights) <= squares(weights[..min(end, weights.size)])
+proof fn members_weigh_less(members: [Size], weights: [Int]) {
+  require are_distinct(members)
+  decreases members.size
+  claim member_squares(members, weights) <= squares(weights)
 
-  if end > 0 {
-    spec earlier = if members.size > 0 and members[members.size - 1] == end - 1 {
-      members[..members.size - 1]
-    } else {
-      members
-    }
-
-    members_weigh_less(earlier, weights, end - 1)
+  if members.last() is some(last) {
+    spec earlier = members[..members.size - 1]
+    spec others = if last < weights.size { weights.with_item_at(last, 0) } else { weights }
+    members_weigh_less(earlier, others)
+    prove every member in earlier { weight(others, member) == weight(weights, member) }
+    prove member_squares(earlier, others) == member_squares(earlier, weights)
   }
 }
 
-// Gives each member below `end` the weight of its row, and every other source none.
-spec fn spread(members: [Size], x: [Int], end: Int) -> [Int] {
-  decreases end
-  claim result.size == max(end, 0)
+// Gives each member the weight of its row, and every other source none.
+spec fn spread(members: [Size], x: [Int]) -> [Int] {
+  claim result.size == Size.largest() + 1
+  claim every source, own in result { own == 0 or members.has(source) }
 
-  if end <= 0 { return [] }
-  last = members.size - 1
-  if last >= 0 and members[last] == end - 1 {
-    spread(members[..last], x, end - 1) + [weight(x, last)]
-  } else {
-    spread(members, x, end - 1) + [0]
-  }
+  last = members.last() else return range_list(0, Size.largest() + 1).map(_ => 0)
+  spread(members[..members.size - 1], x).with_item_at(last, weight(x, members.size - 1))
 }
 
-proof fn spread_agrees(members: [Size], x: [Int], end: Int) {
-  require is_ascending(members), end >= 0, every member in members { member < end }
-  decreases end
-  claim agree(members, x, spread(members, x, end))
-  claim squares(spread(members, x, end))
+proof fn spread_agrees(members: [Size], x: [Int]) {
+  require are_distinct(members)
+  claim agree(members, x, spread(members, x))
+  claim squares(spread(members, x))
     == range_list(0, members.size).sum(row => weight(x, row) * weight(x, row))
 
-  if end > 0 {
-    spec earlier = if members.size > 0 and members[members.size - 1] == end - 1 {
-      members[..members.size - 1]
-    } else {
-      members
-    }
-
-    spread_agrees(earlier, x, end - 1)
+  if members.last() is some(last) {
+    spec earlier = members[..members.size - 1]
+    spread_agrees(earlier, x)
+    prove spread(earlier, x)[last] == 0
   }
 }
 
@@ -277,15 +262,14 @@ proof fn matrix_decides(
   links: [Correlation],
   places: Int,
 ) {
-  require is_ascending(members), fit_in(links, places), is_matrix_of(matrix, members, links, places)
+  require are_distinct(members), fit_in(links, places), is_matrix_of(matrix, members, links, places)
   claim is_semidefinite(matrix) == are_possible(links)
 
-  spec end = (members.last() else 0) + 1
   if is_semidefinite(matrix) {
     prove every weights: Weights { scaled_variance(links, weights.values, places) >= 0 } by {
       spec x = members.map(member => weight(weights.values, member))
       form_is_not_negative(matrix, x)
-      members_weigh_less(members, weights.values, max(end, weights.values.size))
+      members_weigh_less(members, weights.values)
     }
 
     possible_if_never_negative(links, places)
@@ -293,8 +277,8 @@ proof fn matrix_decides(
 
   if are_possible(links) {
     prove every x: Weights { form(matrix, x.values) >= 0 } by {
-      spec weights = spread(members, x.values, end)
-      spread_agrees(members, x.values, end)
+      spec weights = spread(members, x.values)
+      spread_agrees(members, x.values)
       agreeing_squares(members, x.values, weights)
       possible_at(links, weights, places)
     }
