@@ -1,12 +1,7 @@
 # Notes
 
 ## Open questions about the spec
-- Is it right that a divisor's rounding gives way to rules 2 and 6? The report is meant to work on from
-  each quotient rounded up, but a larger uncertainty isn't always safer. It can cancel more of a
-  correlated source, or lift the effective degrees of freedom onto a row with a smaller factor, and so
-  pass an instrument that the unrounded quotient wouldn't. On just those budgets, the rules are kept:
-  one figure comes from the unrounded quotients, and the report says so. An assessor then needs the
-  file to follow that figure.
+None.
 
 ## Rules that must always hold
 1. An instrument passes only if its reading is inside both tolerance limits by the whole guard band.
@@ -65,6 +60,7 @@
   before impossible correlations.
 - An `at` line's `uncertainty=` and `relative=` are divided by the source's divisor, unless the line has
   its own, which replaces it. Nothing drops a divisor, since `divisor=1` still rounds.
+- A divisor's rounding gives way to rules 2, 6 and 15. The full report's mark is the only sign of that.
 - If the unrounded quotients would get a larger factor, or none, the table is looked up by their
   effective degrees of freedom, whatever the reading. The combined uncertainty is still the page's.
 - The guard band is printed to at least the reading's places, so a reading with more places can be what

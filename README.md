@@ -29,10 +29,11 @@ PASS: the reading is within the acceptance limits.
 It exits with 0 for a pass, 1 for a failure, 2 for an error (such as a mistake in the file, or
 impossible correlations) and 3 if the verdict is withheld. A script should go by that code, since a
 source's or a point's name could put PASS in any report. `-` reads standard input. This gets no
-verdict until a line such as `factor 3` is added too:
+verdict until a line such as `factor 3` is added too. The first `\n` keeps the new line from joining an
+unfinished last one, such as a comment:
 
 ```
-$ echo 'correlation standard comparator 0.4' | cat examples/gauge-block.txt - | tmp/main -
+$ printf '\ncorrelation standard comparator 0.4\n' | cat examples/gauge-block.txt - | tmp/main -
 ```
 
 ## The file
@@ -56,9 +57,9 @@ file, even if it wouldn't have been used.
 
 Numbers look like `12`, `-0.5` or `1.5e-6`, with any count of digits and an exponent from -999 to 999.
 
-No line marks the end, so a file that's cut short is judged on what's left. Losing a source, a
-correlation, a point, an `at` line or the last digits of a factor that way can turn a failure into a
-pass.
+No line marks the end, so a file that's cut short is judged on what's left. A cut can lose a source, a
+correlation, a point, an `at` line or an optional field, and it can shorten any number, as
+`tolerance=50e-6` becomes `tolerance=50`. Any of those can turn a failure into a pass.
 
 ## Divisors
 

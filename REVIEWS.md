@@ -1,5 +1,8 @@
 # Reviews
 
+The three bugs below are fixed, and the owner has settled all ten questions. README.md and NOTES.md say
+what holds today.
+
 ## 2027-01-06, at bc6d560
 No wrong verdict, wrong figure or panic was found. There are two bugs, both about speed on very large
 budgets.

@@ -28,6 +28,10 @@ sed 's/^reading .*/reading 908/' "$example" | expect 1 'FAIL: the reading is in 
 { cat "$example"; echo 'correlation standard comparator 0.4'; } | expect 3 'VERDICT WITHHELD'
 { cat "$example"; echo 'correlation standard comparator 0.4'; echo 'factor 3'; } | expect 0 PASS
 
+# The README's way to add a line works even if the file ends in a comment with no line break.
+{ cat "$example"; printf '# checked by AB'; } > unfinished
+printf '\ncorrelation standard comparator 0.4\n' | cat unfinished - | expect 3 'VERDICT WITHHELD'
+
 # Prints a budget of $1 equal sources, with a correlation of $2, if it's given, between every pair.
 equal_sources() {
   printf 'reading 0\ntolerance -9 9\nguard-band 1\nfactor 2\ncoverage 1 12.7\ncoverage 75000 1.96\n'
