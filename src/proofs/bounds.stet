@@ -53,7 +53,7 @@ proof fn one_remainder(remainder: Int, root: Int, a: Int, b: Int) {
 
   // The claim is half the sum of these two.
   prove (root + remainder) * ((a - b) * (a - b)) >= 0
-  prove (root - remainder) * ((a + b) * (a + b)) >= 0
+  prove (root - remainder) * ((a + b) * (a + b)) >= 0  // This mirrors the first.
 }
 
 proof fn all_remainders(shares: [Integer], entries: [Integer], root: Int, first: Int, x: [Int]) {

@@ -13,8 +13,6 @@ proof fn figures_follow_variance(budget: Budget, factor: Number, variance: Fract
   claim budget.unrounded_expanded_squared(factor).denominator > 0
   claim multiple_squared.times(factor_squared.times(variance)).has_value_of(needed)
   claim needed.denominator > 0
-
-  substitute(factor_squared.times(variance), factor_squared.times(exact), multiple_squared)
 }
 
 proof fn band_is_safe(budget: Budget, factor: Number, band_squared: Exact) {
@@ -35,9 +33,7 @@ proof fn band_is_safe(budget: Budget, factor: Number, band_squared: Exact) {
 
 proof fn covers_alike(a: Fraction, b: Fraction) {
   require a.has_value_of(b), a.denominator > 0, b.denominator > 0
-  claim every figure: Number { covers(figure, a) == covers(figure, b) } by {
-    compare_alike(a, b, fraction(figure.exact().squared()))
-  }
+  claim every figure: Number { covers(figure, a) == covers(figure, b) }
 }
 
 // A figure that's high enough for a square is high enough for any smaller one.
@@ -45,8 +41,6 @@ proof fn covers_less(square: Number, smaller: Fraction) {
   require smaller.denominator > 0, smaller.is_at_most(fraction(square.exact()))
   claim every figure: Number {
     if covers(figure, fraction(square.exact())) { covers(figure, smaller) }
-  } by {
-    order_is_transitive(smaller, fraction(square.exact()), fraction(figure.exact().squared()))
   }
 }
 
@@ -93,9 +87,11 @@ proof fn overruling_is_stricter(
 
   scaling_keeps_order(factor.exact().squared(), variance, true_variance)
   scaling_keeps_order(budget.guard_band_multiple.exact().squared(), expanded, true_expanded)
+
+  // If the unrounded variance were no larger, none of the three figures would be too low.
   order_is_transitive(true_variance, fraction(variance), fraction(shown_combined.exact().squared()))
   order_is_transitive(true_expanded, fraction(expanded), fraction(shown_expanded.exact().squared()))
   order_is_transitive(true_band, fraction(band), fraction(shown_band.exact().squared()))
-  order_is_transitive(fraction(band), true_band, fraction(used))
+  order_is_transitive(fraction(band), true_band, fraction(used))  // So the band only widens.
   narrower_band_is_cleared(budget.tolerance, budget.reading, used, fraction(band))
 }

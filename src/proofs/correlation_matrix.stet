@@ -222,7 +222,6 @@ proof fn members_weigh_less(members: [Size], weights: [Int]) {
     spec others = if last < weights.size { weights.with_item_at(last, 0) } else { weights }
     members_weigh_less(earlier, others)
     prove every member in earlier { weight(others, member) == weight(weights, member) }
-    prove member_squares(earlier, others) == member_squares(earlier, weights)
   }
 }
 

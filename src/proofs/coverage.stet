@@ -110,7 +110,6 @@ proof fn reaches_what_is_supported_unrounded(
     prove effective.is_at_least(degrees) == wanted.times(sum).is_at_most(limit)
     substitute(sum, true_sum, wanted)
     prove limit.has_value_of(true_variance.squared())
-    compare_alike(wanted.times(sum), wanted.times(true_sum), limit)
   }
 }
 
