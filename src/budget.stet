@@ -27,10 +27,10 @@ pub data Assessment { coverage: Coverage, decision: Decision? }
 // The expanded uncertainty and the guard band are kept as their squares, which are exact unless
 // they come from `unrounded_variance`. That's only there if `overrule` gave the decision.
 pub data Decision {
-  expanded_squared: Number,
+  expanded_squared: NonNegative,
   band_squared: Number,
   verdict: Verdict,
-  unrounded_variance: Number? = none,
+  unrounded_variance: NonNegative? = none,
 }
 
 // The combined standard uncertainty, as it's printed.

@@ -41,6 +41,7 @@ pub fn places_for_root(square: Number) -> Size {
 
 // Returns a number's square root as the report prints it.
 pub fn printed_root(square: Number) -> Number {
+  require not square.is_negative()
   claim result.exact().units >= 0 and square.exact().is_at_most(result.exact().squared())
 
   root_rounded_up(square, places_for_root(square))
