@@ -252,9 +252,9 @@ Only tested:
 - The command line, and that the file which it names is the one that's read.
 
 The whole path from a file's text to its printed verdict is also compared with a separate model, on
-both sides of each limit, and so are the printed uncertainties and guard band. Its generated budgets have one to five sources, with or without divisors,
-their own tables and tolerances, shuffled lines and numbers spelled in many ways. Some are aimed at
-the two exceptions for divisors. Generated files with points are compared with a file written out for
-each point, both row by row and by their full reports. The check on correlations is compared with
-determinants too, and the scripts in test/ run the built program on very large budgets and
-calibrations.
+both sides of each limit, and so are the printed uncertainties and guard band. Its generated budgets
+have one to five sources, with or without divisors, their own tables and tolerances, shuffled lines
+and numbers spelled in many ways. Some are aimed at the two exceptions for divisors. Generated files
+with points are compared with a file written out for each point, both row by row and by their full
+reports. The check on correlations is compared with determinants too, and the scripts in test/ run the
+built program on very large budgets and calibrations.
