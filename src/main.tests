@@ -13,10 +13,10 @@ const two_sources = """
 
 const lab_table = "coverage 10 2.23\ncoverage 30 2.04\ncoverage inf 1.96\n"
 
-fn run_on(lines: Str) -> CommandResult { run_command("-", input: two_sources + lines) }
+fn run_on(input: Str) -> CommandResult { run_command("-", input: input) }
 
-fn expect_report(lines: Str, exit_code: Int, parts: [Str]) {
-  expect_outcome(run_on(lines), exit_code, parts)
+fn expect_report(input: Str, exit_code: Int, parts: [Str]) {
+  expect_outcome(run_on(input), exit_code, parts)
 }
 
 fn expect_outcome(outcome: CommandResult, exit_code: Int, parts: [Str]) {
@@ -71,31 +71,48 @@ test "correlated sources without a stated factor get no verdict" with scenarios 
     """
 
   with_tool(() => {
-    expect run_on("{lab_table}correlation a b -0.5\nreading 0")
+    expect run_on("{two_sources}{lab_table}correlation a b -0.5\nreading 0")
       == CommandResult { exit_code: 3, stdout }
   })
 }
 
 test "a failure says why" with scenarios {
   with_tool(() => {
-    expect_report("{lab_table}reading 1.9801", 1, ["FAIL: the reading is in tolerance, but"])
-    expect_report("{lab_table}reading -2.1", 1, ["FAIL: the reading is out of tolerance."])
-    expect_report("factor 6\nreading 0.5", 1, ["limits              none", "no reading could pass"])
+    expect_report("{two_sources}{lab_table}reading 1.9801", 1, [
+      "FAIL: the reading is in tolerance, but",
+    ])
+    expect_report("{two_sources}{lab_table}reading -2.1", 1, [
+      "FAIL: the reading is out of tolerance.",
+    ])
+    expect_report("{two_sources}factor 6\nreading 0.5", 1, [
+      "limits              none",
+      "no reading could pass",
+    ])
   })
 }
 
 test "the report says where the factor came from, or why there's none" with scenarios {
   with_tool(() => {
-    expect_report("{lab_table}correlation a b 1\nfactor 3\nreading 0", 0, ["3 (stated by the lab)"])
-    expect_report("{lab_table}factor 3\nreading 0", 0, ["above the table's 2.04 for 30)"])
-    expect_report("{lab_table}factor 2\nreading 0", 0, ["row for 30, not the stated 2)"])
-    expect_report("coverage 30.864 2\nreading 0", 0, ["30.864\n", "row for 30.864)"])
-    expect_report("factor 3\nreading 0", 0, [
+    expect_report("{two_sources}{lab_table}correlation a b 1\nfactor 3\nreading 0", 0, [
+      "3 (stated by the lab)",
+    ])
+    expect_report("{two_sources}{lab_table}factor 3\nreading 0", 0, [
+      "above the table's 2.04 for 30)",
+    ])
+    expect_report("{two_sources}{lab_table}factor 2\nreading 0", 0, [
+      "row for 30, not the stated 2)",
+    ])
+    expect_report("{two_sources}coverage 30.864 2\nreading 0", 0, ["30.864\n", "row for 30.864)"])
+    expect_report("{two_sources}factor 3\nreading 0", 0, [
       "as there's no coverage table",
       "3 (stated by the lab)",
     ])
-    expect_report("reading 0", 3, ["WITHHELD: there's no coverage factor."])
-    expect_report("coverage 31 2\nreading 0", 3, ["30.86\n", "WITHHELD", "first row is for 31,"])
+    expect_report("{two_sources}reading 0", 3, ["WITHHELD: there's no coverage factor."])
+    expect_report("{two_sources}coverage 31 2\nreading 0", 3, [
+      "30.86\n",
+      "WITHHELD",
+      "first row is for 31,",
+    ])
   })
 }
 
@@ -103,8 +120,10 @@ test "a correlation that cancels has a negative share, and a total of 0 has no s
     with scenarios {
   canceling = "source c uncertainty=0.1 sensitivity=1 dof=9\ncorrelation a c 1\ncorrelation b c 1\n"
   with_tool(() => {
-    expect_report("correlation a b 1\nfactor 2\nreading 0", 0, [" 900.0%\n", " -2400.0%\n"])
-    expect_report("{canceling}correlation a b 1\nfactor 2\nreading 3", 0, [
+    expect_report("{two_sources}correlation a b 1\nfactor 2\nreading 0", 0, [
+      " 900.0%\n", " -2400.0%\n",
+    ])
+    expect_report("{two_sources}{canceling}correlation a b 1\nfactor 2\nreading 3", 0, [
       " -\n", "uncertainty  0\n",
     ])
   })
@@ -112,7 +131,7 @@ test "a correlation that cancels has a negative share, and a total of 0 has no s
 
 test "a contribution has no trailing zeros" with scenarios {
   line = "source c uncertainty=0.58e-6 sensitivity=5e5 dof=9"
-  with_tool(() => expect_report("{line}\nfactor 2\nreading 0", 0, [" 0.29 "]))
+  with_tool(() => expect_report("{two_sources}{line}\nfactor 2\nreading 0", 0, [" 0.29 "]))
 }
 
 fn refusal(message: Str) -> CommandResult {
@@ -123,7 +142,7 @@ test "impossible correlations are rejected, with or without a factor" with scena
   lines = "source c uncertainty=1 sensitivity=1 dof=9\ncorrelation a b 0.9\ncorrelation b c 0.9\n"
   factor = each("", "factor 2\n")
   with_tool(() => {
-    expect run_on("{lines}{factor}reading 0") == refusal(
+    expect run_on("{two_sources}{lines}{factor}reading 0") == refusal(
       "the correlations among a, b, c are impossible: some combination of these sources would have "
         + "a negative variance (a pair that isn't listed counts as 0)"
     )
@@ -132,8 +151,8 @@ test "impossible correlations are rejected, with or without a factor" with scena
 
 test "a bad file or command line prints no report" with scenarios {
   with_tool(() => {
-    expect run_on("reading") == refusal("line 5: expected 'reading VALUE'")
-    expect run_on("") == refusal("the file needs a line 'reading VALUE'")
+    expect run_on("{two_sources}reading") == refusal("line 5: expected 'reading VALUE'")
+    expect run_on(two_sources) == refusal("the file needs a line 'reading VALUE'")
     expect run_command("x") == refusal(`"x": no such file or folder`)
     expect run_command("").exit_code == 2
     expect run_command("--help").stdout.contains("tolerance LOWER UPPER")
@@ -143,29 +162,22 @@ test "a bad file or command line prints no report" with scenarios {
 const weak_factor =
   "a coverage factor must be at least 1 (it's a multiplier such as 2, not a probability)"
 
-fn run_on_one_source(
-  reading: Str,
-  lines: Str,
-  multiple: Str = "1",
-  dof: Str = "12",
-) -> CommandResult {
+// Returns a file whose combined standard uncertainty is 1, with `lines` from its fifth line on.
+fn one_source(reading: Str, lines: Str, multiple: Str = "1", dof: Str = "12") -> Text {
   source = "source ref uncertainty=1 sensitivity=1 dof={dof}"
-  run_command(
-    "-",
-    input: "reading {reading}\ntolerance -5 5\nguard-band {multiple}\n{source}\n{lines}",
-  )
+  "reading {reading}\ntolerance -5 5\nguard-band {multiple}\n{source}\n{lines}"
 }
 
 test "a factor below 1 is refused, whether or not it would be used" with scenarios {
   weak = each("0.95", "0.99999999999999999999", "95e-2", "0", "-0", "-1", "-2")
   with_tool(() => {
-    expect run_on_one_source("3.5", "factor {weak}\n") == refusal("line 5: {weak_factor}")
-    expect run_on_one_source("2", "coverage 10 {weak}\n") == refusal("line 5: {weak_factor}")
-    expect run_on_one_source("2", "coverage 10 2.28\nfactor {weak}\n")
+    expect run_on(one_source("3.5", "factor {weak}\n")) == refusal("line 5: {weak_factor}")
+    expect run_on(one_source("2", "coverage 10 {weak}\n")) == refusal("line 5: {weak_factor}")
+    expect run_on(one_source("2", "coverage 10 2.28\nfactor {weak}\n"))
       == refusal("line 6: {weak_factor}")
-    expect run_on_one_source("2", "coverage 10 2.28\ncoverage inf {weak}\n")
+    expect run_on(one_source("2", "coverage 10 2.28\ncoverage inf {weak}\n"))
       == refusal("line 6: {weak_factor}")
-    expect run_on("correlation a b 0.5\nfactor 2\ncoverage 10 {weak}\nreading 0")
+    expect run_on("{two_sources}correlation a b 0.5\nfactor 2\ncoverage 10 {weak}\nreading 0")
       == refusal("line 7: {weak_factor}")
   })
 }
@@ -189,7 +201,7 @@ test "a factor may be exactly 1, and the multiple may be below 1" with scenarios
     """
 
   with_tool(() => {
-    expect run_on_one_source("4.5", "factor 1\n", multiple: "0.5") == CommandResult { stdout }
+    expect run_on(one_source("4.5", "factor 1\n", multiple: "0.5")) == CommandResult { stdout }
   })
 }
 
@@ -230,16 +242,15 @@ test "a stated factor above the table's fails a reading that the table's would p
     """
 
   with_tool(() => {
-    expect run_command("-", input: gauge_block).exit_code == 0
-    expect run_command("-", input: "{gauge_block}factor 3.5\n")
-      == CommandResult { exit_code: 1, stdout }
+    expect run_on(gauge_block).exit_code == 0
+    expect run_on("{gauge_block}factor 3.5\n") == CommandResult { exit_code: 1, stdout }
   })
 }
 
 test "a stated factor can be above the table's row for infinity" with scenarios {
   with_tool(() => {
-    outcome = run_on_one_source("-2", "factor 3\ncoverage 2 4.53\ncoverage inf 2\n", dof: "inf")
-    expect_outcome(outcome, 0, [
+    input = one_source("-2", "factor 3\ncoverage 2 4.53\ncoverage inf 2\n", dof: "inf")
+    expect_report(input, 0, [
       "freedom   inf\n",
       "  3 (stated by the lab, above the table's 2 for inf)\n",
       "  -2.000 to 2.000\n",
@@ -250,11 +261,11 @@ test "a stated factor can be above the table's row for infinity" with scenarios 
 test "a stated factor that's smaller or equal in value leaves the table's" with scenarios {
   rows = "coverage 10 2.28\ncoverage inf 2\n"
   with_tool(() => {
-    expect_outcome(run_on_one_source("2.8", "factor 2\n{rows}"), 1, [
+    expect_report(one_source("2.8", "factor 2\n{rows}"), 1, [
       "  2.28 (the table's row for 10, not the stated 2)\n",
       "  -2.720 to 2.720\n",
     ])
-    expect_outcome(run_on_one_source("2.72", "factor 2.280\n{rows}"), 0, [
+    expect_report(one_source("2.72", "factor 2.280\n{rows}"), 0, [
       "  2.28 (the table's row for 10, not the stated 2.280)\n",
       "  -2.720 to 2.720\n",
     ])
@@ -264,7 +275,7 @@ test "a stated factor that's smaller or equal in value leaves the table's" with 
 test "a stated factor gives no verdict below the table, even if it's above every row"
     with scenarios {
   with_tool(() => {
-    expect_outcome(run_on_one_source("0", "factor 3\ncoverage 20 2.13\n"), 3, [
+    expect_report(one_source("0", "factor 3\ncoverage 20 2.13\n"), 3, [
       "Coverage factor                none\n",
       "VERDICT WITHHELD: the effective degrees of freedom are below the coverage table.\n",
     ])
@@ -304,23 +315,20 @@ test "correlated points without a stated factor are withheld, even out of tolera
     """
 
   with_tool(() => {
-    expect run_command("-", input: input) == CommandResult { exit_code: 3, stdout }
+    expect run_on(input) == CommandResult { exit_code: 3, stdout }
   })
 }
 
-const one_source = "guard-band 1\nsource a uncertainty=1 sensitivity=1 dof=5\n"
-
 test "the instrument's verdict and exit code follow its points" with scenarios {
-  good = "{one_source}point good reading=1 upper=3 nominal=0 lower=-3\n"
+  top = "guard-band 1\nsource a uncertainty=1 sensitivity=1 dof=5\n"
+  good = "{top}point good reading=1 upper=3 nominal=0 lower=-3\n"
   bad = "point bad nominal=0 reading=1.01 tolerance=3\n"
   with_tool(() => {
-    expect_outcome(run_command("-", input: "{good}factor 2"), 0, [
-      "  PASS\n\nPASS: 1 passed, 0 failed, 0 withheld.\n",
-    ])
-    expect_outcome(run_command("-", input: "{good}{bad}factor 2"), 1, [
+    expect_report("{good}factor 2", 0, ["  PASS\n\nPASS: 1 passed, 0 failed, 0 withheld.\n"])
+    expect_report("{good}{bad}factor 2", 1, [
       "  FAIL: within the guard band\n\nFAIL: 1 passed, 1 failed, 0 withheld.\n",
     ])
-    expect_outcome(run_command("-", input: good), 3, [
+    expect_report(good, 3, [
       "  WITHHELD: no coverage factor\n\nVERDICT WITHHELD: 0 passed, 0 failed, 1 withheld.\n",
     ])
   })
@@ -361,9 +369,7 @@ test "each of a meter's points has its own limits, uncertainties and factor" wit
 
     """
 
-  with_tool(() => {
-    expect run_command("-", input: meter) == CommandResult { stdout }
-  })
+  with_tool(() => { expect run_on(meter) == CommandResult { stdout } })
 }
 
 const good_and_noisy = """
@@ -391,29 +397,20 @@ test "one withheld point withholds the instrument's verdict" with scenarios {
     """
 
   with_tool(() => {
-    expect run_command("-", input: good_and_noisy) == CommandResult { exit_code: 3, stdout }
+    expect run_on(good_and_noisy) == CommandResult { exit_code: 3, stdout }
   })
 }
 
 test "a failure outranks a withheld point" with scenarios {
-  input = """
-    guard-band 1
-    factor 2.1
-    coverage 4 2.87
-    coverage 20 2.13
-    coverage inf 2
-    at noisy repeat uncertainty=3 dof=2
-    source standard uncertainty=0.3 sensitivity=1 dof=inf
-    source repeat uncertainty=0.4 sensitivity=1 dof=9
-    point good nominal=100 reading=100.5 tolerance=2
-    point close nominal=200 reading=201.5 tolerance=2
-    point noisy nominal=300 reading=300 tolerance=20
+  close = "point close nominal=200 reading=201.5 tolerance=2\n"
+  others = """
     point off nominal=400 reading=399.9 lower=400.0 upper=404.0
     point tight nominal=500 reading=500 tolerance=0.5
     at tight repeat dof=inf
 
     """
 
+  input = good_and_noisy.replace("point noisy", "{close}point noisy") + others
   stdout = """
     Point  Reading       Tolerance  Factor  Expanded uncertainty   Acceptance limits  Verdict
     good     100.5       98 to 102    2.13                 1.065   99.065 to 100.935  PASS
@@ -427,7 +424,7 @@ test "a failure outranks a withheld point" with scenarios {
     """
 
   with_tool(() => {
-    expect run_command("-", input: input) == CommandResult { exit_code: 1, stdout }
+    expect run_on(input) == CommandResult { exit_code: 1, stdout }
   })
 }
 
@@ -456,7 +453,7 @@ test "correlations apply at every point, and nothing is rounded" with scenarios 
     """
 
   with_tool(() => {
-    expect run_command("-", input: input) == CommandResult { exit_code: 1, stdout }
+    expect run_on(input) == CommandResult { exit_code: 1, stdout }
   })
 }
 
@@ -471,8 +468,7 @@ test "relative= is a mistake in a file without points" with scenarios {
     """
 
   with_tool(() => {
-    expect run_command("-", input: input)
-      == refusal("line 5: relative= needs a file with 'point' lines")
+    expect run_on(input) == refusal("line 5: relative= needs a file with 'point' lines")
   })
 }
 
@@ -576,9 +572,7 @@ test "a divisor divides its own source's uncertainty" with scenarios {
 
     """
 
-  with_tool(() => {
-    expect run_command("-", input: certificate) == CommandResult { stdout }
-  })
+  with_tool(() => { expect run_on(certificate) == CommandResult { stdout } })
 }
 
 test "a quotient is rounded up to four digits, and the report works on from it" with scenarios {
@@ -620,9 +614,7 @@ test "a quotient is rounded up to four digits, and the report works on from it" 
 
     """
 
-  with_tool(() => {
-    expect run_command("-", input: input) == CommandResult { stdout }
-  })
+  with_tool(() => { expect run_on(input) == CommandResult { stdout } })
 }
 
 const probe_and_bath = """
@@ -659,15 +651,15 @@ test "correlated sources may have divisors" with scenarios {
     """
 
   with_tool(() => {
-    expect run_command("-", input: probe_and_bath) == CommandResult { exit_code: 1, stdout }
+    expect run_on(probe_and_bath) == CommandResult { exit_code: 1, stdout }
   })
 }
 
 test "a divisor that's 0 or repeated prints no report" with scenarios {
   with_tool(() => {
-    expect run_command("-", input: certificate.replace("drift divisor=2", "drift divisor=0"))
+    expect run_on(certificate.replace("drift divisor=2", "drift divisor=0"))
       == refusal("line 5: a divisor must be more than 0")
-    expect run_command("-", input: probe_and_bath.replace("dof=30", "dof=30 divisor=2")) == refusal(
+    expect run_on(probe_and_bath.replace("dof=30", "dof=30 divisor=2")) == refusal(
       "line 6: expected 'source NAME uncertainty=U sensitivity=C dof=N', which may add divisor=D, "
         + "and relative=P in a file with points"
     )
@@ -710,7 +702,7 @@ test "an at line may replace a divisor, keep it or give one" with scenarios {
     """
 
   with_tool(() => {
-    expect run_command("-", input: divided_meter) == CommandResult { exit_code: 1, stdout }
+    expect run_on(divided_meter) == CommandResult { exit_code: 1, stdout }
   })
 }
 
@@ -777,9 +769,9 @@ test "rounding a quotient doesn't earn a smaller factor, and the report says why
     """
 
   with_tool(() => {
-    expect run_command("-", input: "{lifted}coverage 4 2.87\ncoverage 16 2.17")
+    expect run_on("{lifted}coverage 4 2.87\ncoverage 16 2.17")
       == CommandResult { exit_code: 1, stdout }
-    expect_outcome(run_command("-", input: "{lifted}coverage 16 2.17"), 3, [
+    expect_report("{lifted}coverage 16 2.17", 3, [
       "  15.99 (from the unrounded quotients",
       "VERDICT WITHHELD: the effective degrees of freedom are below the coverage table.\n",
     ])
@@ -789,7 +781,7 @@ test "rounding a quotient doesn't earn a smaller factor, and the report says why
 test "the rounded degrees of freedom stand if the factor would be the same" with scenarios {
   lines = each("coverage 4 2.170\ncoverage 16 2.17", "coverage 4 2.2\ncoverage 16 2.17\nfactor 2.2")
   with_tool(() => {
-    expect_outcome(run_command("-", input: lifted + lines), 0, ["freedom   16.00\n", "for 16)"])
+    expect_report(lifted + lines, 0, ["freedom   16.00\n", "for 16)"])
   })
 }
 
@@ -826,16 +818,12 @@ test "rounding a quotient doesn't cancel more of a correlated source, and the re
     """
 
   with_tool(() => {
-    expect run_command("-", input: "{overcanceled}tolerance -10 10\nreading 9.7")
+    expect run_on("{overcanceled}tolerance -10 10\nreading 9.7")
       == CommandResult { exit_code: 1, stdout }
-    expect_outcome(run_command("-", input: "{overcanceled}tolerance -10 10\nreading 0"), 0, [
-      "  -9.6998 to 9.6998\n",
+    expect_report("{overcanceled}tolerance -10 10\nreading 0", 0, ["  -9.6998 to 9.6998\n"])
+    expect_report("{overcanceled}point p nominal=0 reading=9.7 tolerance=10", 1, [
+      "  0.3002  -9.6998 to 9.6998  FAIL: within the guard band\n",
     ])
-    expect_outcome(
-      run_command("-", input: "{overcanceled}point p nominal=0 reading=9.7 tolerance=10"),
-      1,
-      ["  0.3002  -9.6998 to 9.6998  FAIL: within the guard band\n"],
-    )
   })
 }
 
@@ -844,8 +832,8 @@ const high_enough = overcanceled.replace("0.4834", "1.00003") + "tolerance -10 1
 
 test "the rounded variance stands if every printed figure is high enough" with scenarios {
   with_tool(() => {
-    expect_outcome(run_command("-", input: high_enough), 0, ["  0.6667\n", "  -8.666 to 8.666\n"])
-    expect_outcome(run_command("-", input: high_enough.replace("factor 2", "")), 3, ["  0.6667\n"])
+    expect_report(high_enough, 0, ["  0.6667\n", "  -8.666 to 8.666\n"])
+    expect_report(high_enough.replace("factor 2", ""), 3, ["  0.6667\n"])
   })
 }
 
@@ -857,13 +845,13 @@ test "any one figure that's too low brings in the unrounded variance" with scena
   )
 
   with_tool(() => {
-    expect_outcome(run_command("-", input: input), 0, ["  {combined} (from the unrounded", other])
+    expect_report(input, 0, ["  {combined} (from the unrounded", other])
   })
 }
 
 test "the unrounded variance is used even if no reading could pass" with scenarios {
   with_tool(() => {
-    expect_outcome(run_command("-", input: "{overcanceled}tolerance 0 0.5\nreading 0.25"), 1, [
+    expect_report("{overcanceled}tolerance 0 0.5\nreading 0.25", 1, [
       "  0.1501 (from the unrounded",
       "no reading could pass",
     ])
@@ -879,9 +867,9 @@ test "a field that has become part of a name stops the report" with scenarios {
   point = "point 10V nominal=10 reading=10.00035 tolerance=400e-6\n"
   joined = "point 1Vrelative=35e-6 nominal=1 reading=1.000012 tolerance=5e-6\n"
   with_tool(() => {
-    expect run_command("-", input: "{top}source cal\u{a0}relative=4e-6 {fields}{point}")
+    expect run_on("{top}source cal\u{a0}relative=4e-6 {fields}{point}")
       == refusal("line 3: {field_in_name}: 'cal\u{a0}relative=4e-6'")
-    expect run_command("-", input: "{top}{point}source relative=4e-6 {fields}")
+    expect run_on("{top}{point}source relative=4e-6 {fields}")
       == refusal("line 4: {field_in_name}: 'relative=4e-6'")
     expect run_command("--point 10V -", input: "{top}source cal {fields}{point}{joined}")
       == refusal("line 5: {field_in_name}: '1Vrelative=35e-6'")
@@ -921,9 +909,7 @@ test "a name may be accented, and a comment may contain =" with scenarios {
 
     """
 
-  with_tool(() => {
-    expect run_command("-", input: input) == CommandResult { stdout }
-  })
+  with_tool(() => { expect run_on(input) == CommandResult { stdout } })
 }
 
 const bad_and_good = """
@@ -998,7 +984,7 @@ test "the uncertainties aren't printed too low when there's no guard band" with 
 
   input = "reading 3\ntolerance -5 5\nguard-band 0\nfactor 2\n{nearly_equal}"
   with_tool(() => {
-    expect run_command("-", input: input) == CommandResult { stdout: nearly_equal_report + rest }
+    expect run_on(input) == CommandResult { stdout: nearly_equal_report + rest }
   })
 }
 
@@ -1015,7 +1001,7 @@ test "the combined uncertainty isn't printed too low when the verdict is withhel
     """
 
   with_tool(() => {
-    expect run_command("-", input: "reading 3\ntolerance -5 5\nguard-band 1\n{nearly_equal}")
+    expect run_on("reading 3\ntolerance -5 5\nguard-band 1\n{nearly_equal}")
       == CommandResult { exit_code: 3, stdout: nearly_equal_report + rest }
   })
 }
@@ -1038,7 +1024,7 @@ test "a point's uncertainty isn't printed too low when it has no acceptance limi
     """
 
   with_tool(() => {
-    expect run_command("-", input: "guard-band 1\nfactor 2\n{nearly_equal}{points}")
+    expect run_on("guard-band 1\nfactor 2\n{nearly_equal}{points}")
       == CommandResult { exit_code: 1, stdout }
   })
 }
