@@ -96,6 +96,24 @@ test "a bad line is reported with its number" {
   expect mistake_after_required(lines).starts_with(message)
 }
 
+const sources_with_two_mistakes = [
+  ("uncertainty=-1 sensitivity=1", "5: expected 'source NAME"),
+  ("uncertainty=-1 sensitivity=1 dof=1 k=2", "5: expected 'source NAME"),
+  ("uncertainty=-1 sensitivity=1 df=1", "5: an uncertainty can't be negative"),
+  ("uncertainty=1 sensitivity=x sensitivity=1", "5: 'x' isn't a number"),
+  ("u=1 sensitivity=x dof=1", "5: expected 'source NAME"),
+  ("u=1 sensitivity=1 dof=1 relative=-1", "5: relative= can't be negative"),
+  ("divisor=0 uncertainty=1 sensitivity=1 df=1", "5: expected 'source NAME"),
+  ("divisor=0 uncertainty=1 sensitivity=1 dof=0", "5: degrees of freedom must be more than 0"),
+  ("relative=1 uncertainty=1 sensitivity=1 dof=1 divisor=0", "5: a divisor must be more than 0"),
+  ("relative=1 uncertainty=1 sensitivity=1 dof=1\nfactor x", "6: 'x' isn't a number"),
+]
+
+test "of two mistakes in a source, the same one is always reported" {
+  (fields, message) = each(sources_with_two_mistakes)
+  expect mistake_after_required("source b {fields}").starts_with(message)
+}
+
 test "a factor of exactly 1 is allowed, however it's written" {
   one = each("1", "1.000", "+1", "0.1e1", "100e-2")
   expect mistake_after_required("factor {one}\ncoverage inf {one}") == "no mistake"

@@ -80,6 +80,13 @@ test "--point needs a point of that name" with scenarios {
   })
 }
 
+test "an unknown point is reported before impossible correlations" with scenarios {
+  input = "{meter}correlation calibrator repeat 0.9\ncorrelation repeat resolution 0.9\n"
+  with_tool(() => {
+    expect run_command("--point 1v -", input: input) == refusal("no point is named '1v'")
+  })
+}
+
 test "a second --point can't hide a failure" with scenarios {
   with_tool(() => {
     outcome = run_command("--point bad --point good -", input: bad_and_good)

@@ -28,6 +28,35 @@ test "the report says where the factor came from, or why there's none" with scen
   })
 }
 
+test "with no factor there's no verdict, even where none could change it" with scenarios {
+  input = """
+    reading 9
+    tolerance -5 5
+    guard-band 0
+    source a uncertainty=1 divisor=3 sensitivity=1 dof=9
+
+    """
+
+  stdout = """
+    Source  Uncertainty  Sensitivity  DoF  Contribution  Share of variance
+    a            0.3334            1    9        0.3334             100.0%
+
+    Combined standard uncertainty  0.3334
+    Effective degrees of freedom   not used, as there's no coverage table
+    Coverage factor                none
+    Tolerance                      -5 to 5
+    Reading                        9
+
+    VERDICT WITHHELD: there's no coverage factor.
+    To get a verdict, add the lab's table as 'coverage' lines, or state a 'factor'.
+
+    """
+
+  with_tool(() => {
+    expect run_on(input) == CommandResult { exit_code: 3, stdout }
+  })
+}
+
 test "a factor may be exactly 1, and the multiple may be below 1" with scenarios {
   stdout = """
     Source  Uncertainty  Sensitivity  DoF  Contribution  Share of variance

@@ -16,6 +16,21 @@ pub fn one_source(reading: Str, lines: Str, multiple: Str = "1", dof: Str = "12"
   "reading {reading}\ntolerance -5 5\nguard-band {multiple}\n{source}\n{lines}"
 }
 
+// This is the least correlation that three sources can all share.
+pub const on_the_edge = """
+  reading 5
+  tolerance -5 5
+  guard-band 1
+  factor 2
+  source a uncertainty=0.2 sensitivity=1 dof=inf
+  source b uncertainty=0.2 sensitivity=1 dof=inf
+  source c uncertainty=0.2 sensitivity=1 dof=inf
+  correlation a b -0.5
+  correlation a c -0.5
+  correlation b c -0.5
+
+  """
+
 pub const meter = """
   # A meter's DC volts, against a calibrator.
   guard-band 1

@@ -1,7 +1,7 @@
 // One budget's report: its rows, its shares and its verdict.
 import server/scenarios { CommandResult, run_command, write_file }
 import ../main { expect_report, run_on, with_tool }
-import ./fixtures { lab_table, two_sources }
+import ./fixtures { lab_table, on_the_edge, two_sources }
 
 test "independent sources pass on the table's factor" with scenarios {
   stdout = """
@@ -70,6 +70,48 @@ test "a failure says why" with scenarios {
   })
 }
 
+test "a correlation of 0 keeps the table's factor, in a file from Windows" with scenarios {
+  input = """
+    reading 2.5
+    tolerance -2 2
+    guard-band 1
+    source a\tuncertainty=0.6 sensitivity=1 dof=4
+    source b\tuncertainty=0.8 sensitivity=-1 dof=inf
+    correlation b a 0
+    coverage 10 2.28
+    coverage 30 2.09
+    coverage inf 2
+
+    """
+
+  stdout = """
+    Source  Uncertainty  Sensitivity  DoF  Contribution  Share of variance
+    a               0.6            1    4           0.6              36.0%
+    b               0.8           -1  inf          -0.8              64.0%
+
+    Correlation  Coefficient  Share of variance
+    a and b                0               0.0%
+
+    Combined standard uncertainty  1.000
+    Effective degrees of freedom   30.86
+    Coverage factor                2.09 (the table's row for 30)
+    Expanded uncertainty           2.090
+    Guard band                     2.090 (1 x the expanded uncertainty)
+    Acceptance limits              none
+    Tolerance                      -2 to 2
+    Reading                        2.5
+
+    FAIL: the reading is out of tolerance.
+    The guard band is more than half of the tolerance, so no reading could pass.
+
+    """
+
+  with_tool(() => {
+    expect run_on("\u{feff}" + input.replace("\n", "\r\n"))
+      == CommandResult { exit_code: 1, stdout }
+  })
+}
+
 test "a correlation that cancels has a negative share, and a total of 0 has no shares"
     with scenarios {
   canceling = "source c uncertainty=0.1 sensitivity=1 dof=9\ncorrelation a c 1\ncorrelation b c 1\n"
@@ -81,6 +123,34 @@ test "a correlation that cancels has a negative share, and a total of 0 has no s
       " -\n", "uncertainty  0\n",
     ])
   })
+}
+
+test "correlations on the very edge may cancel the whole variance" with scenarios {
+  stdout = """
+    Source  Uncertainty  Sensitivity  DoF  Contribution  Share of variance
+    a               0.2            1  inf           0.2                  -
+    b               0.2            1  inf           0.2                  -
+    c               0.2            1  inf           0.2                  -
+
+    Correlation  Coefficient  Share of variance
+    a and b             -0.5                  -
+    a and c             -0.5                  -
+    b and c             -0.5                  -
+
+    Combined standard uncertainty  0
+    Effective degrees of freedom   not valid for correlated sources
+    Coverage factor                2 (stated by the lab)
+    Expanded uncertainty           0
+    Guard band                     0.0 (1 x the expanded uncertainty)
+    Acceptance limits              -5.0 to 5.0
+    Tolerance                      -5 to 5
+    Reading                        5
+
+    PASS: the reading is within the acceptance limits.
+
+    """
+
+  with_tool(() => { expect run_on(on_the_edge) == CommandResult { stdout } })
 }
 
 test "a contribution has no trailing zeros" with scenarios {

@@ -1,13 +1,18 @@
 // Files that get an error and no report. budget_file.tests has each mistake's words.
 import server/scenarios { CommandResult, run_command }
 import ../main { refusal, run_on, with_tool }
-import ./fixtures { certificate, divided_meter, meter, one_source, probe_and_bath, two_sources }
+import ./fixtures {
+  certificate, divided_meter, meter, on_the_edge, one_source, probe_and_bath, two_sources,
+}
 
 const weak_factor =
   "a coverage factor must be at least 1 (it's a multiplier such as 2, not a probability)"
 
 const field_in_name =
   "a name can't contain '=', so the name, or an ordinary space after it, may be missing"
+
+const expected_source = "expected 'source NAME uncertainty=U sensitivity=C dof=N', which may add "
+  + "divisor=D, and relative=P in a file with points"
 
 fn rejection(names: Str) -> CommandResult {
   refusal(
@@ -38,6 +43,11 @@ test "a factor below 1 is refused, whether or not it would be used" with scenari
     expect run_on("{two_sources}correlation a b 0.5\nfactor 2\ncoverage 10 {weak}\nreading 0")
       == refusal("line 7: {weak_factor}")
   })
+}
+
+test "a source with an unknown field prints no report" with scenarios {
+  input = one_source("5", "factor 2\n").replace("dof=12", "dof=12 k=2")
+  with_tool(() => { expect run_on(input) == refusal("line 4: {expected_source}") })
 }
 
 test "a field that has become part of a name stops the report" with scenarios {
@@ -74,10 +84,8 @@ test "a divisor that's 0 or repeated prints no report" with scenarios {
   with_tool(() => {
     expect run_on(certificate.replace("drift divisor=2", "drift divisor=0"))
       == refusal("line 5: a divisor must be more than 0")
-    expect run_on(probe_and_bath.replace("dof=30", "dof=30 divisor=2")) == refusal(
-      "line 6: expected 'source NAME uncertainty=U sensitivity=C dof=N', which may add divisor=D, "
-        + "and relative=P in a file with points"
-    )
+    expect run_on(probe_and_bath.replace("dof=30", "dof=30 divisor=2"))
+      == refusal("line 6: {expected_source}")
   })
 }
 
@@ -106,4 +114,9 @@ test "impossible correlations are rejected, with or without a factor" with scena
   with_tool(() => {
     expect run_on("{two_sources}{lines}{factor}reading 0") == rejection("a, b, c")
   })
+}
+
+test "correlations just past the edge are rejected" with scenarios {
+  input = on_the_edge.replace("b c -0.5", "b c -0.50000000000000000001")
+  with_tool(() => { expect run_on(input) == rejection("a, b, c") })
 }

@@ -1,5 +1,5 @@
 // The two cases in which a report uses the unrounded quotients, and their edges.
-import server/scenarios { CommandResult }
+import server/scenarios { CommandResult, run_command }
 import ../main { expect_report, run_on, with_tool }
 
 // Rounded, these have exactly 16 effective degrees of freedom.
@@ -74,6 +74,41 @@ test "rounding a quotient doesn't earn a smaller factor, and the report says why
   })
 }
 
+test "rounding a quotient doesn't earn a smaller factor at a point either" with scenarios {
+  input = """
+    guard-band 1
+    coverage 4 2.87
+    coverage 16 2.17
+    source cert uncertainty=2 relative=0.1 divisor=3 sensitivity=1 dof=inf
+    source repeat uncertainty=0.6667 sensitivity=1 dof=4
+    point -5V nominal=-5 reading=2.5 tolerance=10
+    at -5V cert relative=0
+
+    """
+
+  stdout = """
+    Source  Uncertainty  Sensitivity  DoF  Contribution  Share of variance
+    cert         0.6667            1  inf        0.6667              50.0%
+    repeat       0.6667            1    4        0.6667              50.0%
+
+    Combined standard uncertainty  0.9429
+    Effective degrees of freedom   15.99 (from the unrounded quotients, since rounding must never create a pass)
+    Coverage factor                2.87 (the table's row for 4)
+    Expanded uncertainty           2.706
+    Guard band                     2.706 (1 x the expanded uncertainty)
+    Acceptance limits              -12.294 to 2.294
+    Tolerance                      -15 to 5
+    Reading                        2.5
+
+    FAIL: the reading is in tolerance, but within the guard band of a limit.
+
+    """
+
+  with_tool(() => {
+    expect run_command("--point -5V -", input: input) == CommandResult { exit_code: 1, stdout }
+  })
+}
+
 test "the rounded degrees of freedom stand if the factor would be the same" with scenarios {
   lines = each("coverage 4 2.170\ncoverage 16 2.17", "coverage 4 2.2\ncoverage 16 2.17\nfactor 2.2")
   with_tool(() => {
@@ -130,6 +165,33 @@ test "any one figure that's too low brings in the unrounded variance" with scena
 
   with_tool(() => {
     expect_report(input, 0, ["  {combined} (from the unrounded", other])
+  })
+}
+
+test "a reading with more places can bring in the unrounded variance" with scenarios {
+  stdout = """
+    Source  Uncertainty  Sensitivity  DoF  Contribution  Share of variance
+    probe        0.3334            1  inf        0.3334              25.0%
+    bath        1.00003           -1  inf      -1.00003             225.0%
+
+    Correlation     Coefficient  Share of variance
+    probe and bath            1            -150.1%
+
+    Combined standard uncertainty  0.6667 (from the unrounded quotients, since rounding must never create a pass)
+    Effective degrees of freedom   not valid for correlated sources
+    Coverage factor                2 (stated by the lab)
+    Expanded uncertainty           1.334
+    Guard band                     1.33340 (1 x the expanded uncertainty)
+    Acceptance limits              -8.66660 to 8.66660
+    Tolerance                      -10 to 10
+    Reading                        8.66600
+
+    PASS: the reading is within the acceptance limits.
+
+    """
+
+  with_tool(() => {
+    expect run_on(high_enough.replace("8.666", "8.66600")) == CommandResult { stdout }
   })
 }
 
