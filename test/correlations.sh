@@ -1,8 +1,7 @@
 #!/bin/sh
-# Checks that the built program, $PROGRAM, decides 300 linked sources in seconds, however they're
-# linked, however many digits their coefficients have, and whichever the answer is. So it should
-# 3,000 that have few links each, in whatever order they're listed.
+# Checks that the built program, $PROGRAM, decides large sets of correlations in seconds.
 set -eu
+. "$(dirname "$0")/helpers.sh"
 
 # Prints a budget whose links have the shape $1, and whose coefficients have the format $2. No
 # source's coefficients add up to 1, so they're possible.
@@ -30,25 +29,14 @@ conflict() {
   printf 'correlation s299 x 0.5\ncorrelation x y 0.9\n'
 }
 
-failures=0
-
-# Takes an exit code and some text that has to be printed. A run that's stopped exits with 124.
-expect() {
-  code=0
-  timeout 30 "$PROGRAM" budget > out 2>&1 || code=$?
-  if [ "$code" != "$1" ] || ! grep -qF -- "$2" out; then
-    echo "$case: expected exit code $1 and '$2', but got $code"
-    failures=$((failures + 1))
-  fi
-}
-
+# However they're linked, however many digits they have, and whichever the answer is.
 for shape in chain star dense fading; do
   for format in %.4f %.3g %.17g; do
-    case="$shape, $format"
+    echo "$shape, $format"
     linked "$shape" "$format" > budget
-    expect 0 PASS
+    expect 0 PASS < budget
     conflict >> budget
-    expect 2 'x, y are impossible'
+    expect 2 'x, y are impossible' < budget
   done
 done
 
@@ -65,11 +53,9 @@ shared_reference() {
 }
 
 for place in 0 1500 3000; do
-  case="a reference after $place sources"
-  shared_reference "$place" 0.01 > budget
-  expect 0 'Combined standard uncertainty  55.33'
-  shared_reference "$place" 0.02 > budget
-  expect 2 'are impossible'
+  echo "a reference after $place sources"
+  shared_reference "$place" 0.01 | expect 0 'Combined standard uncertainty  55.33'
+  shared_reference "$place" 0.02 | expect 2 'are impossible'
 done
 
 # Prints a budget of 3,000 sources in a hierarchy. Each is linked to the $2 above it, and $1 share
@@ -88,10 +74,49 @@ hierarchy() {
 # These are a chain, a deep tree, a wide one, and three references that all the others share.
 for shape in '1 1' '2 1' '50 1' '3000 3'; do
   for order in i -i 'rand() * 1e6'; do
-    case="hierarchy $shape, by $order"
-    hierarchy $shape "$order" > budget
-    expect 0 PASS
+    echo "hierarchy $shape, by $order"
+    hierarchy $shape "$order" | expect 0 PASS
   done
 done
 
-[ "$failures" = 0 ]
+# The least correlation that 201 sources can all share is -1/200.
+equal_sources 201 -0.005 | expect 0 'Combined standard uncertainty  0'
+equal_sources 201 -0.00501 | expect 2 'are impossible'
+
+# Prints a budget of 50,000 sources in correlated pairs, each of which is checked by itself.
+many_pairs() {
+  printf 'reading 0\ntolerance -9 9\nguard-band 1\nfactor 2\n'
+  awk 'BEGIN {
+    for (i = 0; i < 50000; i++) print "source s" i " uncertainty=0.01 sensitivity=1 dof=inf"
+    for (i = 0; i < 25000; i++) print "correlation s" i " s" (i + 25000) " 0.8"
+  }'
+}
+
+many_pairs | expect 0 'Combined standard uncertainty  3.000'
+{ many_pairs; echo 'correlation s24998 s24999 0.9'; } | expect 2 'among s24998, s24999, s49998 are'
+
+# Prints a budget of a spectrum's 201 channels, whose correlation falls off over $1 channels. The
+# coefficients have a float's 17 digits, as a spreadsheet or a script would export them.
+spectrum() {
+  printf 'reading 0\ntolerance -9 9\nguard-band 1\nfactor 2\n'
+  awk -v width="$1" 'BEGIN {
+    for (i = 0; i < 201; i++) {
+      print "source s" i " uncertainty=0.01 sensitivity=1 dof=inf"
+      for (j = 0; j < i; j++) {
+        power = ((i - j) / width) ^ 2
+        if (power < 700) printf "correlation s%d s%d %.17g\n", j, i, exp(-power)
+      }
+    }
+  }'
+}
+
+spectrum 2 | expect 0 'Combined standard uncertainty  0.2663'
+
+# A smoother one is so near the edge that the rounding of its coefficients makes it impossible.
+spectrum 10 | expect 2 'are impossible'
+
+# Sources that are all fully correlated are exactly on the edge.
+equal_sources 600 1 | expect 1 'Combined standard uncertainty  6.000'
+
+# With divisors, every correlation enters the unrounded sums too.
+equal_sources 201 0.3 | divided | expect 0 'PASS: the reading'

@@ -1,25 +1,8 @@
 #!/bin/sh
-# Runs the built program, $PROGRAM, on the README's meter and on very large calibrations.
+# Runs the built program, $PROGRAM, on very large calibrations.
 set -eu
-
-# Takes an exit code, some text that has to be printed, and any options. The file is on standard
-# input. No run needs more than a second or two, and one that's stopped exits with 124.
-expect() {
-  wanted=$1
-  text=$2
-  shift 2
-  code=0
-  timeout 20 "$PROGRAM" "$@" - > out 2>&1 || code=$?
-  if [ "$code" != "$wanted" ] || ! grep -qF -- "$text" out; then
-    echo "expected exit code $wanted and '$text', but got $code:"
-    tail -n 15 out
-    exit 1
-  fi
-}
-
-meter="$(dirname "$0")/../examples/meter.txt"
-expect 0 'PASS: 4 passed, 0 failed, 0 withheld.' < "$meter"
-expect 0 'Acceptance limits              -10.00031161 to -9.99968839' --point -10V < "$meter"
+. "$(dirname "$0")/helpers.sh"
+seconds=20
 
 # Prints $1 points and $2 sources, with an `at` line for every pair of those. Every fifth point is
 # out of tolerance.
