@@ -4,6 +4,7 @@ import big { Integer }
 import random
 import ./budget_file
 import ./minors { has_no_negative_minor }
+import ./model_helpers { damaged, summary_of }
 import ./report
 
 type Digits = Int where 0 <= it <= 999
@@ -426,11 +427,6 @@ fn Case.squares(self, quotients: Quotients) -> List<Rational> {
   [variance, expanded, expanded.times_square_of(@multiple.millionths())]
 }
 
-fn cell_in(printed: Str, label: Str) -> Text {
-  rest = printed.cut_text("\n{label}  ").1 else panic("the report has this row")
-  rest.cut('\n').0.trim()
-}
-
 fn places_in(number: Str) -> Size { number.cut('.').1?.size else 0 }
 
 fn square_in(cell: Str) -> Rational {
@@ -443,11 +439,11 @@ fn compare_figures(case: Case) {
   reading = case.limits().0
   if case.expected(reading) is :weak_factor | :rejected { return }
   :without_points(budget) = budget_file.parse(case.file(reading)) else panic("it has no points")
-  printed = report.render(budget, budget.assess())
+  summary = summary_of(report.render(budget, budget.assess()))
 
   // The guard band has the reading's places, and one more than the tolerance.
-  limit_places = cell_in(printed, "Tolerance").words().map(word => places_in(word)).max() else 0
-  places: [Size; 3] = [0, 0, max(places_in(cell_in(printed, "Reading")), limit_places + 1)]
+  limit_places = summary["Tolerance"].words().map(word => places_in(word)).max() else 0
+  places: [Size; 3] = [0, 0, max(places_in(summary["Reading"]), limit_places + 1)]
 
   (rounded, unrounded) = (case.squares(:rounded), case.squares(:unrounded))
   var would_be_low = false
@@ -455,9 +451,9 @@ fn compare_figures(case: Case) {
     if square.as_printed(places[at]).compare(unrounded[at]) < 0 { would_be_low = true }
   }
 
-  expect cell_in(printed, figure_labels[0]).contains("from the unrounded") == would_be_low
+  expect summary[figure_labels[0]].contains("from the unrounded") == would_be_low
   for at, square in if would_be_low { unrounded } else { rounded } {
-    figure = square_in(cell_in(printed, figure_labels[at]))
+    figure = square_in(summary[figure_labels[at]])
     expect figure.compare(unrounded[at]) >= 0
     expect figure.compare(square.as_printed(places[at])) == 0
   }
@@ -480,17 +476,12 @@ test "the printed figures are the model's when a quotient cancels part of anothe
   }
 }
 
-const damage: [u8] = "0-.e# \n=x"
-
 test "a damaged file is refused or reported, and never crashes" (
   case: Case,
   position: u16,
   pick: u8,
 ) {
-  var bytes = case.file(integer(0)).into_bytes()
-  at = Int(position) % bytes.size
-  if damage.get(pick % 10) is some(byte) { bytes[at] = byte } else { bytes.truncate(at) }
-  file = budget_file.parse(bytes) catch _ { return }
+  file = budget_file.parse(damaged(case.file(integer(0)), position, pick)) catch _ { return }
   :without_points(budget) = file else panic("damage can't add a point")
   assessment = budget.assess() catch _ { return }
   expect report.render(budget, assessment).contains("\nPASS") == assessment.passes()

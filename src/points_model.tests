@@ -3,6 +3,7 @@
 import big { Integer }
 import random
 import ./budget_file
+import ./model_helpers { damaged, summary_of }
 import ./report
 
 type Digits = Int where 0 <= it <= 999
@@ -203,20 +204,16 @@ const short_verdicts: List<(Text, Text)> = [
   ("VERDICT WITHHELD: the effective", "WITHHELD: below the coverage table"),
 ]
 
-fn figure_in(full: Str, label: Str) -> Text {
-  rest = full.cut_text("\n{label}  ").1 else return "-"
-  rest.cut('\n').0.cut('(').0.trim()
-}
-
 fn row_from(full: Str) -> List<Text> {
   [(_, verdict)] = short_verdicts.filter(pair => full.contains("\n{pair.0}"))
     else panic("a report has exactly one headline")
+  summary = summary_of(full)
   [
-    figure_in(full, "Reading"),
-    figure_in(full, "Tolerance"),
-    figure_in(full, "Coverage factor").replace("none", "-"),
-    figure_in(full, "Expanded uncertainty"),
-    figure_in(full, "Acceptance limits"),
+    summary["Reading"],
+    summary["Tolerance"],
+    summary["Coverage factor"].cut(' ').0.replace("none", "-"),
+    summary.get("Expanded uncertainty") else "-",
+    summary.get("Acceptance limits") else "-",
     verdict,
   ]
 }
@@ -268,17 +265,12 @@ test "a field that isn't a word of its own, or stands in a name's place, is refu
   }
 }
 
-const damage: [u8] = "0-.e# \n=x"
-
 test "a damaged file with points is refused or reported, and never crashes" (
   case: Case,
   position: u16,
   pick: u8,
 ) {
-  var bytes = case.file().into_bytes()
-  at = Int(position) % bytes.size
-  if damage.get(pick % 10) is some(byte) { bytes[at] = byte } else { bytes.truncate(at) }
-  file = budget_file.parse(bytes) catch _ { return }
+  file = budget_file.parse(damaged(case.file(), position, pick)) catch _ { return }
   :with_points(calibration) = file else panic("damage can't add both a reading and a tolerance")
   assessments = calibration.assess() catch _ { return }
   expect report.render_points(calibration.points, assessments).contains("\nPASS")
