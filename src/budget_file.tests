@@ -9,6 +9,13 @@ const required = [
 
 const second_source = "source b#2 dof=inf sensitivity=1 uncertainty=4e-1"
 
+const with_a_point = """
+  guard-band 1
+  source a uncertainty=1 sensitivity=1 dof=4
+  point a nominal=1 reading=1 tolerance=1
+
+  """
+
 fn mistake_in(contents: [u8]) -> Text {
   _ = parse(contents) catch e {
     return if e.line is some(line) { "{line}: {e.message}" } else { e.message }
@@ -39,6 +46,10 @@ test "every kind of line is read, in any order" {
 test "comments, blank lines, tabs, CR LF and a byte-order mark change nothing" {
   untidy = "\u{feff}# µm\r\n\r\n" + required.join("  # note\r\n\t").replace(" ", " \t") + "\r\n"
   expect parse(untidy) == parse(required.join("\n"))
+}
+
+test "a file that isn't UTF-8 is refused" {
+  expect mistake_in(['\n', '#', 0xb5]) == "2: this line isn't UTF-8 text"
 }
 
 test "no required line has a default" {
@@ -114,6 +125,17 @@ test "of two mistakes in a source, the same one is always reported" {
   expect mistake_after_required("source b {fields}").starts_with(message)
 }
 
+test "a source's name may look like a label or a keyword" {
+  name = each("relative", "divisor", "point", "at", "no\u{a0}break")
+  expect mistake_after_required("source {name} uncertainty=1 sensitivity=1 dof=1") == "no mistake"
+}
+
+test "a source's name can't contain =, whether or not it looks like a field" {
+  name = each("relative=1", "divisor=2", "f=1kHz", "=", "b=")
+  expect mistake_after_required("source {name} uncertainty=1 sensitivity=1 dof=1")
+    .starts_with("5: a name can't contain '='")
+}
+
 test "a factor of exactly 1 is allowed, however it's written" {
   one = each("1", "1.000", "+1", "0.1e1", "100e-2")
   expect mistake_after_required("factor {one}\ncoverage inf {one}") == "no mistake"
@@ -123,17 +145,6 @@ test "a pair can't be correlated twice, in either order" {
   expect mistake_after_required("{second_source}\ncorrelation a b#2 0\ncorrelation b#2 a 0.5")
     == "7: 'b#2' and 'a' already have a correlation"
 }
-
-test "a file that isn't UTF-8 is refused" {
-  expect mistake_in(['\n', '#', 0xb5]) == "2: this line isn't UTF-8 text"
-}
-
-const with_a_point = """
-  guard-band 1
-  source a uncertainty=1 sensitivity=1 dof=4
-  point a nominal=1 reading=1 tolerance=1
-
-  """
 
 const bad_point_lines = [
   ("point", "4: expected 'point NAME nominal=N reading=R tolerance=T', which may add"),
@@ -205,15 +216,4 @@ test "a file with points still needs a guard band and a source" {
 test "a file that has lost its points is refused at the first line that needs them" {
   expect mistake_in(with_a_point.replace("point", "#") + "at a a dof=1")
     .starts_with("4: an 'at' line")
-}
-
-test "a source's name may look like a label or a keyword" {
-  name = each("relative", "divisor", "point", "at", "no\u{a0}break")
-  expect mistake_after_required("source {name} uncertainty=1 sensitivity=1 dof=1") == "no mistake"
-}
-
-test "a source's name can't contain =, whether or not it looks like a field" {
-  name = each("relative=1", "divisor=2", "f=1kHz", "=", "b=")
-  expect mistake_after_required("source {name} uncertainty=1 sensitivity=1 dof=1")
-    .starts_with("5: a name can't contain '='")
 }

@@ -47,6 +47,18 @@ test "an uncertainty grows with the nominal's size, and is only trimmed if it's 
   expect calibration.sources_at(1) == "a 0.5 1 inf, b 0.40 1 inf"
 }
 
+test "a divisor divides the whole sum at each point, which is rounded just once" {
+  var calibration = sample([point("zero", "0", "9", "1"), point("low", "-30", "9", "1")])
+  calibration.sources.list[0] =
+    Source { ..source("0.1", "-2", "4"), name: "a" }.divided_by(num("3"))
+  expect calibration.sources_at(0) == "a 0.03334 -2 4, b 0.40 1 inf"
+  expect calibration.sources_at(1) == "a 0.1334 -2 4, b 0.40 1 inf"
+
+  calibration.relatives[0] = num("0.03")
+  calibration.overrides[("low", "a")] = Override { uncertainty: num("0.3") }
+  expect calibration.sources_at(1) == "a 0.4 -2 4, b 0.40 1 inf"
+}
+
 test "an override replaces just its fields, at just its point" {
   (name, override, expected) = each(
     ("a", Override { uncertainty: num("1") }, "a 1.1 1 inf, b 0.40 1 inf"),
@@ -97,16 +109,4 @@ test "impossible correlations reject the whole calibration" {
   }
 
   expect calibration.assess() fails ImpossibleCorrelations { .. }
-}
-
-test "a divisor divides the whole sum at each point, which is rounded just once" {
-  var calibration = sample([point("zero", "0", "9", "1"), point("low", "-30", "9", "1")])
-  calibration.sources.list[0] =
-    Source { ..source("0.1", "-2", "4"), name: "a" }.divided_by(num("3"))
-  expect calibration.sources_at(0) == "a 0.03334 -2 4, b 0.40 1 inf"
-  expect calibration.sources_at(1) == "a 0.1334 -2 4, b 0.40 1 inf"
-
-  calibration.relatives[0] = num("0.03")
-  calibration.overrides[("low", "a")] = Override { uncertainty: num("0.3") }
-  expect calibration.sources_at(1) == "a 0.4 -2 4, b 0.40 1 inf"
 }

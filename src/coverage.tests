@@ -15,6 +15,16 @@ fn factor_for(list: [Source]) -> Number? {
   choose_coverage(independent(list), sample_table(), none).factor()
 }
 
+test "a table's degrees of freedom rise, and its factors don't" {
+  var lab_table = Table.new()
+  lab_table.add(row("5", "2.57"))
+  expect lab_table.add(row("5.0", "2.5")) fails :degrees_must_rise
+  expect lab_table.add(row("4", "2.5")) fails :degrees_must_rise
+  expect lab_table.add(row("6", "2.58")) fails :factor_must_not_rise
+  lab_table.add(row("inf", "2.57"))
+  expect lab_table.add(row(each("7", "inf"), "2")) fails :degrees_must_rise
+}
+
 test "degrees of freedom are rounded down to a row, however near the next is" {
   expect factor_for([source("1", "1", "15")]) == num("2.13")
   expect factor_for([source("1", "1", "14.99999999999999999999")]) == num("2.57")
@@ -80,16 +90,6 @@ test "correlated sources never use the table, even with infinite degrees of free
   expect choose_coverage(sources, sample_table(), num("3")) == :stated(num("3"))
   expect choose_coverage(sources, sample_table(), num("1.5")) == :stated(num("1.5"))
   expect choose_coverage(sources, sample_table(), none) == :unavailable(:correlated)
-}
-
-test "a table's degrees of freedom rise, and its factors don't" {
-  var lab_table = Table.new()
-  lab_table.add(row("5", "2.57"))
-  expect lab_table.add(row("5.0", "2.5")) fails :degrees_must_rise
-  expect lab_table.add(row("4", "2.5")) fails :degrees_must_rise
-  expect lab_table.add(row("6", "2.58")) fails :factor_must_not_rise
-  lab_table.add(row("inf", "2.57"))
-  expect lab_table.add(row(each("7", "inf"), "2")) fails :degrees_must_rise
 }
 
 test "a quotient that's rounded up doesn't lift the degrees of freedom to a row" {
