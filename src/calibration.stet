@@ -2,7 +2,7 @@
 import ./budget { Assessment, Budget, check_correlations }
 import ./consistency
 import ./coverage { Factor, Table }
-import ./decision { Tolerance }
+import ./tolerance as decision { Tolerance }
 import ./number { Exact, Number }
 import ./sources { DegreesOfFreedom, NonNegative, Positive, Source, Sources }
 

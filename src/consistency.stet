@@ -2,14 +2,14 @@
 // semidefinite, which is to say that no combination of the sources has a negative variance.
 import big { Integer, power }
 import graph
-import ./bounds
 import ./number { Exact, Number, product_at, square_at, sum_at, whole }
 import ./ordering { least_linked_first, rows_of }
-import ./sources { Correlation, Source, Sources, sum_of_covariances, sum_of_squares }
-import ./triangle {
+import ./semidefinite_exact {
   Triangle, Weights, dot, find_indefinite_rows, form, form_is_not_negative, is_semidefinite,
   is_triangle, weight,
 }
+import ./semidefinite_quick
+import ./sources { Correlation, Source, Sources, sum_of_covariances, sum_of_squares }
 
 part proofs/correlation_groups, proofs/correlation_matrix, proofs/variance_sign
 
@@ -96,7 +96,7 @@ fn find_conflict_in_group(links: [Correlation]) -> List<Int>? {
   for members in orders {
     fine = matrix_of(members, links, fine_places)
     proof matrix_decides(fine, members, links, fine_places)
-    match bounds.decide(fine) {
+    match semidefinite_quick.decide(fine) {
       :semidefinite => return none
       :indefinite(count) => return members[..count].sorted().map(member => Int(member))
       :too_close => {}

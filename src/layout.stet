@@ -2,7 +2,7 @@
 import ./budget { Budget }
 import ./calibration { Calibration, Limits, Override, Point }
 import ./coverage { Factor, Row }
-import ./decision { Tolerance }
+import ./tolerance as decision { Tolerance }
 import ./number { Number, spells, whole }
 import ./sources { Correlation, DegreesOfFreedom, NonNegative, Source }
 

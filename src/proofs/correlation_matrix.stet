@@ -107,7 +107,7 @@ proof fn diagonal_form(
   if matrix.size > 0 {
     spec others = x[min(1, x.size)..]
     diagonal_form(matrix[1..], entry, members[1..], others, weights)
-    triangle.dot_with_zeros(matrix[0][1..], others)
+    semidefinite_exact.dot_with_zeros(matrix[0][1..], others)
   }
 }
 

@@ -1,6 +1,6 @@
 // A rounded step leaves a smaller matrix whose form, plus a square, is on one side of the form that
 // it began with, for all weights.
-part of bounds
+part of semidefinite_quick
 
 // The root's square is far enough to one side of the pivot to make up for every share's remainder.
 spec fn leaves_room(rows: [List<Integer>], root: Int, side: Side) -> Bool {

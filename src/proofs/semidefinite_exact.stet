@@ -1,6 +1,6 @@
 // Each step of the elimination either shows weights that make the form negative, or leaves a
 // smaller matrix that's semidefinite exactly if this one is.
-part of triangle
+part of semidefinite_exact
 
 pub spec fn is_reduced_row(
   row: [Integer],

@@ -6,12 +6,12 @@ import big { Integer }
 import ./fraction { same_sign }
 import ./number { Number }
 import ./rounding { root_rounded_up }
-import ./triangle {
+import ./semidefinite_exact {
   Triangle, Weights, dot, form, form_is_not_negative, is_reduced, is_reduced_row, is_semidefinite,
   is_triangle, negative_pivot, reduced_form, scaled, scaled_dot, scaled_form,
 }
 
-part proofs/bounds
+part proofs/semidefinite_quick
 
 // `indefinite` holds how many of the first rows are enough to show it.
 pub type Finding = semidefinite | indefinite(Size) | too_close

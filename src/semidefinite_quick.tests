@@ -1,4 +1,4 @@
-import ./triangle { find_indefinite_rows }
+import ./semidefinite_exact { find_indefinite_rows }
 
 fn integer(n: Int) -> Integer { Integer.from_int(n) }
 

@@ -1,8 +1,9 @@
-// Decides whether a symmetric matrix of whole numbers is positive semidefinite.
+// Decides exactly whether a symmetric matrix of whole numbers is positive semidefinite. This can be
+// slow, so it only gets the matrices that semidefinite_quick.stet gives up on.
 import big { Integer }
 import ./fraction { same_sign }
 
-part proofs/triangle
+part proofs/semidefinite_exact
 
 // The upper triangle of a symmetric matrix. Each row begins on the diagonal.
 pub type Triangle = List<List<Integer>>

@@ -1,11 +1,11 @@
-// Decides whether a reading passes. The guard band is a square root, which seldom has an exact
-// decimal, so it's passed and compared as its square.
+// Judges a reading against its tolerance and a guard band. The band is a square root, which seldom
+// has an exact decimal, so it's passed and compared as its square.
 import ./fraction { Fraction, fraction, order_is_transitive }
 import ./number { Exact, Number, order_at, square_at, sum_at }
 import ./ratio { is_rounded_up }
 import ./rounding { is_least_root, places_for_root, root_rounded_up }
 
-part proofs/decision
+part proofs/tolerance
 
 pub data Tolerance { lower: Number, upper: Number } where lower.is_at_most(upper)
 

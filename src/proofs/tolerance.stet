@@ -1,5 +1,5 @@
 // These proofs write every number with the same places, where only whole numbers are compared.
-part of decision
+part of tolerance
 
 proof fn apart_by_more(low: Exact, high: Exact, band_squared: Exact, band: Exact, places: Int) {
   require 0 <= low.places, 0 <= high.places, 0 <= band_squared.places, 0 <= band.places
