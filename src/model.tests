@@ -341,7 +341,7 @@ test "the printed verdict is the model's, on both sides of every edge" (case: Ca
 type Excess = Int where 0 <= it <= 9
 type Whole = Int where 1 <= it <= 99
 
-fn quotient(uncertainty: Whole, divisor: Whole) -> Input {
+fn divided_input(uncertainty: Whole, divisor: Whole) -> Input {
   Input {
     uncertainty: Figure { digits: uncertainty, exponent: 0 },
     divisor: Figure { digits: divisor, exponent: 0 },
@@ -353,7 +353,7 @@ fn quotient(uncertainty: Whole, divisor: Whole) -> Input {
 
 // Few random budgets cancel enough for the rounding to matter, so these are made to.
 fn Case.canceling(self, uncertainty: Whole, divisor: Whole, excess: Excess) -> Case {
-  first = quotient(uncertainty, divisor)
+  first = divided_input(uncertainty, divisor)
   size = Figure { digits: uncertainty / divisor + excess, exponent: 0 }
   Case {
     ..self,
@@ -382,11 +382,15 @@ test "the verdict is the model's when a row is between the two degrees of freedo
   divisor: Whole,
   other: Whole,
 ) {
-  repeat = Input { ..quotient(other, 1), divisor: none, degrees: Figure { digits: 4, exponent: 0 } }
+  repeat = Input {
+    ..divided_input(other, 1),
+    divisor: none,
+    degrees: Figure { digits: 4, exponent: 0 },
+  }
 
   compare_at_every_edge(Case {
     ..case,
-    first_input: quotient(uncertainty, divisor),
+    first_input: divided_input(uncertainty, divisor),
     other_inputs: [repeat],
     has_divisors: true,
     links: [],

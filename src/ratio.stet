@@ -1,4 +1,4 @@
-// Exact quotients, such as a third, which may have no decimal.
+// Exact ratios, such as a third, which may have no decimal.
 import big { Integer, power }
 import ./fraction { Fraction, compare_alike, fraction, substitute, total }
 import ./number { Exact, Number, power_of_ten }

@@ -5,7 +5,7 @@ import ./calibration { Point, outcome_of, overall_outcome }
 import ./coverage { Coverage, Effective, Obstacle, Row }
 import ./tolerance as decision { Acceptance, Tolerance, Verdict }
 import ./number { Number, spells }
-import ./rounding { printed_root, quotient }
+import ./rounding { printed_root, divide_to_places }
 import ./sources { Sources }
 
 pub fn render(budget: Budget, assessment: Assessment) -> Text {
@@ -59,7 +59,7 @@ fn correlation_table(sources: Sources, variance: Number) -> Text {
 
 // Nothing has a share of a total of 0.
 fn share_text(part: Number, total: Number) -> Text {
-  percent = quotient(part.times(Number.of(100)), total, 1, :half_even) else return "-"
+  percent = divide_to_places(part.times(Number.of(100)), total, 1, :half_even) else return "-"
   "{percent}%"
 }
 
@@ -307,6 +307,7 @@ fn range_text(range: Tolerance) -> Text { "{range.lower} to {range.upper}" }
 // Rounds down, with enough places to show which side of `row` the number is on.
 fn effective_text(effective: Effective, row: Row) -> Text {
   places = if row.degrees_of_freedom is :finite(count) { max(count.places, 2) } else { 2 }
-  degrees = quotient(effective.numerator, effective.denominator, places, :floor) else return "inf"
+  degrees =
+    divide_to_places(effective.numerator, effective.denominator, places, :floor) else return "inf"
   degrees.text() + if effective.is_unrounded { unrounded_note } else { "" }
 }

@@ -1,4 +1,4 @@
-// Rounds square roots and quotients.
+// Rounds square roots and ratios.
 import ./fraction { Fraction }
 import ./number { Exact, Number }
 import ./ratio { Ratio, is_rounded_up, shows_digits }
@@ -16,7 +16,7 @@ pub fn root_rounded_up(square: Number, places: Size) -> Number {
   claim result.exact().units >= 0 and square.exact().is_at_most(result.exact().squared())
   claim result.places == places and is_least_root(result.exact(), square.exact())
 
-  radicand = quotient(square, Number.of(1), 2 * places, :floor) else panic("1 isn't 0")
+  radicand = divide_to_places(square, Number.of(1), 2 * places, :floor) else panic("1 isn't 0")
   var root = Number { units: radicand.units.magnitude.sqrt().to_integer(), places }
 
   // The library's square root isn't proved, so it only says where to start.
@@ -57,7 +57,12 @@ pub fn square_rounded_up(square: Ratio, root_places: Size) -> Number {
 }
 
 // Returns none if the divisor is 0.
-pub fn quotient(dividend: Number, divisor: Number, places: Size, rounding: Round) -> Number? {
+pub fn divide_to_places(
+  dividend: Number,
+  divisor: Number,
+  places: Size,
+  rounding: Round,
+) -> Number? {
   top = dividend.units_at(dividend.places + divisor.places + places)
   bottom = divisor.units_at(dividend.places + divisor.places)
   Number { units: try top.div_rounded(bottom, rounding), places }

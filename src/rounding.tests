@@ -21,10 +21,10 @@ test "a root is rounded up by less than one step" (units: u32, given: Places, pl
   expect not square.is_at_most(Number { units: root.units.sub_int(1), places }.squared())
 }
 
-test "a quotient is rounded as asked" {
-  expect quotient(num("0.2"), num("0.030"), 2, :floor) == num("6.66")
-  expect quotient(num("-2"), num("0.3"), 1, :half_even) == num("-6.7")
-  expect quotient(num("1"), num("0.0"), 1, :floor) is none
+test "a division is rounded as asked" {
+  expect divide_to_places(num("0.2"), num("0.030"), 2, :floor) == num("6.66")
+  expect divide_to_places(num("-2"), num("0.3"), 1, :half_even) == num("-6.7")
+  expect divide_to_places(num("1"), num("0.0"), 1, :floor) is none
 }
 
 const divisions = [

@@ -108,12 +108,12 @@ fn eliminate_row(edit row: [Integer], shared: [Integer], pivot: Integer, previou
         == before[j].value() * pivot.value() - shared[0].value() * shared[j].value()
     }
 
-    row[at] = exact_quotient(row[at].mul(pivot).sub(shared[0].mul(shared[at])), previous_pivot)
+    row[at] = divide_exactly(row[at].mul(pivot).sub(shared[0].mul(shared[at])), previous_pivot)
   }
 }
 
 // Bareiss's theorem says that there's no remainder. That isn't proved here, so it's checked.
-fn exact_quotient(minor: Integer, previous_pivot: Integer) -> Integer {
+fn divide_exactly(minor: Integer, previous_pivot: Integer) -> Integer {
   claim result.value() * previous_pivot.value() == minor.value()
 
   division = minor.div_rem_truncated(previous_pivot) else panic("a pivot is positive")

@@ -2,33 +2,34 @@
 // the fraction that the claims use.
 part of coverage
 
-spec fn quotient(top: Exact, bottom: Exact) -> Fraction { fraction(top).over(fraction(bottom)) }
+spec fn pair_value(top: Exact, bottom: Exact) -> Fraction { fraction(top).over(fraction(bottom)) }
 
 spec fn is_sum_for(list: [Source], top: Number, bottom: Number) -> Bool {
   bottom.exact().units > 0
-    and sum_of_fourth_powers_over_degrees(list).has_value_of(quotient(top.exact(), bottom.exact()))
+    and sum_of_fourth_powers_over_degrees(list)
+      .has_value_of(pair_value(top.exact(), bottom.exact()))
 }
 
-proof fn quotients_add(sum: Fraction, top: Exact, bottom: Exact, term: Exact, count: Exact) {
+proof fn pairs_add(sum: Fraction, top: Exact, bottom: Exact, term: Exact, count: Exact) {
   require top.places >= 0, bottom.places >= 0, term.places >= 0, count.places >= 0
   require sum.denominator > 0, bottom.units > 0, count.units > 0
-  require sum.has_value_of(quotient(top, bottom))
+  require sum.has_value_of(pair_value(top, bottom))
 
-  spec added = quotient(term, count)
+  spec added = pair_value(term, count)
   spec new_top = top.times(count).plus(term.times(bottom))
   spec new_bottom = bottom.times(count)
-  claim sum.plus(added).has_value_of(quotient(new_top, new_bottom))
+  claim sum.plus(added).has_value_of(pair_value(new_top, new_bottom))
 
   decimals_are_fractions(top, count)
   decimals_are_fractions(term, bottom)
   decimals_are_fractions(bottom, count)
   decimals_are_fractions(top.times(count), term.times(bottom))
   spec crossed = fraction(top.times(count)).plus(fraction(term.times(bottom)))
-  spec middle = quotient(top, bottom).plus(added)
+  spec middle = pair_value(top, bottom).plus(added)
   prove crossed.over(fraction(new_bottom)).has_value_of(middle)
   substitute(fraction(new_top), crossed, fraction(new_bottom))
-  compare_alike(quotient(new_top, new_bottom), crossed.over(fraction(new_bottom)), middle)
-  substitute(sum, quotient(top, bottom), added)
+  compare_alike(pair_value(new_top, new_bottom), crossed.over(fraction(new_bottom)), middle)
+  substitute(sum, pair_value(top, bottom), added)
 }
 
 proof fn add_source(list: [Source], top: Number, bottom: Number, count: Positive) {
@@ -40,14 +41,14 @@ proof fn add_source(list: [Source], top: Number, bottom: Number, count: Positive
   require last.degrees_of_freedom == :finite(count)
 
   claim sum_of_fourth_powers_over_degrees(list).has_value_of(
-    quotient(
+    pair_value(
       top.exact().times(count.exact()).plus(term.times(bottom.exact())),
       bottom.exact().times(count.exact()),
     )
   )
 
   spec others = sum_of_fourth_powers_over_degrees(list[..list.size - 1])
-  quotients_add(others, top.exact(), bottom.exact(), term, count.exact())
+  pairs_add(others, top.exact(), bottom.exact(), term, count.exact())
 }
 
 proof fn sum_is_zero(list: [Source]) {
@@ -73,12 +74,12 @@ proof fn reaches_what_is_supported(
   claim effective.is_at_least(degrees) == supports(sources, degrees)
 
   spec sum = sum_of_fourth_powers_over_degrees(sources.list)
-  spec kept = quotient(top.exact(), bottom.exact())
+  spec kept = pair_value(top.exact(), bottom.exact())
   if degrees is :finite(count) {
     spec wanted = fraction(count.exact())
     decimals_are_fractions(count.exact(), top.exact())
     decimals_are_fractions(limit, bottom.exact())
-    substitute(sum, kept, wanted)  // The code's quotient stands in for the sum.
+    substitute(sum, kept, wanted)  // The code's pair stands in for the sum.
     compare_alike(wanted.times(sum), wanted.times(kept), fraction(limit))
   } else {
     sum_is_zero(sources.list)
