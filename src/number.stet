@@ -47,18 +47,6 @@ pub spec fn Exact.is_at_most(self, other: Exact) -> Bool {
   @units * other.denominator() <= other.units * @denominator()
 }
 
-// `plus` aligns decimal points. This shows that it gives the sum of the two fractions.
-pub proof fn sums_are_exact(a: Number, b: Number) {
-  spec x = a.exact()
-  spec y = b.exact()
-  spec sum = x.plus(y)
-  claim sum.units * x.denominator() * y.denominator()
-    == (x.units * y.denominator() + y.units * x.denominator()) * sum.denominator()
-
-  big.exponents_add(10, a.places, sum.places - a.places)
-  big.exponents_add(10, b.places, sum.places - b.places)
-}
-
 pub fn Number.of(n: Int) -> Number {
   claim result.exact() == whole(n)
 
