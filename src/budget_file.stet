@@ -50,7 +50,6 @@ type Draft {
   tolerance: Tolerance? = none,
   guard_band_multiple: NonNegative? = none,
   sources: List<Source> = [],
-  relatives: List<NonNegative?> = [],
   positions: Map<Text, Size> = Map(),
   correlations: List<NamedCorrelation> = [],
   lab_table: Table = Table.new(),
@@ -139,16 +138,14 @@ fn Draft.add_line(edit self, line: Int, words: [Str]) {
     fail BadLine { message: "a line can't begin with '{first_word}', only with {known_words}" }
   }
 
-  @note_kind_of_file(line, keyword, words[1..])
+  if keyword is :reading | :tolerance { @note_clash_with_points(line, keyword) }
+  if keyword is :at { @note_need_for_points(line, "an 'at' line") }
   match (keyword, words[1..]) {
     (:reading, [value]) => set_once(edit @reading, read_number(value), keyword)
     (:tolerance, [lower, upper]) => set_once(edit @tolerance, read_tolerance(lower, upper), keyword)
     (:guard_band, [multiple]) =>
       set_once(edit @guard_band_multiple, read_non_negative(multiple, "the multiple"), keyword)
-    (:source, [name, ..]) => {
-      (source, relative) = read_source(read_name(name), words[2..])
-      @add_source(source, relative)
-    }
+    (:source, [name, ..]) => @add_source(line, read_source(read_name(name), words[2..]))
     (:correlation, [first, second, value]) => @correlations.push(NamedCorrelation {
       line,
       first,
@@ -176,14 +173,14 @@ fn set_once<T>(edit slot: T?, take value: T, keyword: Keyword) {
   slot = value
 }
 
-fn Draft.add_source(edit self, take source: Source, take relative: NonNegative?) {
+fn Draft.add_source(edit self, line: Int, take source: Source) {
   if @positions.has(source.name) {
     fail BadLine { message: "there's already a source named '{source.name}'" }
   }
 
+  if source.relative is not none { @note_need_for_points(line, "relative=") }
   @positions[source.name] = @sources.size
   @sources.push(source)
-  @relatives.push(relative)
 }
 
 fn Draft.add_row(edit self, degrees: Str, factor: Str) {
@@ -222,7 +219,6 @@ fn Draft.to_calibration(self) -> Calibration {
     points: @points,
     guard_band_multiple: @guard_band_multiple else fail missing(:guard_band),
     sources: @resolve_sources(),
-    relatives: @relatives,
     overrides: @resolve_overrides(),
     lab_table: @lab_table,
     stated_factor: @stated_factor,
@@ -305,25 +301,22 @@ fn name_mistake(word: Str) -> Text? {
   "a name can't contain '=', so the name, or an ordinary space after it, may be missing: '{word}'"
 }
 
-// Returns the source and its `relative=`. The fields are labeled, since swapping two of them would
-// still give a plausible result.
-fn read_source(name: Str, fields: [Str]) -> (Source, NonNegative?) {
-  claim if succeeds {
-    result.0.name == name and layout.give_source(fields, result.0, result.1)
-  }
+// The fields are labeled, since swapping two of them would still give a plausible result.
+fn read_source(name: Str, fields: [Str]) -> Source {
+  claim if succeeds { result.name == name and layout.give_source(fields, result) }
 
   extras = ["relative=", "divisor="].count(label => optional_field(fields, label) is not none)
   if fields.size != 3 + extras { fail Keyword.source.expected() }
 
-  relative = read_relative(fields)
   source = Source {
     name,
+    relative: read_relative(fields),
     uncertainty: read_uncertainty(field(fields, "uncertainty=", :source)),
     sensitivity: read_number(field(fields, "sensitivity=", :source)),
     degrees_of_freedom: read_degrees(field(fields, "dof=", :source)),
   }
 
-  (source.divided_by(read_divisor(fields)), relative)
+  source.divided_by(read_divisor(fields))
 }
 
 fn read_divisor(fields: [Str]) -> Positive? {

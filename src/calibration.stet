@@ -23,11 +23,10 @@ pub data Calibration {
   points: List<Point>,
   guard_band_multiple: NonNegative,
   sources: Sources,
-  relatives: List<NonNegative?>,           // Each source's `relative=`, in the same order.
   overrides: Map<(Text, Text), Override>,  // By the names of the point and the source.
   lab_table: Table,
   stated_factor: Factor?,
-} where not points.is_empty(), relatives.size == sources.list.size
+} where not points.is_empty()
 
 // Whether `budget` is what a file of this point's own would hold. No other point comes into it.
 pub spec fn Calibration.has_budget(self, point: Point, budget: Budget) -> Bool {
@@ -35,7 +34,7 @@ pub spec fn Calibration.has_budget(self, point: Point, budget: Budget) -> Bool {
     and point.has_tolerance(budget.tolerance)
     and budget.guard_band_multiple == @guard_band_multiple
     and budget.sources.list.size == @sources.list.size
-    and (every at, source in budget.sources.list { @has_source(point, at, source) })
+    and (every at, source in budget.sources.list { @has_source(point, @sources.list[at], source) })
     and budget.sources.correlations == @sources.correlations
     and budget.lab_table == @lab_table
     and budget.stated_factor == @stated_factor
@@ -52,15 +51,15 @@ pub spec fn Point.has_tolerance(self, limits: Tolerance) -> Bool {
   }
 }
 
-spec fn Calibration.has_source(self, point: Point, at: Int, source: Source) -> Bool {
-  shared = @sources.list.get(at) else return false
+spec fn Calibration.has_source(self, point: Point, shared: Source, source: Source) -> Bool {
   own = @overrides.get((point.name, shared.name))
   uncertainty = own?.uncertainty else shared.undivided()
   source.name == shared.name
     and source.sensitivity == (own?.sensitivity else shared.sensitivity)
     and source.degrees_of_freedom == (own?.degrees_of_freedom else shared.degrees_of_freedom)
     and source.has_divisor(own?.divisor else shared.quotient?.divisor)
-    and match own?.relative else @relatives[at] {
+    and source.relative is none
+    and match own?.relative else shared.relative {
       some(part) => source.undivided().exact().is_trimmed(point.exact_sum(uncertainty, part))
       none => source.undivided() == uncertainty
     }
@@ -78,7 +77,7 @@ pub fn Calibration.budget_at(self, point: Point) -> Budget {
     tolerance: point.tolerance(),
     guard_band_multiple: @guard_band_multiple,
     sources: Sources {
-      list: List.filled_by(@sources.list.size, at => @source_at(point, at)),
+      list: @sources.list.map(shared => @source_at(point, shared)),
       correlations: @sources.correlations,
     },
     lab_table: @lab_table,
@@ -114,14 +113,12 @@ pub fn Point.tolerance(self) -> Tolerance {
   }
 }
 
-fn Calibration.source_at(self, point: Point, at: Size) -> Source {
-  require at < @sources.list.size
-  claim @has_source(point, at, result)
+fn Calibration.source_at(self, point: Point, shared: Source) -> Source {
+  claim @has_source(point, shared, result)
 
-  shared = @sources.list[at]
   own = @overrides.get((point.name, shared.name)) else Override {}
   fixed = own.uncertainty else shared.undivided()
-  relative = own.relative else @relatives[at]
+  relative = own.relative else shared.relative
   source = Source {
     name: shared.name,
     uncertainty: relative.map(part => point.sum(fixed, part).trimmed()) else fixed,

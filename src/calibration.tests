@@ -9,12 +9,14 @@ fn point(name: Str, nominal: Str, reading: Str, tolerance: Str, relative: Number
 
 // At a nominal of 0, the combined standard uncertainty is 0.5, so the guard band is 1.
 fn sample(take points: List<Point>) -> Calibration {
-  list = [Source { ..source("0.30"), name: "a" }, Source { ..source("0.40"), name: "b" }]
+  list = [
+    Source { ..source("0.30"), name: "a", relative: num("0.010") },
+    Source { ..source("0.40"), name: "b" },
+  ]
   Calibration {
     points,
     guard_band_multiple: num("1"),
     sources: Sources { list, correlations: [] },
-    relatives: [num("0.010"), none],
     overrides: Map(),
     lab_table: Table.new(),
     stated_factor: num("2"),
@@ -50,11 +52,11 @@ test "an uncertainty grows with the nominal's size, and is only trimmed if it's 
 test "a divisor divides the whole sum at each point, which is rounded just once" {
   var calibration = sample([point("zero", "0", "9", "1"), point("low", "-30", "9", "1")])
   calibration.sources.list[0] =
-    Source { ..source("0.1", "-2", "4"), name: "a" }.divided_by(num("3"))
+    Source { ..source("0.1", "-2", "4"), name: "a", relative: num("0.010") }.divided_by(num("3"))
   expect calibration.sources_at(0) == "a 0.03334 -2 4, b 0.40 1 inf"
   expect calibration.sources_at(1) == "a 0.1334 -2 4, b 0.40 1 inf"
 
-  calibration.relatives[0] = num("0.03")
+  calibration.sources.list[0].relative = num("0.03")
   calibration.overrides[("low", "a")] = Override { uncertainty: num("0.3") }
   expect calibration.sources_at(1) == "a 0.4 -2 4, b 0.40 1 inf"
 }
@@ -102,11 +104,6 @@ test "impossible correlations reject the whole calibration" {
     correlations: [correlation(0, 1, "0.9"), correlation(1, 2, "0.9")],
   }
 
-  calibration = Calibration {
-    ..sample([point("p", "0", "0", "9")]),
-    sources,
-    relatives: [none, none, none],
-  }
-
+  calibration = Calibration { ..sample([point("p", "0", "0", "9")]), sources }
   expect calibration.assess() fails ImpossibleCorrelations { .. }
 }

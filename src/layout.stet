@@ -4,7 +4,7 @@ import ./calibration { Calibration, Limits, Override, Point }
 import ./coverage { Factor, Row }
 import ./tolerance as decision { Tolerance }
 import ./number { Number, spells, whole }
-import ./sources { Correlation, DegreesOfFreedom, NonNegative, Source }
+import ./sources { Correlation, DegreesOfFreedom, Source }
 
 // The words of a line, up to any comment.
 pub spec data Line { words: List<List<u8>> }
@@ -31,6 +31,7 @@ pub spec fn describe(lines: [Line], budget: Budget) -> Bool {
     and give_tolerance(beginning(lines, "tolerance"), budget.tolerance)
     and give_number(beginning(lines, "guard-band"), budget.guard_band_multiple)
     and give_sources(beginning(lines, "source"), budget.sources.list)
+    and have_no_relative(budget.sources.list)
     and give_correlations(
       beginning(lines, "correlation"),
       budget.sources.correlations,
@@ -49,7 +50,7 @@ pub spec fn describe_points(lines: [Line], calibration: Calibration) -> Bool {
     and beginning(lines, "reading").size == 0
     and beginning(lines, "tolerance").size == 0
     and give_number(beginning(lines, "guard-band"), calibration.guard_band_multiple)
-    and give_relative_sources(beginning(lines, "source"), sources.list, calibration.relatives)
+    and give_sources(beginning(lines, "source"), sources.list)
     and give_correlations(beginning(lines, "correlation"), sources.correlations, sources.list)
     and give_rows(beginning(lines, "coverage"), calibration.lab_table.rows)
     and give_number(beginning(lines, "factor"), calibration.stated_factor)
@@ -85,21 +86,15 @@ pub spec fn give_tolerance(lines: [Line], tolerance: Tolerance?) -> Bool {
 }
 
 pub spec fn give_sources(lines: [Line], sources: [Source]) -> Bool {
-  lines.size == sources.size and every at, line in lines { line.gives_source(sources[at], none) }
+  lines.size == sources.size and every at, line in lines { line.gives_source(sources[at]) }
 }
 
-pub spec fn give_relative_sources(
-  lines: [Line],
-  sources: [Source],
-  relatives: [NonNegative?],
-) -> Bool {
-  lines.size == sources.size
-    and lines.size == relatives.size
-    and every at, line in lines { line.gives_source(sources[at], relatives[at]) }
+pub spec fn have_no_relative(sources: [Source]) -> Bool {
+  every source in sources { source.relative is none }
 }
 
-pub spec fn Line.gives_source(self, source: Source, relative: NonNegative?) -> Bool {
-  @has_name(source.name) and give_source(@words[2..], source, relative)
+pub spec fn Line.gives_source(self, source: Source) -> Bool {
+  @has_name(source.name) and give_source(@words[2..], source)
 }
 
 // A name is the only word that's taken as it comes, so it's where a field could go unread.
@@ -108,11 +103,12 @@ pub spec fn Line.has_name(self, name: [u8]) -> Bool {
 }
 
 // With as many fields as labels, each label is there once and nothing else is.
-pub spec fn give_source(fields: [List<u8>], source: Source, relative: NonNegative?) -> Bool {
+pub spec fn give_source(fields: [List<u8>], source: Source) -> Bool {
   divisor = source.quotient?.divisor
-  fields.size == 3 + (if relative is none { 0 } else { 1 }) + (if divisor is none { 0 } else { 1 })
+  fields.size
+      == 3 + (if source.relative is none { 0 } else { 1 }) + (if divisor is none { 0 } else { 1 })
     and give_field(fields, "uncertainty=", source.undivided())
-    and give_field(fields, "relative=", relative)
+    and give_field(fields, "relative=", source.relative)
     and give_field(fields, "divisor=", divisor)
     and source.has_divisor(divisor)
     and give_field(fields, "sensitivity=", source.sensitivity)

@@ -1,19 +1,15 @@
 // Reads the lines and fields that only a file with points has.
 part of budget_file
 
-fn Draft.note_kind_of_file(edit self, line: Int, keyword: Keyword, operands: [Str]) {
-  if keyword is :reading | :tolerance and @mistake_if_points is none {
-    message = "a file with points can't have a '{keyword.word}' line, since each point has its own"
-    @mistake_if_points = Mistake { line, message }
-  }
+fn Draft.note_clash_with_points(edit self, line: Int, keyword: Keyword) {
+  if @mistake_if_points is not none { return }
+  message = "a file with points can't have a '{keyword.word}' line, since each point has its own"
+  @mistake_if_points = Mistake { line, message }
+}
 
-  is_relative = keyword is :source
-    and operands is [_, ..]
-    and optional_field(operands[1..], "relative=") is not none
-  if (keyword is :at or is_relative) and @mistake_if_no_points is none {
-    what = if is_relative { "relative=" } else { "an 'at' line" }
-    @mistake_if_no_points = Mistake { line, message: "{what} needs a file with 'point' lines" }
-  }
+fn Draft.note_need_for_points(edit self, line: Int, what: Str) {
+  if @mistake_if_no_points is not none { return }
+  @mistake_if_no_points = Mistake { line, message: "{what} needs a file with 'point' lines" }
 }
 
 fn Draft.add_point(edit self, take point: Point) {

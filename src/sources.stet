@@ -22,6 +22,9 @@ pub data Source {
   sensitivity: Number,
   degrees_of_freedom: DegreesOfFreedom,
   quotient: Quotient? = none,  // What that was rounded up from, if the source has a divisor.
+
+  // The part of a point's nominal that's still to be added. A budget's sources have none left.
+  relative: NonNegative? = none,
 }
 
 pub data Quotient { dividend: NonNegative, divisor: Positive }

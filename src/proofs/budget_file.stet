@@ -6,7 +6,7 @@ spec fn Draft.reflects(self, lines: [Line]) -> Bool {
     and layout.give_number(beginning(lines, "reading"), @reading)
     and layout.give_tolerance(beginning(lines, "tolerance"), @tolerance)
     and layout.give_number(beginning(lines, "guard-band"), @guard_band_multiple)
-    and layout.give_relative_sources(beginning(lines, "source"), @sources, @relatives)
+    and layout.give_sources(beginning(lines, "source"), @sources)
     and give_named_correlations(beginning(lines, "correlation"), @correlations)
     and layout.give_rows(beginning(lines, "coverage"), @lab_table.rows)
     and layout.give_number(beginning(lines, "factor"), @stated_factor)
@@ -19,7 +19,7 @@ spec fn Draft.reflects(self, lines: [Line]) -> Bool {
 spec fn Draft.notes_its_kind(self) -> Bool {
   (if @mistake_if_points is none { @reading is none and @tolerance is none })
     and if @mistake_if_no_points is none {
-      @overrides.size == 0 and every relative in @relatives { relative is none }
+      @overrides.size == 0 and layout.have_no_relative(@sources)
     }
 }
 
@@ -71,11 +71,9 @@ spec fn Draft.follows(self, before: Draft, line: Line) -> Bool {
     and (if line.begins("source") {
       @sources.last() is some(source)
         and @sources == before.sources + [source]
-        and @relatives.last() is some(relative)
-        and @relatives == before.relatives + [relative]
-        and line.gives_source(source, relative)
+        and line.gives_source(source)
     } else {
-      @sources == before.sources and @relatives == before.relatives
+      @sources == before.sources
     })
     and (if line.begins("correlation") {
       @correlations.last() is some(named)
