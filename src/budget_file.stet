@@ -10,7 +10,7 @@ import ./sources {
   Coefficient, Correlation, DegreesOfFreedom, NonNegative, Positive, Source, Sources,
 }
 
-part point_lines, proofs/budget_file
+part labeled_fields, point_lines, proofs/budget_file
 
 pub type File = without_points(Budget) | with_points(Calibration)
 
@@ -299,47 +299,6 @@ fn read_name(word: Str) -> Str {
 fn name_mistake(word: Str) -> Text? {
   if not word.has('=') { return none }
   "a name can't contain '=', so the name, or an ordinary space after it, may be missing: '{word}'"
-}
-
-// The fields are labeled, since swapping two of them would still give a plausible result.
-fn read_source(name: Str, fields: [Str]) -> Source {
-  claim if succeeds { result.name == name and layout.give_source(fields, result) }
-
-  extras = ["relative=", "divisor="].count(label => optional_field(fields, label) is not none)
-  if fields.size != 3 + extras { fail Keyword.source.expected() }
-
-  source = Source {
-    name,
-    relative: read_relative(fields),
-    uncertainty: read_uncertainty(field(fields, "uncertainty=", :source)),
-    sensitivity: read_number(field(fields, "sensitivity=", :source)),
-    degrees_of_freedom: read_degrees(field(fields, "dof=", :source)),
-  }
-
-  source.divided_by(read_divisor(fields))
-}
-
-fn read_divisor(fields: [Str]) -> Positive? {
-  claim if succeeds { layout.give_field(fields, "divisor=", result) }
-
-  Positive.of(read_number(try optional_field(fields, "divisor=")))
-    else fail BadLine { message: "a divisor must be more than 0" }
-}
-
-fn field(fields: [Str], label: Str, keyword: Keyword) -> Text {
-  claim if succeeds { layout.labeled(fields, label) == result }
-
-  optional_field(fields, label) else fail keyword.expected()
-}
-
-fn optional_field(fields: [Str], label: Str) -> Text? {
-  claim layout.labeled(fields, label) == result
-
-  for word in fields {
-    if word.strip_prefix(label) is some(value) { return value }
-  }
-
-  none
 }
 
 fn read_tolerance(lower_text: Str, upper_text: Str) -> Tolerance {

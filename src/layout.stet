@@ -102,11 +102,9 @@ pub spec fn Line.has_name(self, name: [u8]) -> Bool {
   @words.size > 1 and @words[1] == name and not name.has('=')
 }
 
-// With as many fields as labels, each label is there once and nothing else is.
 pub spec fn give_source(fields: [List<u8>], source: Source) -> Bool {
   divisor = source.quotient?.divisor
-  fields.size
-      == 3 + (if source.relative is none { 0 } else { 1 }) + (if divisor is none { 0 } else { 1 })
+  have_only(fields, ["uncertainty=", "relative=", "divisor=", "sensitivity=", "dof="])
     and give_field(fields, "uncertainty=", source.undivided())
     and give_field(fields, "relative=", source.relative)
     and give_field(fields, "divisor=", divisor)

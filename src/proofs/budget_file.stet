@@ -115,3 +115,50 @@ proof fn one_more_line(before: Draft, after: Draft, earlier: [Line], line: Line)
   require before.reflects(earlier), after.follows(before, line)
   claim after.reflects(earlier + [line])
 }
+
+spec fn count_labeled(fields: [List<u8>], label: [u8]) -> Int {
+  fields.count(word => word.starts_with(label))
+}
+
+// No field has two labels. So if a source's labels account for all of its fields, none is unknown.
+proof fn counted_labels_are_all(fields: [List<u8>]) {
+  spec known = count_labeled(fields, "uncertainty=")
+    + count_labeled(fields, "relative=")
+    + count_labeled(fields, "divisor=")
+    + count_labeled(fields, "sensitivity=")
+    + count_labeled(fields, "dof=")
+  claim known <= fields.size
+  claim if known == fields.size {
+    every word in fields {
+      any label in source_labels { word.starts_with(label) }
+    }
+  }
+
+  if fields.size > 0 { counted_labels_are_all(fields[..fields.size - 1]) }
+}
+
+proof fn found_label_is_counted(fields: [List<u8>], label: [u8]) {
+  claim (layout.labeled(fields, label) is none) == (count_labeled(fields, label) == 0)
+}
+
+// So `read_source` accepts only what `check_labels` would.
+proof fn right_count_leaves_no_room(fields: [List<u8>]) {
+  require has_source_field_count(fields)
+  require layout.labeled(fields, "uncertainty=") is not none,
+    layout.labeled(fields, "sensitivity=") is not none,
+    layout.labeled(fields, "dof=") is not none
+  claim layout.have_only(fields, ["uncertainty=", "relative=", "divisor=", "sensitivity=", "dof="])
+
+  counted_labels_are_all(fields)
+  found_label_is_counted(fields, "uncertainty=")
+  found_label_is_counted(fields, "relative=")
+  found_label_is_counted(fields, "divisor=")
+  found_label_is_counted(fields, "sensitivity=")
+  found_label_is_counted(fields, "dof=")
+}
+
+spec fn has_source_field_count(fields: [List<u8>]) -> Bool {
+  relative = if layout.labeled(fields, "relative=") is none { 0 } else { 1 }
+  divisor = if layout.labeled(fields, "divisor=") is none { 0 } else { 1 }
+  fields.size == 3 + relative + divisor
+}
