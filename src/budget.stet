@@ -1,9 +1,7 @@
 // One calibration's uncertainty budget, and what follows from it.
 import ./consistency
 import ./coverage { Coverage, Factor, Table, choose_coverage, supports, supports_unrounded }
-import ./tolerance as decision {
-  Tolerance, Verdict, fine_rounding_is_exact, narrower_band_is_cleared,
-}
+import ./tolerance { Tolerance, Verdict, fine_rounding_is_exact, narrower_band_is_cleared }
 import ./fraction {
   Fraction, compare_alike, decimals_are_fractions, fraction, order_is_transitive, substitute,
 }

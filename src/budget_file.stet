@@ -3,7 +3,7 @@
 import ./budget { Budget }
 import ./calibration { Calibration, Limits, Override, Point }
 import ./coverage { Factor, Row, Table }
-import ./tolerance as decision { Tolerance }
+import ./tolerance { Tolerance }
 import ./layout { Line, beginning, line_of, lines_of }
 import ./number { Number, max_exponent, spells }
 import ./sources {

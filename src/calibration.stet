@@ -2,7 +2,7 @@
 import ./budget { Assessment, Budget, check_correlations }
 import ./consistency
 import ./coverage { Factor, Table }
-import ./tolerance as decision { Tolerance }
+import ./tolerance { Tolerance }
 import ./number { Exact, Number }
 import ./sources { DegreesOfFreedom, NonNegative, Positive, Source, Sources }
 

@@ -2,7 +2,7 @@
 import ./budget { Budget }
 import ./calibration { Calibration, Limits, Override, Point }
 import ./coverage { Factor, Row }
-import ./tolerance as decision { Tolerance }
+import ./tolerance { Tolerance }
 import ./number { Number, spells, whole }
 import ./sources { Correlation, DegreesOfFreedom, Source }
 

@@ -3,7 +3,7 @@ import unicode
 import ./budget { Assessment, Budget, Decision }
 import ./calibration { Point, outcome_of, overall_outcome }
 import ./coverage { Coverage, Effective, Obstacle, Row }
-import ./tolerance as decision { Acceptance, Tolerance, Verdict }
+import ./tolerance { Acceptance, Tolerance, Verdict }
 import ./number { Number, spells }
 import ./rounding { printed_root, divide_to_places }
 import ./sources { Sources }
