@@ -105,6 +105,9 @@ pub fn Effective.reaches(self, degrees: DegreesOfFreedom) -> Bool {
   }
 }
 
+// Speed needs the formula in two shapes. Here every term is a decimal over a source's degrees of
+// freedom, so the sum is a pair of Numbers that's never reduced. A Ratio's sum would divide at each
+// term, which takes two or three times as long for 10,000 sources with long degrees of freedom.
 fn effective_degrees_of_freedom(sources: Sources) -> Effective {
   proved require sources.are_independent()
   claim not result.is_unrounded
@@ -137,6 +140,8 @@ fn effective_degrees_of_freedom(sources: Sources) -> Effective {
   effective
 }
 
+// Here a term is over the fourth power of a divisor too, and many sources may share that. So this
+// sum is a Ratio, whose least common denominator keeps those powers from piling up.
 fn unrounded_degrees_of_freedom(sources: Sources) -> Effective {
   proved require sources.are_independent()
   claim result.is_unrounded
