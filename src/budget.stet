@@ -1,6 +1,8 @@
 // One calibration's uncertainty budget, and what follows from it.
 import ./consistency
-import ./coverage { Coverage, Factor, Table, choose_coverage, supports, supports_unrounded }
+import ./coverage {
+  Coverage, Factor, Obstacle, Table, choose_coverage, supports, supports_unrounded,
+}
 import ./tolerance { Tolerance, Verdict, fine_rounding_is_exact, narrower_band_is_cleared }
 import ./fraction {
   Fraction, compare_alike, decimals_are_fractions, fraction, order_is_transitive, substitute,
@@ -22,7 +24,7 @@ pub data Budget {
   stated_factor: Factor?,
 }
 
-pub data Assessment { coverage: Coverage, decision: Decision? }
+pub type Assessment = decided(Coverage, Decision) | withheld(Obstacle)
 
 // The expanded uncertainty and the guard band are kept as their squares, which are exact unless
 // they come from `unrounded_variance`. That's only there if `overrule` gave the decision.
@@ -89,46 +91,58 @@ spec fn Budget.has_safe_limits(self, factor: Number, limits: Tolerance) -> Bool 
   }
 }
 
-pub fn Assessment.passes(self) -> Bool { @decision is some(decision) and decision.verdict is :pass }
+pub fn Assessment.verdict(self) -> Verdict? {
+  claim match self {
+    :decided(_, decision) => result == decision.verdict
+    :withheld(_) => result is none
+  }
+
+  if self is :decided(_, decision) { decision.verdict } else { none }
+}
+
+pub fn Assessment.decision(self) -> Decision? {
+  if self is :decided(_, decision) { decision } else { none }
+}
+
+pub fn Assessment.passes(self) -> Bool { @verdict() == :pass }
 
 pub fn Budget.assess(self) -> Assessment {
   claim succeeds == consistency.are_possible(@sources.correlations)
   claim if succeeds {
-    result.coverage == choose_coverage(@sources, @lab_table, @stated_factor)
-      and match result.coverage.factor() {
-        some(factor) => result.decision is some(decision) and @is_decision_for(factor, decision)
-        none => result.decision is none
-      }
+    match result {
+      :decided(coverage, decision) => choose_coverage(
+        @sources, @lab_table, @stated_factor,
+      ) returns coverage and @is_decision_for(coverage.factor(), decision)
+      :withheld(obstacle) => choose_coverage(@sources, @lab_table, @stated_factor) fails obstacle
+    }
   }
 
   // The harm of rounding a quotient: printing limits that let in a reading which should fail.
   claim if succeeds
       and @sources.have_divisor()
-      and result.coverage.factor() is some(factor)
-      and result.decision is some(decision)
+      and result is :decided(coverage, decision)
       and @tolerance.acceptance(@reading, decision.band_squared) returns page
       and page.limits is some(limits) {
-    @has_safe_limits(factor, limits)
+    @has_safe_limits(coverage.factor(), limits)
   }
 
   // Or printing a figure that's too low, whatever the verdict and the limits.
   claim if succeeds
       and @sources.have_divisor()
-      and @combined_uncertainty(result.decision) returns combined {
+      and @combined_uncertainty(result.decision()) returns combined {
     covers(combined.value, unrounded.exact_variance(@sources))
   }
 
   claim if succeeds
       and @sources.have_divisor()
-      and result.coverage.factor() is some(factor)
-      and result.decision is some(decision)
+      and result is :decided(coverage, decision)
       and printed_root(decision.expanded_squared) returns expanded
       and @tolerance.acceptance(@reading, decision.band_squared) returns page {
-    covers(expanded, @unrounded_expanded_squared(factor))
-      and covers(page.guard_band, @unrounded_band_squared(factor))
+    covers(expanded, @unrounded_expanded_squared(coverage.factor()))
+      and covers(page.guard_band, @unrounded_band_squared(coverage.factor()))
   }
 
-  claim if succeeds and result.decision is some(decision) {
+  claim if succeeds and result is :decided(_, decision) {
     (decision.verdict is :pass)
         == @tolerance.accepts(@reading.exact(), decision.band_squared.exact())
       and (decision.verdict is :out_of_tolerance) == not @tolerance.contains(@reading.exact())
@@ -139,33 +153,32 @@ pub fn Budget.assess(self) -> Assessment {
     @tolerance.lower.is_at_most(@reading) and @reading.is_at_most(@tolerance.upper)
   }
 
-  claim if succeeds and @stated_factor is none and result.decision is not none {
+  claim if succeeds and @stated_factor is none and result is :decided(_, _) {
     every correlation in @sources.correlations { correlation.coefficient.exact().units == 0 }
   }
 
   // The harm of a weak factor: one below 1, below the lab's, or below all that the table offers for
   // the sources' evidence.
-  claim if succeeds and result.coverage.factor() is some(factor) {
-    whole(1).is_at_most(factor.exact())
+  claim if succeeds and result is :decided(coverage, _) {
+    whole(1).is_at_most(coverage.factor().exact())
   }
 
-  claim if succeeds
-      and result.coverage.factor() is some(factor)
-      and @stated_factor is some(stated) {
-    stated.exact().is_at_most(factor.exact())
+  claim if succeeds and result is :decided(coverage, _) and @stated_factor is some(stated) {
+    stated.exact().is_at_most(coverage.factor().exact())
   }
 
-  claim if succeeds and result.coverage.factor() is some(factor) and @sources.are_independent() {
+  claim if succeeds and result is :decided(coverage, _) and @sources.are_independent() {
     @lab_table.rows.is_empty() or any row in @lab_table.rows {
-      supports(@sources, row.degrees_of_freedom) and row.factor.exact().is_at_most(factor.exact())
+      supports(@sources, row.degrees_of_freedom)
+        and row.factor.exact().is_at_most(coverage.factor().exact())
     }
   }
 
   // Nor may rounding a quotient make the evidence look better than it is.
-  claim if succeeds and result.coverage.factor() is some(factor) and @sources.are_independent() {
+  claim if succeeds and result is :decided(coverage, _) and @sources.are_independent() {
     @lab_table.rows.is_empty() or not @sources.have_divisor() or any row in @lab_table.rows {
       supports_unrounded(@sources, row.degrees_of_freedom)
-        and row.factor.exact().is_at_most(factor.exact())
+        and row.factor.exact().is_at_most(coverage.factor().exact())
     }
   }
 
@@ -191,8 +204,12 @@ pub fn check_correlations(sources: Sources) {
 pub fn Budget.assess_unchecked(self) -> Assessment {
   proved require consistency.are_possible(@sources.correlations)
 
-  coverage = choose_coverage(@sources, @lab_table, @stated_factor)
-  Assessment { coverage, decision: coverage.factor().map(factor => @decide(factor)) }
+  coverage = choose_coverage(@sources, @lab_table, @stated_factor) catch obstacle {
+    return :withheld(obstacle)
+  }
+
+  decision = @decide(coverage.factor())
+  :decided(coverage, decision)
 }
 
 pub fn Budget.combined_uncertainty(self, decision: Decision?) -> Combined {

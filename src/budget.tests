@@ -13,7 +13,7 @@ fn sample(reading: Str) -> Budget {
   }
 }
 
-fn verdict(budget: Budget) -> Verdict? { budget.assess().decision?.verdict }
+fn verdict(budget: Budget) -> Verdict? { budget.assess().verdict() }
 
 test "a reading on an acceptance limit passes, and the least step past it fails" {
   expect verdict(sample(each("-1", "0", "2"))) == :pass

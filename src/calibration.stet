@@ -158,20 +158,20 @@ pub fn Calibration.assess(self) -> List<Assessment> {
 pub type Outcome = passed | failed | withheld
 
 pub fn outcome_of(assessment: Assessment) -> Outcome {
-  claim result == match assessment.decision?.verdict {
+  claim result == match assessment.verdict() {
     some(:pass) => :passed
     some(:within_guard_band | :out_of_tolerance) => :failed
     none => :withheld
   }
 
-  if assessment.decision is none { return :withheld }
+  if assessment is :withheld(_) { return :withheld }
   if assessment.passes() { :passed } else { :failed }
 }
 
 pub fn overall_outcome(assessments: [Assessment]) -> Outcome {
   claim (result is :passed) == every assessment in assessments { assessment.passes() }
   claim (result is :failed) == any assessment in assessments {
-    assessment.decision is some(decision) and decision.verdict is not :pass
+    assessment is :decided(_, decision) and decision.verdict is not :pass
   }
 
   if assessments.any(assessment => outcome_of(assessment) is :failed) { return :failed }

@@ -192,55 +192,63 @@ pub type Coverage =
   | from_table(Effective, Row)
   | stated_above_table(Effective, Row, Factor)  // The row was reached, but the lab asks for more.
   | stated(Factor)
-  | unavailable(Obstacle)
 
 // Why there's no factor. `below_table` holds the table's first row.
 pub type Obstacle = correlated | no_table | below_table(Effective, Row)
 
-pub fn Coverage.factor(self) -> Number? {
-  claim if result is some(factor) { whole(1).is_at_most(factor.exact()) }
+pub fn Coverage.factor(self) -> Number {
+  claim whole(1).is_at_most(result.exact())
 
   match self {
     :from_table(_, row) => row.factor
     :stated_above_table(_, _, factor) | :stated(factor) => factor
-    :unavailable(_) => none
   }
 }
 
+// Fails with an Obstacle if there's no factor.
 pub fn choose_coverage(sources: Sources, lab_table: Table, stated: Factor?) -> Coverage {
-  // Correlated sources get the stated factor or none, whatever the table holds.
-  claim if not sources.are_independent() { result.factor() == stated }
-  claim if not sources.are_independent() and stated is none { result is :unavailable(:correlated) }
+  spec rows = lab_table.rows
+  spec uses_table = sources.are_independent() and not rows.is_empty()
+
+  // Correlated sources get the stated factor or none, whatever the table holds. So does a budget
+  // with no table.
+  claim if not uses_table {
+    match stated {
+      some(factor) => succeeds and result.factor() == factor
+      none => if sources.are_independent() { fails :no_table } else { fails :correlated }
+    }
+  }
 
   // Independent sources get the factor of the last row that they support, unless the stated one is
   // larger. If they support no row they get no factor, whatever is stated.
-  spec rows = lab_table.rows
-  claim if sources.are_independent() and not rows.is_empty() and not sources.have_divisor() {
+  claim if uses_table and not sources.have_divisor() {
     match rows.find_last_where(row => supports(sources, row.degrees_of_freedom)) {
-      some(at) => match stated {
+      some(at) => succeeds and match stated {
         some(factor) if not factor.exact().is_at_most(rows[at].factor.exact()) =>
           result.factor() == factor
         else => result.factor() == rows[at].factor
       }
-      none => result is :unavailable(:below_table(_, _))
+      none => fails :below_table(_, _)
     }
   }
 
   // With a divisor, the same goes for both the rounded and the unrounded quotients, and the larger
   // of the two factors is used.
-  claim if sources.are_independent() and not rows.is_empty() and sources.have_divisor() {
+  claim if uses_table and sources.have_divisor() {
     match (
       rows.find_last_where(row => supports(sources, row.degrees_of_freedom)),
       rows.find_last_where(row => supports_unrounded(sources, row.degrees_of_freedom)),
     ) {
-      (some(a), some(b)) =>
-        result.factor() == larger(larger(rows[a].factor, stated), larger(rows[b].factor, stated))
-      else => result is :unavailable(:below_table(_, _))
+      (some(a), some(b)) => succeeds
+        and result.factor()
+          == larger(larger(rows[a].factor, stated), larger(rows[b].factor, stated))
+      else => fails :below_table(_, _)
     }
   }
 
   // The harm: a factor that the table only gives for more evidence than there is.
-  claim if result is :from_table(effective, row) | :stated_above_table(effective, row, _) {
+  claim if succeeds
+      and result is :from_table(effective, row) | :stated_above_table(effective, row, _) {
     rows.has(row)
       and if effective.is_unrounded {
         sources.have_divisor() and supports_unrounded(sources, row.degrees_of_freedom)
@@ -250,7 +258,8 @@ pub fn choose_coverage(sources: Sources, lab_table: Table, stated: Factor?) -> C
   }
 
   // Whichever of the two it comes from, the factor is large enough for the other.
-  claim if sources.are_independent() and not rows.is_empty() and result.factor() is some(factor) {
+  claim if succeeds and uses_table {
+    factor = result.factor()
     any row in rows {
       supports(sources, row.degrees_of_freedom) and row.factor.exact().is_at_most(factor.exact())
     }
@@ -260,20 +269,15 @@ pub fn choose_coverage(sources: Sources, lab_table: Table, stated: Factor?) -> C
       })
   }
 
-  claim if rows.is_empty() { result.factor() == stated }
-  claim if rows.is_empty() and sources.are_independent() and stated is none {
-    result is :unavailable(:no_table)
-  }
-
-  if not sources.are_independent() { return stated_or(stated, :correlated) }
-  if lab_table.rows.is_empty() { return stated_or(stated, :no_table) }
+  if not sources.are_independent() { return :stated(stated else fail Obstacle.correlated) }
+  if lab_table.rows.is_empty() { return :stated(stated else fail Obstacle.no_table) }
   coverage = lab_table.coverage_for(effective_degrees_of_freedom(sources), stated)
   if not sources.have_divisor() { return coverage }
 
   // Rounding a quotient up can lift the degrees of freedom to a row that they don't really reach.
-  factor = coverage.factor() else return coverage
+  factor = coverage.factor()
   checked = lab_table.coverage_for(unrounded_degrees_of_freedom(sources), stated)
-  needed = checked.factor() else return checked
+  needed = checked.factor()
   prove rows.find_last_where(row => supports(sources, row.degrees_of_freedom)) is some(a)
     and factor == larger(rows[a].factor, stated)
   prove rows.find_last_where(row => supports_unrounded(sources, row.degrees_of_freedom)) is some(b)
@@ -290,25 +294,21 @@ spec fn larger(first: Number, second: Number?) -> Number {
 fn Table.coverage_for(self, take effective: Effective, stated: Factor?) -> Coverage {
   require not @rows.is_empty()
   claim match @rows.find_last_where(row => effective.is_at_least(row.degrees_of_freedom)) {
-    some(at) => result.factor() == larger(@rows[at].factor, stated)
-    none => result is :unavailable(:below_table(_, _))
+    some(at) => succeeds and result.factor() == larger(@rows[at].factor, stated)
+    none => fails :below_table(_, _)
   }
 
-  claim if result.factor() is some(factor) {
+  claim if succeeds {
     any row in @rows {
       effective.is_at_least(row.degrees_of_freedom)
-        and row.factor.exact().is_at_most(factor.exact())
+        and row.factor.exact().is_at_most(result.factor().exact())
     }
   }
 
-  row = @look_up(effective) else return :unavailable(:below_table(effective, @rows[0]))
+  row = @look_up(effective) else fail Obstacle.below_table(effective, @rows[0])
   if stated is some(factor) and not factor.is_at_most(row.factor) {
     return :stated_above_table(effective, row, factor)
   }
 
   :from_table(effective, row)
-}
-
-fn stated_or(stated: Factor?, take obstacle: Obstacle) -> Coverage {
-  if stated is some(factor) { :stated(factor) } else { :unavailable(obstacle) }
 }

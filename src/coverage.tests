@@ -12,7 +12,8 @@ fn sample_table() -> Table {
 fn independent(list: [Source]) -> Sources { Sources { list, correlations: [] } }
 
 fn factor_for(list: [Source]) -> Number? {
-  choose_coverage(independent(list), sample_table(), none).factor()
+  coverage = choose_coverage(independent(list), sample_table(), none) catch _ { return none }
+  coverage.factor()
 }
 
 test "a table's degrees of freedom rise, and its factors don't" {
@@ -67,8 +68,8 @@ test "a table with no row for infinity gives its last row" {
 
 test "below the table there's no factor, even if one is stated" {
   stated = num(each("2", "99"))
-  coverage = choose_coverage(independent([source("1", "1", "1.9")]), sample_table(), stated)
-  expect coverage is :unavailable(:below_table(_, _))
+  sources = independent([source("1", "1", "1.9")])
+  expect choose_coverage(sources, sample_table(), stated) fails :below_table(_, _)
 }
 
 test "independent sources use a stated factor only if it's above the row that they reach" {
@@ -82,14 +83,14 @@ test "independent sources use a stated factor only if it's above the row that th
 test "with no table, independent sources use the stated factor" {
   sources = independent([source("1")])
   expect choose_coverage(sources, Table.new(), num("3")) == :stated(num("3"))
-  expect choose_coverage(sources, Table.new(), none) == :unavailable(:no_table)
+  expect choose_coverage(sources, Table.new(), none) fails :no_table
 }
 
 test "correlated sources never use the table, even with infinite degrees of freedom" {
   sources = Sources { list: [source("1"), source("1")], correlations: [correlation(0, 1, "0.01")] }
   expect choose_coverage(sources, sample_table(), num("3")) == :stated(num("3"))
   expect choose_coverage(sources, sample_table(), num("1.5")) == :stated(num("1.5"))
-  expect choose_coverage(sources, sample_table(), none) == :unavailable(:correlated)
+  expect choose_coverage(sources, sample_table(), none) fails :correlated
 }
 
 test "a quotient that's rounded up doesn't lift the degrees of freedom to a row" {

@@ -2,7 +2,7 @@
 import unicode
 import ./budget { Assessment, Budget, Decision }
 import ./calibration { Point, outcome_of, overall_outcome }
-import ./coverage { Coverage, Effective, Obstacle, Row }
+import ./coverage { Effective, Obstacle, Row }
 import ./tolerance { Acceptance, Tolerance, Verdict }
 import ./number { Number, spells }
 import ./rounding { printed_root, divide_to_places }
@@ -68,12 +68,12 @@ const unrounded_note = " (from the unrounded quotients, since rounding must neve
 
 fn summary_rows(budget: Budget, assessment: Assessment) -> List<List<Text>> {
   // The figures are printed in full, so the claims on `assess` are about what's on the page.
-  claim if budget.combined_uncertainty(assessment.decision) returns shown {
+  claim if budget.combined_uncertainty(assessment.decision()) returns shown {
     result[0] is ["Combined standard uncertainty", cell]
       and cell == shown.value.text() + if shown.is_unrounded { unrounded_note } else { "" }
   }
 
-  claim if assessment.decision is some(decision) {
+  claim if assessment is :decided(_, decision) {
     band = budget.tolerance.acceptance(budget.reading, decision.band_squared).guard_band
     result[3] is ["Expanded uncertainty", expanded_cell]
       and expanded_cell == printed_root(decision.expanded_squared).text()
@@ -81,7 +81,7 @@ fn summary_rows(budget: Budget, assessment: Assessment) -> List<List<Text>> {
       and band_cell.starts_with(band.text() + " (")
   }
 
-  claim if assessment.decision is some(decision) {
+  claim if assessment is :decided(_, decision) {
     shown = budget.tolerance.acceptance(budget.reading, decision.band_squared).limits
     result[5] is ["Acceptance limits", cell] and match shown {
       some(limits) => cell == limits.lower.text() + " to " + limits.upper.text()
@@ -91,11 +91,11 @@ fn summary_rows(budget: Budget, assessment: Assessment) -> List<List<Text>> {
 
   claim result.last() is some(["Reading", cell]) and spells(cell, budget.reading)
 
-  combined = budget.combined_uncertainty(assessment.decision)
+  combined = budget.combined_uncertainty(assessment.decision())
   note = if combined.is_unrounded { unrounded_note } else { "" }
   var rows: List<List<Text>> = [["Combined standard uncertainty", combined.value.text() + note]]
-  rows += coverage_rows(budget, assessment.coverage)
-  if assessment.decision is some(decision) { rows += decision_rows(budget, decision) }
+  rows += coverage_rows(budget, assessment)
+  if assessment is :decided(_, decision) { rows += decision_rows(budget, decision) }
   rows.push(["Tolerance", range_text(budget.tolerance)])
   rows.push(["Reading", "{budget.reading}"])
   rows
@@ -103,7 +103,7 @@ fn summary_rows(budget: Budget, assessment: Assessment) -> List<List<Text>> {
 
 // Returns the report's last paragraph.
 fn conclusion(budget: Budget, assessment: Assessment) -> Text {
-  claim match assessment.decision?.verdict {
+  claim match assessment.verdict() {
     some(:pass) => result.starts_with("PASS")
     some(:within_guard_band) => result.starts_with("FAIL: the reading is in tolerance, but")
     some(:out_of_tolerance) => result.starts_with("FAIL: the reading is out of tolerance")
@@ -111,7 +111,7 @@ fn conclusion(budget: Budget, assessment: Assessment) -> Text {
   }
 
   // A withheld verdict comes with its own reason.
-  claim if assessment.decision is none and assessment.coverage is :unavailable(obstacle) {
+  claim if assessment is :withheld(obstacle) {
     match obstacle {
       :correlated => result.starts_with("VERDICT WITHHELD: some sources are correlated")
       :no_table => result.starts_with("VERDICT WITHHELD: there's no coverage factor")
@@ -119,34 +119,35 @@ fn conclusion(budget: Budget, assessment: Assessment) -> Text {
     }
   }
 
-  decision = assessment.decision else {
-    :unavailable(obstacle) = assessment.coverage else panic("any factor gives a decision")
-    return withheld_text(obstacle)
+  match assessment {
+    :decided(_, decision) => verdict_text(
+      decision.verdict,
+      budget.tolerance.acceptance(budget.reading, decision.band_squared),
+    )
+    :withheld(obstacle) => withheld_text(obstacle)
   }
-
-  verdict_text(decision.verdict, budget.tolerance.acceptance(budget.reading, decision.band_squared))
 }
 
-fn coverage_rows(budget: Budget, coverage: Coverage) -> List<List<Text>> {
+fn coverage_rows(budget: Budget, assessment: Assessment) -> List<List<Text>> {
   no_lookup = if budget.sources.are_independent() {
     "not used, as there's no coverage table"
   } else {
     "not valid for correlated sources"
   }
 
-  (degrees, factor): (Text, Text) = match coverage {
-    :from_table(effective, row) => {
+  (degrees, factor): (Text, Text) = match assessment {
+    :decided(:from_table(effective, row), _) => {
       aside = if budget.stated_factor is some(stated) { ", not the stated {stated}" } else { "" }
       origin = "the table's row for {row.degrees_of_freedom}"
       (effective_text(effective, row), "{row.factor} ({origin}{aside})")
     }
-    :stated_above_table(effective, row, stated) => {
+    :decided(:stated_above_table(effective, row, stated), _) => {
       aside = "above the table's {row.factor} for {row.degrees_of_freedom}"
       (effective_text(effective, row), "{stated} (stated by the lab, {aside})")
     }
-    :stated(stated) => (no_lookup, "{stated} (stated by the lab)")
-    :unavailable(:below_table(effective, row)) => (effective_text(effective, row), "none")
-    :unavailable(:correlated | :no_table) => (no_lookup, "none")
+    :decided(:stated(stated), _) => (no_lookup, "{stated} (stated by the lab)")
+    :withheld(:below_table(effective, row)) => (effective_text(effective, row), "none")
+    :withheld(:correlated | :no_table) => (no_lookup, "none")
   }
 
   [["Effective degrees of freedom", degrees], ["Coverage factor", factor]]
@@ -236,11 +237,11 @@ fn point_row(point: Point, assessment: Assessment) -> List<Text> {
     and verdict == short_verdict(assessment)
 
   // As in the full report, the figures are printed with no further rounding.
-  claim if assessment.decision is some(decision) {
+  claim if assessment is :decided(_, decision) {
     result[4] == printed_root(decision.expanded_squared).text()
   }
 
-  claim if assessment.decision is some(decision) {
+  claim if assessment is :decided(_, decision) {
     match point.tolerance().acceptance(point.reading, decision.band_squared).limits {
       some(limits) => result[5] == limits.lower.text() + " to " + limits.upper.text()
       none => result[5] == "none"
@@ -248,13 +249,13 @@ fn point_row(point: Point, assessment: Assessment) -> List<Text> {
   }
 
   tolerance = point.tolerance()
-  (factor, expanded, limits): (Text, Text, Text) = match assessment.decision {
-    some(decision) => (
-      (assessment.coverage.factor() else panic("a decision has a factor")).text(),
+  (factor, expanded, limits): (Text, Text, Text) = match assessment {
+    :decided(coverage, decision) => (
+      coverage.factor().text(),
       printed_root(decision.expanded_squared).text(),
       limits_text(tolerance.acceptance(point.reading, decision.band_squared)),
     )
-    none => ("-", "-", "-")
+    :withheld(_) => ("-", "-", "-")
   }
 
   verdict = short_verdict(assessment)
@@ -268,14 +269,15 @@ fn short_verdict(assessment: Assessment) -> Text {
     :withheld => result.starts_with("WITHHELD: ")
   }
 
-  match (assessment.decision?.verdict, assessment.coverage) {
-    (some(:pass), _) => "PASS"
-    (some(:within_guard_band), _) => "FAIL: within the guard band"
-    (some(:out_of_tolerance), _) => "FAIL: out of tolerance"
-    (none, :unavailable(:correlated)) => "WITHHELD: correlated, with no stated factor"
-    (none, :unavailable(:no_table)) => "WITHHELD: no coverage factor"
-    (none, :unavailable(:below_table(_, _))) => "WITHHELD: below the coverage table"
-    (none, _) => panic("any factor gives a decision")
+  match assessment {
+    :decided(_, decision) => match decision.verdict {
+      :pass => "PASS"
+      :within_guard_band => "FAIL: within the guard band"
+      :out_of_tolerance => "FAIL: out of tolerance"
+    }
+    :withheld(:correlated) => "WITHHELD: correlated, with no stated factor"
+    :withheld(:no_table) => "WITHHELD: no coverage factor"
+    :withheld(:below_table(_, _)) => "WITHHELD: below the coverage table"
   }
 }
 
