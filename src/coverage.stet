@@ -220,25 +220,17 @@ pub fn choose_coverage(sources: Sources, lab_table: Table, stated: Factor?) -> C
   }
 
   // Independent sources get the factor of the last row that they support, unless the stated one is
-  // larger. If they support no row they get no factor, whatever is stated.
-  claim if uses_table and not sources.have_divisor() {
-    match rows.find_last_where(row => supports(sources, row.degrees_of_freedom)) {
-      some(at) => succeeds and match stated {
-        some(factor) if not factor.exact().is_at_most(rows[at].factor.exact()) =>
-          result.factor() == factor
-        else => result.factor() == rows[at].factor
-      }
-      none => fails :below_table(_, _)
-    }
+  // larger. If they support no row they get no factor, whatever is stated. With a divisor, that
+  // goes for both the rounded and the unrounded quotients, and the larger factor is used.
+  spec rounded_row = rows.find_last_where(row => supports(sources, row.degrees_of_freedom))
+  spec unrounded_row = if sources.have_divisor() {
+    rows.find_last_where(row => supports_unrounded(sources, row.degrees_of_freedom))
+  } else {
+    rounded_row
   }
 
-  // With a divisor, the same goes for both the rounded and the unrounded quotients, and the larger
-  // of the two factors is used.
-  claim if uses_table and sources.have_divisor() {
-    match (
-      rows.find_last_where(row => supports(sources, row.degrees_of_freedom)),
-      rows.find_last_where(row => supports_unrounded(sources, row.degrees_of_freedom)),
-    ) {
+  claim if uses_table {
+    match (rounded_row, unrounded_row) {
       (some(a), some(b)) => succeeds
         and result.factor()
           == larger(larger(rows[a].factor, stated), larger(rows[b].factor, stated))
@@ -271,19 +263,24 @@ pub fn choose_coverage(sources: Sources, lab_table: Table, stated: Factor?) -> C
 
   if not sources.are_independent() { return :stated(stated else fail Obstacle.correlated) }
   if lab_table.rows.is_empty() { return :stated(stated else fail Obstacle.no_table) }
-  coverage = lab_table.coverage_for(effective_degrees_of_freedom(sources), stated)
-  if not sources.have_divisor() { return coverage }
 
   // Rounding a quotient up can lift the degrees of freedom to a row that they don't really reach.
-  factor = coverage.factor()
-  checked = lab_table.coverage_for(unrounded_degrees_of_freedom(sources), stated)
-  needed = checked.factor()
-  prove rows.find_last_where(row => supports(sources, row.degrees_of_freedom)) is some(a)
-    and factor == larger(rows[a].factor, stated)
-  prove rows.find_last_where(row => supports_unrounded(sources, row.degrees_of_freedom)) is some(b)
-    and needed == larger(rows[b].factor, stated)
-  proof larger_covers_both(rows, factor, needed)
-  if needed.is_at_most(factor) { coverage } else { checked }
+  rounded = lab_table.coverage_for(effective_degrees_of_freedom(sources), stated)
+  if not sources.have_divisor() { return rounded }
+  stricter(rounded, lab_table.coverage_for(unrounded_degrees_of_freedom(sources), stated))
+}
+
+fn stricter(take first: Coverage, take second: Coverage) -> Coverage {
+  claim result.factor() == larger(first.factor(), second.factor())
+  claim result == first or result == second
+  claim every figure: Number {
+    if figure.exact().is_at_most(first.factor().exact())
+        or figure.exact().is_at_most(second.factor().exact()) {
+      figure.exact().is_at_most(result.factor().exact())
+    }
+  }
+
+  if second.factor().is_at_most(first.factor()) { first } else { second }
 }
 
 // This is the first if they're equal in value.
@@ -303,6 +300,13 @@ fn Table.coverage_for(self, take effective: Effective, stated: Factor?) -> Cover
       effective.is_at_least(row.degrees_of_freedom)
         and row.factor.exact().is_at_most(result.factor().exact())
     }
+  }
+
+  claim if succeeds {
+    result is :from_table(used, row) | :stated_above_table(used, row, _)
+      and used == effective
+      and @rows.has(row)
+      and effective.is_at_least(row.degrees_of_freedom)
   }
 
   row = @look_up(effective) else fail Obstacle.below_table(effective, @rows[0])

@@ -113,11 +113,3 @@ proof fn reaches_what_is_supported_unrounded(
     prove limit.has_value_of(true_variance.squared())
   }
 }
-
-proof fn larger_covers_both(rows: [Row], a: Number, b: Number) {
-  claim every row in rows {
-    if row.factor.exact().is_at_most(a.exact()) or row.factor.exact().is_at_most(b.exact()) {
-      row.factor.exact().is_at_most(larger(a, b).exact())
-    }
-  }
-}
