@@ -171,7 +171,7 @@ pub fn outcome_of(assessment: Assessment) -> Outcome {
 pub fn overall_outcome(assessments: [Assessment]) -> Outcome {
   claim (result is :passed) == every assessment in assessments { assessment.passes() }
   claim (result is :failed) == any assessment in assessments {
-    assessment is :decided(_, decision) and decision.verdict is not :pass
+    assessment is :decided(decision) and decision.verdict is not :pass
   }
 
   if assessments.any(assessment => outcome_of(assessment) is :failed) { return :failed }

@@ -2,7 +2,7 @@
 import unicode
 import ./budget { Assessment, Budget, Decision }
 import ./calibration { Point, outcome_of, overall_outcome }
-import ./coverage { Effective, Obstacle, Row }
+import ./coverage { Coverage, Effective, Obstacle, Row }
 import ./tolerance { Acceptance, Tolerance, Verdict }
 import ./number { Number, spells }
 import ./rounding { printed_root, divide_to_places }
@@ -68,21 +68,23 @@ const unrounded_note = " (from the unrounded quotients, since rounding must neve
 
 fn summary_rows(budget: Budget, assessment: Assessment) -> List<List<Text>> {
   // The figures are printed in full, so the claims on `assess` are about what's on the page.
-  claim if budget.combined_uncertainty(assessment.decision()) returns shown {
+  claim if budget.combined_in(assessment) returns shown {
     result[0] is ["Combined standard uncertainty", cell]
-      and cell == shown.value.text() + if shown.is_unrounded { unrounded_note } else { "" }
+      and cell
+        == printed_root(shown.variance).text()
+          + if shown.is_unrounded { unrounded_note } else { "" }
   }
 
-  claim if assessment is :decided(_, decision) {
-    band = budget.tolerance.acceptance(budget.reading, decision.band_squared).guard_band
+  claim if assessment is :decided(decision) {
+    band = budget.tolerance.acceptance(budget.reading, decision.figures.band_squared).guard_band
     result[3] is ["Expanded uncertainty", expanded_cell]
-      and expanded_cell == printed_root(decision.expanded_squared).text()
+      and expanded_cell == printed_root(decision.figures.expanded_squared).text()
       and result[4] is ["Guard band", band_cell]
       and band_cell.starts_with(band.text() + " (")
   }
 
-  claim if assessment is :decided(_, decision) {
-    shown = budget.tolerance.acceptance(budget.reading, decision.band_squared).limits
+  claim if assessment is :decided(decision) {
+    shown = budget.tolerance.acceptance(budget.reading, decision.figures.band_squared).limits
     result[5] is ["Acceptance limits", cell] and match shown {
       some(limits) => cell == limits.lower.text() + " to " + limits.upper.text()
       none => cell == "none"
@@ -91,11 +93,13 @@ fn summary_rows(budget: Budget, assessment: Assessment) -> List<List<Text>> {
 
   claim result.last() is some(["Reading", cell]) and spells(cell, budget.reading)
 
-  combined = budget.combined_uncertainty(assessment.decision())
+  combined = budget.combined_in(assessment)
   note = if combined.is_unrounded { unrounded_note } else { "" }
-  var rows: List<List<Text>> = [["Combined standard uncertainty", combined.value.text() + note]]
+  var rows: List<List<Text>> = [
+    ["Combined standard uncertainty", printed_root(combined.variance).text() + note],
+  ]
   rows += coverage_rows(budget, assessment)
-  if assessment is :decided(_, decision) { rows += decision_rows(budget, decision) }
+  if assessment is :decided(decision) { rows += decision_rows(budget, decision) }
   rows.push(["Tolerance", range_text(budget.tolerance)])
   rows.push(["Reading", "{budget.reading}"])
   rows
@@ -120,44 +124,53 @@ fn conclusion(budget: Budget, assessment: Assessment) -> Text {
   }
 
   match assessment {
-    :decided(_, decision) => verdict_text(
+    :decided(decision) => verdict_text(
       decision.verdict,
-      budget.tolerance.acceptance(budget.reading, decision.band_squared),
+      budget.tolerance.acceptance(budget.reading, decision.figures.band_squared),
     )
     :withheld(obstacle) => withheld_text(obstacle)
   }
 }
 
 fn coverage_rows(budget: Budget, assessment: Assessment) -> List<List<Text>> {
-  no_lookup = if budget.sources.are_independent() {
-    "not used, as there's no coverage table"
-  } else {
-    "not valid for correlated sources"
-  }
-
   (degrees, factor): (Text, Text) = match assessment {
-    :decided(:from_table(effective, row), _) => {
-      aside = if budget.stated_factor is some(stated) { ", not the stated {stated}" } else { "" }
-      origin = "the table's row for {row.degrees_of_freedom}"
-      (effective_text(effective, row), "{row.factor} ({origin}{aside})")
-    }
-    :decided(:stated_above_table(effective, row, stated), _) => {
-      aside = "above the table's {row.factor} for {row.degrees_of_freedom}"
-      (effective_text(effective, row), "{stated} (stated by the lab, {aside})")
-    }
-    :decided(:stated(stated), _) => (no_lookup, "{stated} (stated by the lab)")
+    :decided(decision) => coverage_cells(budget, decision.coverage)
     :withheld(:below_table(effective, row)) => (effective_text(effective, row), "none")
-    :withheld(:correlated | :no_table) => (no_lookup, "none")
+    :withheld(:correlated | :no_table) => (no_lookup_text(budget.sources), "none")
   }
 
   [["Effective degrees of freedom", degrees], ["Coverage factor", factor]]
 }
 
+// Returns the effective degrees of freedom, and the factor with where it came from.
+fn coverage_cells(budget: Budget, coverage: Coverage) -> (Text, Text) {
+  match coverage {
+    :from_table(effective, row) => {
+      aside = if budget.stated_factor is some(stated) { ", not the stated {stated}" } else { "" }
+      origin = "the table's row for {row.degrees_of_freedom}"
+      (effective_text(effective, row), "{row.factor} ({origin}{aside})")
+    }
+    :stated_above_table(effective, row, stated) => {
+      aside = "above the table's {row.factor} for {row.degrees_of_freedom}"
+      (effective_text(effective, row), "{stated} (stated by the lab, {aside})")
+    }
+    :stated(stated) => (no_lookup_text(budget.sources), "{stated} (stated by the lab)")
+  }
+}
+
+fn no_lookup_text(sources: Sources) -> Text {
+  if sources.are_independent() {
+    "not used, as there's no coverage table"
+  } else {
+    "not valid for correlated sources"
+  }
+}
+
 fn decision_rows(budget: Budget, decision: Decision) -> List<List<Text>> {
-  acceptance = budget.tolerance.acceptance(budget.reading, decision.band_squared)
+  acceptance = budget.tolerance.acceptance(budget.reading, decision.figures.band_squared)
   rule = "{budget.guard_band_multiple} x the expanded uncertainty"
   [
-    ["Expanded uncertainty", printed_root(decision.expanded_squared).text()],
+    ["Expanded uncertainty", printed_root(decision.figures.expanded_squared).text()],
     ["Guard band", "{acceptance.guard_band} ({rule})"],
     ["Acceptance limits", limits_text(acceptance)],
   ]
@@ -237,12 +250,12 @@ fn point_row(point: Point, assessment: Assessment) -> List<Text> {
     and verdict == short_verdict(assessment)
 
   // As in the full report, the figures are printed with no further rounding.
-  claim if assessment is :decided(_, decision) {
-    result[4] == printed_root(decision.expanded_squared).text()
+  claim if assessment is :decided(decision) {
+    result[4] == printed_root(decision.figures.expanded_squared).text()
   }
 
-  claim if assessment is :decided(_, decision) {
-    match point.tolerance().acceptance(point.reading, decision.band_squared).limits {
+  claim if assessment is :decided(decision) {
+    match point.tolerance().acceptance(point.reading, decision.figures.band_squared).limits {
       some(limits) => result[5] == limits.lower.text() + " to " + limits.upper.text()
       none => result[5] == "none"
     }
@@ -250,10 +263,10 @@ fn point_row(point: Point, assessment: Assessment) -> List<Text> {
 
   tolerance = point.tolerance()
   (factor, expanded, limits): (Text, Text, Text) = match assessment {
-    :decided(coverage, decision) => (
-      coverage.factor().text(),
-      printed_root(decision.expanded_squared).text(),
-      limits_text(tolerance.acceptance(point.reading, decision.band_squared)),
+    :decided(decision) => (
+      decision.factor().text(),
+      printed_root(decision.figures.expanded_squared).text(),
+      limits_text(tolerance.acceptance(point.reading, decision.figures.band_squared)),
     )
     :withheld(_) => ("-", "-", "-")
   }
@@ -270,7 +283,7 @@ fn short_verdict(assessment: Assessment) -> Text {
   }
 
   match assessment {
-    :decided(_, decision) => match decision.verdict {
+    :decided(decision) => match decision.verdict {
       :pass => "PASS"
       :within_guard_band => "FAIL: within the guard band"
       :out_of_tolerance => "FAIL: out of tolerance"
