@@ -1,45 +1,77 @@
 # Calibration Uncertainty Budgeter
 
-`calbudget` combines a calibration's sources of uncertainty, including correlated ones, and decides
-whether the instrument passes with a guard band, at one test point or at many. It calculates with
-exact decimals, never floats.
+`calbudget` tells a calibration technician whether an instrument passes. You give it a file with the
+reading, the tolerance and the sources of uncertainty. It works out how uncertain the reading is, and
+passes the instrument only if the reading is inside the tolerance by a safety margin. It handles
+correlated sources and calibrations with many test points, and it calculates with exact decimals.
 
-Build it with `stet build`, which writes tmp/main, or with `stet release -o out/calbudget` to ship it.
+## A first run
+
+Build the program with `stet build`, which writes tmp/main. To ship it, use
+`stet release -o out/calbudget`. This is the whole of examples/thermometer.txt:
 
 ```
-$ tmp/main examples/gauge-block.txt
-Source       Uncertainty  Sensitivity   DoF  Contribution  Share of variance
-standard              25            1    18            25              62.2%
-comparator           9.7            1  25.6           9.7               9.4%
-expansion     0.00000058      5000000    50           2.9               0.8%
-temperature        0.029         -575     2       -16.675              27.7%
+# A thermometer in a bath at 20 degrees Celsius.
+reading 20.31
+tolerance 19.5 20.5
+guard-band 1
 
-Combined standard uncertainty  31.72
-Effective degrees of freedom   16.65
-Coverage factor                2.92 (the table's row for 16)
-Expanded uncertainty           92.60
-Guard band                     92.60 (1 x the expanded uncertainty)
-Acceptance limits              -907.40 to 907.40
-Tolerance                      -1000 to 1000
-Reading                        838
+source reference  uncertainty=0.03  sensitivity=1  dof=inf
+source repeat     uncertainty=0.04  sensitivity=1  dof=4
+
+# The lab's table of coverage factors, by degrees of freedom.
+coverage 4    2.87
+coverage 9    2.32
+coverage inf  2
+```
+
+Each source has a standard *uncertainty*, which is a standard deviation. Its *sensitivity* says how much
+it affects the reading, and its *degrees of freedom* (`dof`) say how much evidence backs it. This
+command prints the report:
+
+```
+$ tmp/main examples/thermometer.txt
+Source     Uncertainty  Sensitivity  DoF  Contribution  Share of variance
+reference         0.03            1  inf          0.03              36.0%
+repeat            0.04            1    4          0.04              64.0%
+
+Combined standard uncertainty  0.05000
+Effective degrees of freedom   9.76
+Coverage factor                2.32 (the table's row for 9)
+Expanded uncertainty           0.1160
+Guard band                     0.1160 (1 x the expanded uncertainty)
+Acceptance limits              19.6160 to 20.3840
+Tolerance                      19.5 to 20.5
+Reading                        20.31
 
 PASS: the reading is within the acceptance limits.
 ```
 
-It exits with 0 for a pass, 1 for a failure, 2 for an error (such as a mistake in the file, or
-impossible correlations) and 3 if the verdict is withheld. A script should go by that code, since a
-source's or a point's name could put PASS in any report. `-` reads standard input. This gets no
-verdict until a line such as `factor 3` is added too. The first `\n` keeps the new line from joining an
-unfinished last one, such as a comment:
+- The *combined standard uncertainty* is that of all the sources together, and its square is the
+  *variance*. The *effective degrees of freedom* pool the sources' evidence into one number.
+- The *coverage factor* is a multiplier that widens the combined uncertainty to the confidence that the
+  lab wants, such as 95%. Less evidence needs a larger factor, so it's looked up in the lab's table by
+  the effective degrees of freedom. The product is the *expanded uncertainty*.
+- The *guard band* is the safety margin, which is a multiple of the expanded uncertainty. Moving each
+  tolerance limit inward by it gives the *acceptance limits*. A reading passes if it's on or between
+  those.
+
+The program exits with 0 for a pass, 1 for a failure and 3 if it withholds the verdict. It exits with 2
+for an error, such as a mistake in the file, impossible correlations or a report that can't be written.
+A script should go by that code, since a source's or a point's name could put PASS in any report.
+
+To read standard input, give `-` as the file. The command below makes the two sources correlated. The
+table isn't valid for those, so the verdict is withheld until a line such as `factor 3` is added too.
+The first `\n` keeps the new line from joining an unfinished last one, such as a comment.
 
 ```
-$ printf '\ncorrelation standard comparator 0.4\n' | cat examples/gauge-block.txt - | tmp/main -
+$ printf '\ncorrelation reference repeat 0.4\n' | cat examples/thermometer.txt - | tmp/main -
 ```
 
 ## The file
 
-It's UTF-8 text, as in [the example](examples/gauge-block.txt). A word that begins with `#` starts a
-comment. Lines may come in any order, apart from the table's rows.
+The file is UTF-8 text, and [a gauge block's](examples/gauge-block.txt) is a fuller example. A word that
+begins with `#` starts a comment. Lines may come in any order, apart from the table's rows.
 
 | Line | How many | Meaning |
 |-|-|-|
@@ -84,7 +116,7 @@ marked "from the unrounded quotients":
   or the guard band would be printed below its value from the unrounded quotients, then the combined
   uncertainty and all that follows come from those. The sources' rows and the shares don't change.
 
-A table of points shows the same figures, unmarked.
+A table of points shows the same figures, unmarked. Neither exception can turn a failure into a pass.
 
 ## Several test points
 
@@ -137,7 +169,8 @@ as a file of its own would. A mistake anywhere in the file still stops it, and s
 
 ## How it decides
 
-1. Correlations that can't all hold (their matrix isn't positive semidefinite) are rejected.
+1. Correlations that can't all hold (their matrix isn't positive semidefinite) are rejected. The
+   error names some sources whose correlations are impossible by themselves.
 2. A source's contribution is its sensitivity times its uncertainty. The variance is the sum of their
    squares, plus twice the coefficient times both contributions for each correlated pair. The report
    gives each term's share, which is negative for a correlation that cancels.
@@ -175,86 +208,39 @@ These limits remain:
 
 ## What's proved, and what's tested
 
-The proofs run from the bytes that were read to the verdict that's printed and the exit code. They
-cover every run that ends normally. They don't show that no input can crash the program or take too
-long, and they rely on the claims of Stet's own libraries, such as those on big integers.
+Stet's prover has shown that these hold for every file, in any run that ends normally:
 
-Proved, about reading the file (src/layout.stet says what a file means):
-- A number has exactly the value that was written, and any number in the form above can be read.
-- If a file is accepted, each of its lines is blank, a comment or one of the nine kinds above. Every
-  name and number is read as written, and nothing is added. No source, pair or point is listed twice.
-- No accepted file has a source or a point whose name contains `=`, so a field can't hide in a name.
-- No accepted file has both points and a `reading` or `tolerance` line, or has `relative=` or an `at`
-  line without points. Each `at` line names a point and a source that exist, and no two name the same.
-- A file with a coverage factor below 1 is never accepted, on a `factor` line or in any row.
-- A source has just the divisor on its own line, if any. Its standard uncertainty is then the quotient,
-  rounded up as described above.
+- **The file is read as it's written.** If it's accepted, no line or field was skipped, every name and
+  number is exact, and no source, pair or point was given twice.
+- **Impossible correlations are rejected,** and possible ones never are.
+- **Every source and every correlation enters the total,** exactly as in step 2.
+- **The coverage factor is the one in step 3.** It's never below 1 or below a stated factor, and
+  correlated sources never get theirs from the table.
+- **The verdict is the one in step 4,** with no rounding.
+- **A divisor's rounding never creates a pass.** The table is looked up for both the rounded and the
+  unrounded quotients, the stricter answer is used, and the reading has to pass on both. A full
+  report's combined uncertainty, expanded uncertainty and guard band are never below the unrounded ones.
+- **A full report's acceptance limits let in no reading that should fail.**
+- **Each point gets the verdict that it would get alone.** The instrument passes exactly when every
+  point does, and fails exactly when some point does.
+- **The report ends with that verdict, and the exit code matches it.** A full report gives the right
+  reason for a failure or a withheld verdict.
 
-About a budget, whether it's a whole file's or one point's:
-- It's rejected exactly when its correlations are impossible, which is when some weighted sum of
-  quantities with those correlations would have a negative variance.
-- The variance is exactly the sum in step 2, over every source and every correlation. If the budget is
-  accepted, that's never negative.
-- Correlated sources get the stated factor, or else no verdict. Effective degrees of freedom are never
-  worked out for them.
-- Down the lab's table, degrees of freedom rise and factors don't.
-- With a table, independent sources get the factor of the last row that their exact effective degrees
-  of freedom reach, unless a larger one is stated. If they reach no row, there's no verdict.
-- With a divisor, that lookup is done for both the rounded and the unrounded quotients. The larger
-  factor is used, and if either gets none, there's no verdict.
-- The factor behind a verdict is never below 1, and never smaller than one that the lab states. For
-  independent sources, it's never smaller than the table's either.
-- Given a factor, the verdict is a pass exactly when step 4 says so, with no rounding. With a divisor,
-  step 4 has to say so for both the rounded and the unrounded quotients. A failure is called out of
-  tolerance exactly when the reading is.
+The proofs rely on Stet's own libraries, and don't rule out a crash or a long wait. That certain
+divisions leave no remainder is checked on every call instead. If one did, the program would stop with
+no verdict.
 
-About test points:
-- A point's budget has exactly the limits and uncertainties given above, with no trailing zeros in
-  those that are worked out. A source's divisor there is that of its `at` line, or else its own.
-  Changing other points, or their `at` lines, can't change it.
-- Each point gets the verdict that its budget gets alone. A calibration is rejected exactly when its
-  correlations are impossible.
-- The instrument passes exactly when every point does, and fails exactly when some point does.
-- `--point` gives the full report and exit code of that point's budget.
+These are only tested:
 
-About what comes out:
-- A full report's last paragraph gives the budget's verdict: PASS, one of the two kinds of FAIL, or
-  VERDICT WITHHELD and the reason that applies.
-- The last line under a table of points gives the instrument's verdict.
-- The exit code is 0, 1 or 3 for that same verdict. It's 2 if the file can't be read, has a mistake or
-  is rejected, or if the report can't be written.
-- Rounding the acceptance limits never lets in a reading that should fail, even by the unrounded
-  quotients. If the file's reading passes, it's within them.
-- With a divisor, the combined uncertainty, the expanded uncertainty and the guard band are never below
-  their values from the unrounded quotients, whatever the verdict.
-- The report's rows are given those figures, those limits and the reading, with no further rounding.
-- A row is made for each point, with its name and its PASS, FAIL or WITHHELD. That the printed table
-  holds those rows, all of them and in order, is only tested.
+- A well-formed file is accepted, and a control character is refused.
+- An error has the right words, and a rejection names the right sources.
+- The report's other figures, marks and words are right, and no figure is rounded further than it needs
+  to be.
+- The printed table of points holds every point's row, in order. The limits and the verdict that go
+  into a row are proved.
+- The command line is understood, and the file that it names is the one that's read.
+- Very large files are handled in seconds.
 
-Checked on every call: for correlations at the edge of what's possible, the check divides whole
-numbers, and Bareiss's theorem says that there's never a remainder. That theorem isn't proved here.
-Nor is it proved that the library's greatest common divisor, which keeps the unrounded sums short,
-divides both of its numbers. Either remainder would stop the program with no verdict.
-
-Only tested:
-- That a well-formed file is accepted, that a control character is refused, and each error's words.
-- That the sources named in a rejection are impossible by themselves.
-- Speed.
-- The report's other figures: the factor and where it came from, the degrees of freedom, the
-  tolerance, the sources' and correlations' rows, and the combined and expanded uncertainties of a
-  budget with no divisor. The verdict doesn't depend on how these are printed.
-- That the printed uncertainties and guard band are no larger, and the acceptance limits no narrower,
-  than rounding needs.
-- Laying out the report's rows as tables, and the rest of its words.
-- That the full report shows a source's rounded quotient, and marks a figure from the unrounded ones in
-  just the two cases under [Divisors](#divisors).
-- In a table of points, the reason after FAIL or WITHHELD, and the last line's counts.
-- The command line, and that the file which it names is the one that's read.
-
-The whole path from a file's text to its printed verdict is also compared with a separate model, on
-both sides of each limit, and so are the printed uncertainties and guard band. Its generated budgets
-have one to five sources, with or without divisors, their own tables and tolerances, shuffled lines
-and numbers spelled in many ways. Some are aimed at the two exceptions for divisors. Generated files
-with points are compared with a file written out for each point, both row by row and by their full
-reports. The check on correlations is compared with determinants too, and the scripts in test/ run the
-built program on very large budgets and calibrations.
+The tests also compare the verdicts and the printed figures with a separate model, on generated files.
+To run the proofs and the tests, use `stet prove --thorough` and then `stet test --thorough --scripts`.
+`stet prove --list-claims` lists exactly what's proved.

@@ -1,5 +1,5 @@
 #!/bin/sh
-# Runs the built program, $PROGRAM, on the files in examples/.
+# Runs the built program, $PROGRAM, on the files in examples/, and as README.md shows.
 set -eu
 . "$(dirname "$0")/helpers.sh"
 seconds=20
@@ -25,3 +25,24 @@ printf '\ncorrelation standard comparator 0.4\n' | cat unfinished - | expect 3 '
 meter="$(dirname "$0")/../examples/meter.txt"
 expect 0 'PASS: 4 passed, 0 failed, 0 withheld.' < "$meter"
 expect 0 'Acceptance limits              -10.00031161 to -9.99968839' --point -10V < "$meter"
+
+# Prints the first fenced block in README.md that begins with the line $1.
+readme_block() {
+  awk -v first="$1" '
+    shown && $0 == "```" { exit }
+    previous == "```" && $0 == first { shown = 1 }
+    shown { print }
+    { previous = $0 }
+  ' "$(dirname "$0")/../README.md"
+}
+
+thermometer="$(dirname "$0")/../examples/thermometer.txt"
+readme_block "$(head -n 1 "$thermometer")" | diff - "$thermometer"
+for name in thermometer meter; do
+  "$PROGRAM" "$(dirname "$0")/../examples/$name.txt" > report
+  readme_block "\$ tmp/main examples/$name.txt" | tail -n +2 | diff - report
+done
+
+printf '\ncorrelation reference repeat 0.4\n' | cat "$thermometer" - > correlated
+expect 3 'VERDICT WITHHELD' < correlated
+{ cat correlated; echo 'factor 3'; } | expect 0 'PASS: the reading'
