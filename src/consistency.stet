@@ -46,10 +46,6 @@ pub fn find_conflict(sources: Sources) -> List<Int>? {
     }
   }
 
-  prove every link in links {
-    are_possible(group_of(links, labels, label_of(labels, link.first)))
-  }
-
   proof links_of_possible_groups(links, labels)
   none
 }

@@ -120,10 +120,10 @@ fn Budget.choose_figures(self, factor: Number) -> Figures {
   spec used = figures.band_squared.exact()
   proof covers_less(figures.combined.variance, variance.exact())
   proof covers_less(figures.expanded_squared, expanded.exact())
-  proof covers_less(figures.band_squared, band.exact())
+  proof covers_less(figures.band_squared, band.exact())  // So none of the three is too low.
   proof fine_rounding_is_exact(@tolerance, @reading, used, needed)
   proof overruling_is_stricter(self, factor, shown_combined, shown_expanded, shown_band, used)
-  proof band_is_safe(self, factor, used)
+  proof band_is_safe(self, factor, used)  // And the limits let in no reading that should fail.
   figures
 }
 
